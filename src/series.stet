@@ -1,0 +1,64 @@
+// Option series, and whether one is exercised automatically.
+import time
+
+// An exact amount in dollars, which is held as a whole number of cents.
+pub type Usd = Decimal(2)
+pub type Price = Usd where it >= 0, "can't be negative"
+
+// At zero, every worthless contract would count as in the money.
+pub type Threshold = Usd where it > 0, "must be at least 0.01"
+
+pub type Right = call | put
+pub data Series { underlying: Text, expiry: time.Date, strike: Price, right: Right }
+
+// Reads "call", "put", "c" or "p", in any case.
+pub fn parse_right(word: Str) -> Right? {
+  match word.lower_ascii() {
+    "call" | "c" => :call
+    "put" | "p" => :put
+    else => none
+  }
+}
+
+// Reads the four words of a series, as in "acme 2030-01-18 150 c".
+pub fn parse_series(words: [Str]) -> Series? {
+  [underlying, expiry, strike, right] = words else return none
+  Series {
+    underlying: underlying.upper_ascii(),
+    expiry: try time.Date.parse(expiry),
+    strike: try Price.of(try Usd.read(strike)),
+    right: try parse_right(right),
+  }
+}
+
+// Returns the series as the clerk would type it.
+pub fn Series.name(self) -> Text { "{@underlying} {@expiry} {@strike} {@right.name}" }
+
+// What exercising gains for each share, in cents. It's negative if exercising would lose money.
+pub spec fn gain_in_cents(series: Series, close: Price) -> Int {
+  match series.right {
+    :call => close.units - series.strike.units
+    :put => series.strike.units - close.units
+  }
+}
+
+// Returns the value for each share, given the underlying's closing price.
+pub fn Series.intrinsic_value(self, close: Price) -> Usd {
+  claim result.units == max(gain_in_cents(self, close), 0)
+
+  match @right {
+    :call if close > @strike => close - @strike
+    :put if close < @strike => @strike - close
+    else => 0
+  }
+}
+
+pub fn Series.is_in_the_money(self, close: Price, threshold: Threshold) -> Bool {
+  claim result == (max(gain_in_cents(self, close), 0) >= threshold.units)
+
+  // No holder is made to buy above the market or to sell below it.
+  claim if result and @right is :call { @strike < close }
+  claim if result and @right is :put { @strike > close }
+
+  @intrinsic_value(close) >= threshold
+}
