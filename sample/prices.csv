@@ -1,0 +1,3 @@
+underlying,close
+ACME,150.01
+BOLT,42.00

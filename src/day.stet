@@ -1,0 +1,109 @@
+// The facts of one expiration day, which the desk reads from three CSV files and never changes.
+import csv
+import time
+import ./series { Price, Series, Threshold, parse_right }
+
+pub const terms_file = "day.csv"
+pub const prices_file = "prices.csv"
+pub const positions_file = "positions.csv"
+
+pub type Held = Int where it >= 0, "can't be negative"
+pub data Position { account: Text, series: Series }
+pub data Terms { expiry: time.Date, cutoff: Moment, threshold: Threshold }
+pub data Day { terms: Terms, closes: Map<Text, Price>, longs: Map<Position, Held> }
+
+pub fn Position.name(self) -> Text { "{@account} {@series.name()}" }
+
+pub fn Day.long(self, position: Position) -> Held { @longs.get(position) else 0 }
+
+// Returns none if the underlying has no closing price.
+pub fn Day.is_in_the_money(self, series: Series) -> Bool? {
+  close = try @closes.get(series.underlying)
+  series.is_in_the_money(close, @terms.threshold)
+}
+
+// A file that the desk can't rely on, and why.
+pub data BadFile { name: Text, reason: Text }
+
+// The clerk has to be able to type a name as one word.
+type Name = Text
+  where not it.is_empty() and it.bytes.all(byte => byte is '!'..='~'), "must be one word in ASCII"
+
+// The cutoff is read as text, so that a time with no offset is refused and not taken for UTC.
+data TermsRow { expiry: time.Date, cutoff: Text, threshold: Threshold }
+data PriceRow { underlying: Name, close: Price }
+
+data PositionRow {
+  account: Name,
+  underlying: Name,
+  expiry: time.Date,
+  strike: Price,
+  right: Text,
+  long: Held,
+}
+
+TermsRow is csv.Csv
+PriceRow is csv.Csv
+PositionRow is csv.Csv
+
+pub fn decode_rows<T: csv.Csv + Owned>(name: Str, text: Str) -> List<T> {
+  csv.decode<T>(text, ',', csv.RecordOptions { trim_cells: true }) catch e {
+    fail BadFile { name, reason: "{e}" }
+  }
+}
+
+fn parse_terms(text: Str) -> Terms {
+  rows = decode_rows<TermsRow>(terms_file, text)
+  [row] = rows else fail BadFile { name: terms_file, reason: "must have one row below its header" }
+  cutoff = time.parse(row.cutoff) else fail BadFile {
+    name: terms_file,
+    reason: "the cutoff must be a time with an offset, such as 2030-01-18T17:30:00-05:00",
+  }
+
+  Terms { expiry: row.expiry, cutoff, threshold: row.threshold }
+}
+
+fn parse_closes(text: Str) -> Map<Text, Price> {
+  var closes = Map<Text, Price>()
+  for row in decode_rows<PriceRow>(prices_file, text) {
+    underlying = row.underlying.upper_ascii()
+    if closes.has(underlying) {
+      fail BadFile { name: prices_file, reason: "{underlying} is listed twice" }
+    }
+
+    closes[underlying] = row.close
+  }
+
+  closes
+}
+
+fn parse_longs(text: Str) -> Map<Position, Held> {
+  var longs = Map<Position, Held>()
+  for row in decode_rows<PositionRow>(positions_file, text) {
+    account = row.account.upper_ascii()
+    underlying = row.underlying.upper_ascii()
+    right = parse_right(row.right) else fail BadFile {
+      name: positions_file,
+      reason: "{account} {underlying} {row.expiry} {row.strike}: the right must be call or put",
+    }
+
+    series = Series { underlying, expiry: row.expiry, strike: row.strike, right }
+    position = Position { account, series }
+
+    // Adding up a repeated row could let the account instruct contracts that it doesn't hold.
+    if longs.has(position) {
+      fail BadFile { name: positions_file, reason: "{position.name()} is listed twice" }
+    }
+
+    longs[position] = row.long
+  }
+
+  longs
+}
+
+// The contents of a day's files.
+pub data DayFiles { terms: Text, prices: Text, positions: Text }
+
+pub fn DayFiles.parse(self) -> Day {
+  Day { terms: parse_terms(@terms), closes: parse_closes(@prices), longs: parse_longs(@positions) }
+}

@@ -1,0 +1,70 @@
+import ./fixtures { position_named, sample_files }
+
+fn problem(files: DayFiles) -> Text {
+  _ = files.parse() catch e { return "{e.name}: {e.reason}" }
+  "no problem"
+}
+
+fn with_terms(rows: Str) -> DayFiles {
+  DayFiles { ..sample_files(), terms: "expiry,cutoff,threshold\n{rows}" }
+}
+
+fn with_price(row: Str) -> DayFiles {
+  DayFiles { ..sample_files(), prices: sample_files().prices + row }
+}
+
+fn with_position(row: Str) -> DayFiles {
+  DayFiles { ..sample_files(), positions: sample_files().positions + row }
+}
+
+test "the sample day is read" {
+  day = sample_files().parse()
+  expect "{day.terms.expiry} {day.terms.threshold}" == "2030-01-18 0.01"
+  expect day.terms.cutoff == time.parse("2030-01-18T22:30:00Z")
+
+  call = position_named("A100 ACME 2030-01-18 150 call")
+  expect day.long(call) == 10
+  expect day.long(Position { ..call, account: "Z9" }) == 0
+  expect day.is_in_the_money(call.series) == true
+  expect day.is_in_the_money(Series { ..call.series, right: :put }) == false
+  expect day.is_in_the_money(Series { ..call.series, underlying: "COIL" }) is none
+}
+
+test "columns may be in any order, beside others, with spaces around their cells" {
+  positions =
+    "short,long,right,strike,expiry,underlying,account\r\n3, 4, P,1.5,2030-01-18, x ,c3\r\n"
+  day = DayFiles { ..sample_files(), positions }.parse()
+  expect day.long(position_named("C3 X 2030-01-18 1.50 put")) == 4
+}
+
+test "bad terms are refused" {
+  expect problem(with_terms("")) == "day.csv: must have one row below its header"
+  expect problem(with_terms("2030-01-18,2030-01-18T17:30:00,0.01"))
+    == "day.csv: the cutoff must be a time with an offset, such as 2030-01-18T17:30:00-05:00"
+  expect problem(with_terms("2030-01-18,2030-01-18T17:30:00Z,0"))
+    == "day.csv: threshold: must be at least 0.01, on line 2"
+}
+
+test "bad prices are refused" {
+  expect problem(with_price("acme,3")) == "prices.csv: ACME is listed twice"
+  expect problem(with_price("COIL,-3")) == "prices.csv: close: can't be negative, on line 4"
+  expect problem(with_price("COIL,3.005"))
+    == "prices.csv: close: must be a number with at most 2 decimal places, on line 4"
+}
+
+test "bad positions are refused" {
+  expect problem(with_position("a100,acme,2030-01-18,150.00,C,1"))
+    == "positions.csv: A100 ACME 2030-01-18 150.00 call is listed twice"
+  expect problem(with_position("C3,ACME,2030-01-18,150,x,1"))
+    == "positions.csv: C3 ACME 2030-01-18 150.00: the right must be call or put"
+  expect problem(with_position("C3,ACME,2030-01-18,150,call,-1"))
+    == "positions.csv: long: can't be negative, on line 11"
+  expect problem(with_position("C 3,ACME,2030-01-18,150,call,1"))
+    == "positions.csv: account: must be one word in ASCII, on line 11"
+}
+
+test "a damaged file is read or refused, and never panics" (at: u16, byte: u8) {
+  var damaged = sample_files().positions.into_bytes()
+  damaged[Int(at) % damaged.size] = byte
+  _ = problem(DayFiles { ..sample_files(), positions: damaged.utf8_lossy() })
+}

@@ -1,0 +1,21 @@
+// The sample day, which most tests start from.
+import ./day { DayFiles, Position }
+import ./series { parse_series }
+
+const sample_terms: [u8] = embed "../sample/day.csv"
+const sample_prices: [u8] = embed "../sample/prices.csv"
+const sample_positions: [u8] = embed "../sample/positions.csv"
+
+pub fn sample_files() -> DayFiles {
+  DayFiles {
+    terms: sample_terms.utf8_lossy(),
+    prices: sample_prices.utf8_lossy(),
+    positions: sample_positions.utf8_lossy(),
+  }
+}
+
+// Reads a position such as "A100 ACME 2030-01-18 150 call".
+pub fn position_named(name: Str) -> Position {
+  words = name.words().list()
+  Position { account: words[0], series: parse_series(words[1..]) else panic("that's a series") }
+}
