@@ -1,0 +1,125 @@
+// The instructions that stand for a day, and the rules for changing them.
+import ./day { Day, Held, Position }
+import ./series { gain_in_cents }
+
+pub table Advice  | title: Str {
+  do_not_exercise | "do not exercise"
+  exercise_anyway | "exercise anyway"
+}
+
+pub type Contracts = Int where it >= 1
+pub data Instruction { advice: Advice, contracts: Contracts }
+
+// A change to one position's instruction. An entry with no instruction withdraws the earlier one.
+pub data Entry { at: Moment, position: Position, instruction: Instruction? }
+
+// `contracts` is how many are instructed. That's fewer than were asked for only if the position
+// has shrunk since the instruction was accepted.
+pub data Standing { asked: Instruction, contracts: Held }
+
+pub type Refusal =
+  | after_cutoff
+  | nothing_to_withdraw
+  | other_expiry
+  | exceeds_long(Held)
+  | no_price
+  | not_contrary(Advice)
+  | earlier_changed
+
+pub type Book { pub readonly day: Frozen<Day>, pub readonly standing: Map<Position, Standing> }
+  // No account's instructed contracts in a series exceed its long position in that series.
+  claim every position, held in @standing { held.contracts <= long_in(@day.value, position) }
+
+spec fn long_in(day: Day, position: Position) -> Int { day.longs.get(position) else 0 }
+
+// The terms on which an entry is accepted, worked out from the day's figures.
+spec fn is_allowed(book: Book, entry: Entry) -> Bool {
+  series = entry.position.series
+  terms = book.day.terms
+  entry.at <= terms.cutoff and match entry.instruction {
+    none => book.standing.has(entry.position)
+    some(instruction) => series.expiry == terms.expiry
+      and instruction.contracts <= long_in(book.day.value, entry.position)
+      and book.day.closes.get(series.underlying) is some(close)
+      and (gain_in_cents(series, close) >= terms.threshold.units)
+        == (instruction.advice is :do_not_exercise)
+  }
+}
+
+// Rebuilds a book from the entries that were accepted, oldest first. The day's files may have
+// changed since then.
+pub fn Book.new(take day: Frozen<Day>, accepted: [Entry]) -> Book {
+  var book = Book { day, standing: Map() }
+  for entry in accepted {
+    if entry.position.series.expiry == book.day.terms.expiry { book.record(entry) }
+  }
+
+  book
+}
+
+fn Book.record(edit self, entry: Entry) {
+  if entry.instruction is some(asked) {
+    contracts = min(asked.contracts, @day.long(entry.position))
+    @standing[entry.position] = Standing { asked, contracts }
+  } else {
+    _ = @standing.swap_remove(entry.position)
+  }
+}
+
+// Returns the position's instruction as the holder gave it.
+pub fn Book.instruction(self, position: Position) -> Instruction? { @standing.get(position)?.asked }
+
+// The only advice that changes what happens to a contract.
+pub fn contrary_advice(is_in_the_money: Bool) -> Advice {
+  if is_in_the_money { :do_not_exercise } else { :exercise_anyway }
+}
+
+// Returns why the entry can't be accepted, or none if it can.
+pub fn Book.refusal(self, entry: Entry) -> Refusal? {
+  claim (result is none) == is_allowed(self, entry)
+
+  if entry.at > @day.terms.cutoff { return :after_cutoff }
+  instruction = entry.instruction else {
+    return if @standing.has(entry.position) { none } else { :nothing_to_withdraw }
+  }
+
+  if entry.position.series.expiry != @day.terms.expiry { return :other_expiry }
+
+  long = @day.long(entry.position)
+  if instruction.contracts > long { return :exceeds_long(long) }
+
+  is_in_the_money = @day.is_in_the_money(entry.position.series) else return :no_price
+  if instruction.advice != contrary_advice(is_in_the_money) {
+    return :not_contrary(instruction.advice)
+  }
+
+  none
+}
+
+// Accepts the entry, or fails with a Refusal. `replacing` is the instruction that the clerk has
+// agreed to replace, and none if the clerk knows of none.
+pub fn Book.enter(edit self, entry: Entry, replacing: Instruction?) {
+  claim succeeds
+    == (is_allowed(old self, entry) and (old @standing).get(entry.position)?.asked == replacing)
+  claim if entry.at > old @day.terms.cutoff { fails }
+  claim if fails { identical(self, old self) }
+
+  // The new instruction stands in full and alone, whatever was there before.
+  claim if succeeds {
+    match entry.instruction {
+      some(asked) => @standing.get(entry.position) is some(now)
+        and now.asked == asked
+        and now.contracts == asked.contracts
+      none => not @standing.has(entry.position)
+    }
+  }
+
+  // Nobody else's instruction changes, and nor does the account's in another series.
+  claim every other: Position {
+    other == entry.position or @standing.get(other) == (old @standing).get(other)
+  }
+
+  if @refusal(entry) is some(reason) { fail reason }
+  if @instruction(entry.position) != replacing { fail Refusal.earlier_changed }
+  @record(entry)
+}
