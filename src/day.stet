@@ -22,8 +22,30 @@ pub fn Day.is_in_the_money(self, series: Series) -> Bool? {
   series.is_in_the_money(close, @terms.threshold)
 }
 
+// Orders series by underlying, then strike, with calls before puts.
+pub fn listing_order(series: Series) -> (Str, Int, Int) {
+  (series.underlying[..], series.strike.units, Int(series.right))
+}
+
+// Returns the series that expire on the day and that the account holds long, in listing order.
+pub fn Day.expiring_series(self, account: Str) -> List<Series> {
+  var found = List<Series>()
+  for position, long in @longs {
+    if position.account == account and long > 0 and position.series.expiry == @terms.expiry {
+      found.push(position.series)
+    }
+  }
+
+  found.sort_by(series => listing_order(series))
+  found
+}
+
 // A file that the desk can't rely on, and why.
 pub data BadFile { name: Text, reason: Text }
+
+pub BadFile is Shown {
+  fn text(self) -> Text { "{@name}: {@reason}" }
+}
 
 // The clerk has to be able to type a name as one word.
 type Name = Text

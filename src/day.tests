@@ -1,7 +1,7 @@
 import ./fixtures { position_named, sample_files }
 
 fn problem(files: DayFiles) -> Text {
-  _ = files.parse() catch e { return "{e.name}: {e.reason}" }
+  _ = files.parse() catch e { return "{e}" }
   "no problem"
 }
 
@@ -35,6 +35,16 @@ test "columns may be in any order, beside others, with spaces around their cells
     "short,long,right,strike,expiry,underlying,account\r\n3, 4, P,1.5,2030-01-18, x ,c3\r\n"
   day = DayFiles { ..sample_files(), positions }.parse()
   expect day.long(position_named("C3 X 2030-01-18 1.50 put")) == 4
+}
+
+test "an account's expiring series leave out later expiries and empty positions" {
+  day = with_position("B200,ACME,2030-02-15,1,put,1\nB200,ACME,2030-01-18,99,put,1").parse()
+  expect day.expiring_series("B200").map(series => series.name()) == [
+    "ACME 2030-01-18 99.00 put",
+    "ACME 2030-01-18 150.00 call",
+    "BOLT 2030-01-18 42.00 call",
+    "COIL 2030-01-18 10.00 put",
+  ]
 }
 
 test "bad terms are refused" {
