@@ -1,15 +1,42 @@
 // The lines that a clerk can type.
+import ./book { Advice, Contracts, Instruction }
+import ./day { Position }
+import ./series { parse_series }
 
-pub type Command = blank | show(account: Text) | help | quit
+pub type Command = blank | show(account: Text) | instruct(Position, Instruction) | help | quit
 
 // A line that isn't a command, and what to type in its place.
 pub data Mistyped { hint: Text }
 
 pub const help = """
-  show ACCOUNT  list the account's expiring series, and which are in the money
-  help          print this list
-  quit          leave the desk
+  show ACCOUNT                       list the account's expiring series
+  dne ACCOUNT SERIES CONTRACTS       do not exercise contracts that are in the money
+  exercise ACCOUNT SERIES CONTRACTS  exercise contracts that aren't
+  help                               print this list
+  quit                               leave the desk
+  A SERIES is an underlying, expiry, strike and call or put: ACME 2030-01-18 150 call
   """
+
+fn parse_position(account: Str, words: [Str]) -> Position {
+  series = parse_series(words) else fail Mistyped {
+    hint: "a series is an underlying, expiry, strike and call or put: ACME 2030-01-18 150 call",
+  }
+
+  Position { account: account.upper_ascii(), series }
+}
+
+fn parse_contracts(word: Str) -> Contracts? { Contracts.of(try word.to_int()) }
+
+fn parse_instruction(verb: Str, advice: Advice, words: [Str]) -> Command {
+  [account, _, _, _, _, count] = words
+    else fail Mistyped { hint: "type {verb} ACCOUNT UNDERLYING EXPIRY STRIKE call|put CONTRACTS" }
+
+  position = parse_position(account, words[1..5])
+  contracts = parse_contracts(count)
+    else fail Mistyped { hint: "the contracts must be a whole number, 1 or more" }
+
+  :instruct(position, Instruction { advice, contracts })
+}
 
 pub fn parse_command(line: Str) -> Command {
   words = line.words().list()
@@ -20,6 +47,8 @@ pub fn parse_command(line: Str) -> Command {
       [account] = rest else fail Mistyped { hint: "type show ACCOUNT" }
       :show(account.upper_ascii())
     }
+    "dne" => parse_instruction("dne", :do_not_exercise, rest)
+    "exercise" => parse_instruction("exercise", :exercise_anyway, rest)
     "help" if rest.is_empty() => :help
     "quit" if rest.is_empty() => :quit
     else => fail Mistyped { hint: "that isn't a command, so type help for a list" }

@@ -1,3 +1,5 @@
+import ./fixtures { position_named }
+
 test "commands and accounts may be typed in any case" {
   expect parse_command("  SHOW  a100 ") == :show("A100")
   expect parse_command("Quit") == :quit
@@ -6,4 +8,18 @@ test "commands and accounts may be typed in any case" {
 
 test "other lines are mistyped" {
   expect parse_command(each("show", "quit now", "A100")) fails Mistyped { .. }
+}
+
+test "an instruction has an account, a series and its contracts" {
+  position = position_named("A100 ACME 2030-01-18 150 put")
+  expect parse_command("dne a100 acme 2030-01-18 150 p 4")
+    == :instruct(position, Instruction { advice: :do_not_exercise, contracts: 4 })
+  expect parse_command("exercise A100 ACME 2030-01-18 150.00 put 1")
+    == :instruct(position, Instruction { advice: :exercise_anyway, contracts: 1 })
+}
+
+test "no part of an instruction is guessed" {
+  rest =
+    each("put", "4", "put 0", "put -1", "put 1.5", "put 4 4", "put 99999999999999999999", "x 4")
+  expect parse_command("dne A100 ACME 2030-01-18 150 {rest}") fails Mistyped { .. }
 }

@@ -1,10 +1,13 @@
 // These tests run the real main on a simulated machine.
 import time
 import server/scenarios {
-  CommandResult, HostProcess, becomes_true, checkpoint, move_clock, run_command, start_command,
-  write_file,
+  CommandResult, HostProcess, becomes_true, read_file, set_disk_fault, checkpoint, move_clock,
+  run_command, start_command, write_file,
 }
 import ./fixtures { sample_files }
+
+const call = "A100 ACME 2030-01-18 150.00 call"  // The account is long 10, and it's in the money.
+const put = "A100 ACME 2030-01-18 150.00 put"    // The account is long 5, and it isn't.
 
 // Runs a scene with the sample day in the folder "day", an hour before its cutoff.
 fn with_desk(scene: fn()) {
@@ -48,10 +51,10 @@ test "the desk opens with the day's terms, and stops at quit" with scenarios {
 test "show says which of an account's series are in the money" with scenarios {
   with_desk(() => {
     expect answers("show b200\nshow z\u{1b}9") == """
-      Series                       Long   Close  Intrinsic  Status
-      ACME 2030-01-18 150.00 call     2  150.01       0.01  in the money
-      BOLT 2030-01-18 42.00 call      8   42.00       0.00  not in the money
-      COIL 2030-01-18 10.00 put       1       -          -  no price
+      Series                       Long   Close  Intrinsic  Status            Instruction
+      ACME 2030-01-18 150.00 call     2  150.01       0.01  in the money      -
+      BOLT 2030-01-18 42.00 call      8   42.00       0.00  not in the money  -
+      COIL 2030-01-18 10.00 put       1       -          -  no price          -
       Z\u{fffd}9 holds nothing long that expires on 2030-01-18.
       """
   })
@@ -98,5 +101,73 @@ test "a reader that goes away ends the desk with 141" with scenarios {
     desk = start_command("day", piped_input: "help\n".bytes)
     desk.close_output()
     expect desk.wait_for_exit(1m) == 141
+  })
+}
+
+test "contrary instructions are accepted, and are there for the next desk" with scenarios {
+  with_desk(() => {
+    expect answers("dne {call} 10\nexercise {put} 2") == """
+      {call}: long 10, in the money (intrinsic value 0.01).
+      Accepted: do not exercise 10.
+      {put}: long 5, not in the money (intrinsic value 0.00).
+      Accepted: exercise anyway 2.
+      """
+
+    scenarios.power_loss()
+    expect answers("show a100") == """
+      Series                       Long   Close  Intrinsic  Status            Instruction
+      ACME 2030-01-18 150.00 call    10  150.01       0.01  in the money      do not exercise 10
+      ACME 2030-01-18 150.00 put      5  150.01       0.00  not in the money  exercise anyway 2
+      ACME 2030-01-18 155.00 call     3  150.01       0.00  not in the money  -
+      BOLT 2030-01-18 42.50 put      20   42.00       0.50  in the money      -
+      """
+  })
+}
+
+test "a refusal says why, and saves nothing" with scenarios {
+  with_desk(() => {
+    for (line, reason) in [
+      ("dne {call} 11", "the account holds only 10 long"),
+      ("dne Z9 ACME 2030-01-18 150 c 1", "the account holds none of this series long"),
+      ("dne A100 ACME 2030-02-15 150 c 1", "the series doesn't expire on this desk's day"),
+      ("dne B200 COIL 2030-01-18 10 p 1", "the underlying has no closing price"),
+      ("dne {put} 1", "the series won't be exercised automatically"),
+      ("exercise {call} 1", "the series will be exercised automatically"),
+    ] {
+      ran = run_command("day", input: line)
+      expect ran.exit_code == 1
+      expect ran.stdout.ends_with("\nRefused: {reason}.\n")
+    }
+
+    expect read_file("day/instructions.csv") is none
+  })
+}
+
+test "a desk that was opened in time accepts nothing after the cutoff" with scenarios {
+  with_desk(() => {
+    desk = start_command("day")
+    converse(desk, "dne {call} 1", "Accepted")
+    move_clock(1h + 1s)
+    converse(desk, "exercise {put} 1", "Refused: the cutoff has passed.")
+    desk.close_input()
+  })
+}
+
+test "a damaged journal is never written over" with scenarios {
+  with_desk(() => {
+    desk = start_command("day")
+    converse(desk, "dne {call} 1", "Accepted")
+    write_file("day/instructions.csv", "damaged")
+    converse(desk, "exercise {put} 1", "Failed: instructions.csv: ")
+    desk.close_input()
+    expect run_command("day").exit_code == 2
+    expect read_file("day/instructions.csv") == "damaged"
+  })
+}
+
+test "an instruction that can't be saved isn't called accepted" with scenarios {
+  with_desk(() => {
+    set_disk_fault(:full)
+    expect answers("dne {call} 1").ends_with("This may not be saved, so enter it again.")
   })
 }

@@ -1,7 +1,7 @@
 // The words and tables that the desk prints.
 import time
 import unicode
-import ./book { Book }
+import ./book { Book, Instruction, Refusal, Standing, contrary_advice }
 import ./day { Day, Position, Terms }
 import ./series { Series }
 
@@ -25,18 +25,57 @@ fn money_status(day: Day, series: Series) -> Str {
   }
 }
 
+pub fn position_status(day: Day, position: Position) -> Text {
+  series = position.series
+  value = day.closes.get(series.underlying).map(close => series.intrinsic_value(close))
+  detail = value.map(amount => " (intrinsic value {amount})") else ""
+  "{position.name()}: long {day.long(position)}, {money_status(day, series)}{detail}."
+}
+
+pub fn instruction_text(instruction: Instruction) -> Text {
+  "{instruction.advice.title} {instruction.contracts}"
+}
+
+// Says so if the instruction has been overtaken by a change to the day's files.
+fn standing_text(day: Day, series: Series, standing: Standing) -> Text {
+  asked = standing.asked
+  var text = "{asked.advice.title} {standing.contracts}"
+  if standing.contracts < asked.contracts { text.add(" (reduced from {asked.contracts})") }
+  if day.is_in_the_money(series) is some(is_in) and asked.advice != contrary_advice(is_in) {
+    text.add(" (no longer contrary)")
+  }
+
+  text
+}
+
+pub fn refusal_text(refusal: Refusal) -> Text {
+  match refusal {
+    :after_cutoff => "the cutoff has passed"
+    :nothing_to_withdraw => "there is no instruction to withdraw"
+    :other_expiry => "the series doesn't expire on this desk's day"
+    :exceeds_long(0) => "the account holds none of this series long"
+    :exceeds_long(long) => "the account holds only {long} long"
+    :no_price => "the underlying has no closing price"
+    :not_contrary(:do_not_exercise) => "the series won't be exercised automatically"
+    :not_contrary(:exercise_anyway) => "the series will be exercised automatically"
+    :earlier_changed => "this instruction has been changed at another desk, so enter it again"
+  }
+}
+
 // Returns a table of these series of the account's, in the order given.
 pub fn positions_table(book: Book, account: Str, listed: [Series]) -> Text {
   day = book.day.value
-  var rows: List<List<Text>> = [["Series", "Long", "Close", "Intrinsic", "Status"]]
+  var rows: List<List<Text>> = [["Series", "Long", "Close", "Intrinsic", "Status", "Instruction"]]
   for series in listed {
+    position = Position { account, series }
     close = day.closes.get(series.underlying)
     rows.push([
       series.name(),
-      "{day.long(Position { account, series })}",
+      "{day.long(position)}",
       close.map(price => "{price}") else "-",
       close.map(price => "{series.intrinsic_value(price)}") else "-",
       money_status(day, series),
+      book.standing.get(position).map(standing => standing_text(day, series, standing)) else "-",
     ])
   }
 

@@ -1,9 +1,10 @@
 // A clerk's session: reads each command, carries it out and says what happened.
 import io
+import ./book { Instruction, Refusal }
 import ./clerk { Clerk, tell }
 import ./commands { Command, Mistyped, parse_command }
-import ./day { BadFile }
-import ./folder { Folder }
+import ./day { BadFile, Position }
+import ./folder { Folder, Unsaved }
 import ./reports
 
 type Session { folder: Folder, clerk: Clerk }
@@ -23,6 +24,8 @@ pub fn run(path: Path) -> Bool {
       all_done = false
       tell(match e {
         Mistyped(mistyped) => "Not understood: {mistyped.hint}."
+        Refusal(refusal) => "Refused: {reports.refusal_text(refusal)}."
+        Unsaved(unsaved) => "Failed: {unsaved.cause}. This may not be saved, so enter it again."
         BadFile(bad) => "Failed: {bad}."
         io.Error(failure) => "Failed: {failure}."
       })
@@ -35,6 +38,7 @@ pub fn run(path: Path) -> Bool {
 fn Session.carry_out(edit self, command: Command) {
   match command {
     :show(account) => @show(account)
+    :instruct(position, instruction) => @instruct(position, instruction)
     :help => tell(commands.help)
     :blank | :quit => {}
   }
@@ -48,4 +52,11 @@ fn Session.show(edit self, account: Str) {
   } else {
     tell(reports.positions_table(book, account, listed))
   }
+}
+
+fn Session.instruct(edit self, position: Position, instruction: Instruction) {
+  book = @folder.read_book()
+  tell(reports.position_status(book.day.value, position))
+  @folder.enter(position, instruction, none)
+  tell("Accepted: {reports.instruction_text(instruction)}.")
 }

@@ -20,3 +20,9 @@ printf 'underlying,close\nACME,150.01\n' > day/prices.csv
 printf 'account,underlying,expiry,strike,right,long\nA1,ACME,2999-01-18,150,C,10\n' > day/positions.csv
 
 check 'show A1' 0 '0.01  in the money'
+check 'dne A1 ACME 2999-01-18 150 c 11' 1 'Refused: the account holds only 10 long.'
+check 'dne A1 ACME 2999-01-18 150 c 4' 0 'Accepted: do not exercise 4.'
+check 'show A1' 0 'do not exercise 4'
+
+printf 'expiry,cutoff,threshold\n2999-01-18,2001-01-18T17:30:00-05:00,0.01\n' > day/day.csv
+check 'dne A1 ACME 2999-01-18 150 c 4' 1 'Refused: the cutoff has passed.'
