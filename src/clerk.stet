@@ -2,12 +2,28 @@
 import io
 import printf
 
-pub type Clerk { input: io.Reader }
+// `unread` is a line that came where an answer was expected, and is the next command.
+pub type Clerk { input: io.Reader, unread: Text? = none }
 
 pub fn Clerk.new() -> Clerk { Clerk { input: io.stdin() } }
 
 // Returns none when the input has ended.
-pub fn Clerk.next_line(edit self) -> Text? { @input.read_line()?.utf8_lossy() }
+pub fn Clerk.next_line(edit self) -> Text? { @unread.take() else @input.read_line()?.utf8_lossy() }
+
+// Returns true only if the clerk says yes.
+pub fn Clerk.confirm(edit self, question: Str) -> Bool {
+  tell("{question} [y/N]")
+  line = @next_line() else return false
+  match line.trim().lower_ascii() {
+    "y" | "yes" => true
+    "n" | "no" => false
+    else => {
+      // A piped list may not have foreseen the question, and mustn't lose a command to it.
+      @unread = line
+      false
+    }
+  }
+}
 
 // Prints whole lines. They may quote what was typed, so control characters are made harmless.
 pub fn tell(message: Str) {

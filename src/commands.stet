@@ -3,7 +3,13 @@ import ./book { Advice, Contracts, Instruction }
 import ./day { Position }
 import ./series { parse_series }
 
-pub type Command = blank | show(account: Text) | instruct(Position, Instruction) | help | quit
+pub type Command =
+  | blank
+  | show(account: Text)
+  | instruct(Position, Instruction)
+  | withdraw(Position)
+  | help
+  | quit
 
 // A line that isn't a command, and what to type in its place.
 pub data Mistyped { hint: Text }
@@ -12,6 +18,7 @@ pub const help = """
   show ACCOUNT                       list the account's expiring series
   dne ACCOUNT SERIES CONTRACTS       do not exercise contracts that are in the money
   exercise ACCOUNT SERIES CONTRACTS  exercise contracts that aren't
+  withdraw ACCOUNT SERIES            take an instruction back
   help                               print this list
   quit                               leave the desk
   A SERIES is an underlying, expiry, strike and call or put: ACME 2030-01-18 150 call
@@ -49,6 +56,12 @@ pub fn parse_command(line: Str) -> Command {
     }
     "dne" => parse_instruction("dne", :do_not_exercise, rest)
     "exercise" => parse_instruction("exercise", :exercise_anyway, rest)
+    "withdraw" => {
+      [account, _, _, _, _] = rest
+        else fail Mistyped { hint: "type withdraw ACCOUNT UNDERLYING EXPIRY STRIKE call|put" }
+
+      :withdraw(parse_position(account, rest[1..]))
+    }
     "help" if rest.is_empty() => :help
     "quit" if rest.is_empty() => :quit
     else => fail Mistyped { hint: "that isn't a command, so type help for a list" }

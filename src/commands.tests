@@ -23,3 +23,9 @@ test "no part of an instruction is guessed" {
     each("put", "4", "put 0", "put -1", "put 1.5", "put 4 4", "put 99999999999999999999", "x 4")
   expect parse_command("dne A100 ACME 2030-01-18 150 {rest}") fails Mistyped { .. }
 }
+
+test "a withdrawal is of the whole instruction" {
+  position = position_named("A100 ACME 2030-01-18 150 put")
+  expect parse_command("withdraw a100 acme 2030-01-18 150 p") == :withdraw(position)
+  expect parse_command("withdraw a100 acme 2030-01-18 150 p 2") fails Mistyped { .. }
+}

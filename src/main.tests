@@ -1,4 +1,5 @@
 // These tests run the real main on a simulated machine.
+import tasks
 import time
 import server/scenarios {
   CommandResult, HostProcess, becomes_true, read_file, set_disk_fault, checkpoint, move_clock,
@@ -169,5 +170,76 @@ test "an instruction that can't be saved isn't called accepted" with scenarios {
   with_desk(() => {
     set_disk_fault(:full)
     expect answers("dne {call} 1").ends_with("This may not be saved, so enter it again.")
+  })
+}
+
+// Returns what `show` says is instructed for the call.
+fn call_instruction() -> Text { answers("show a100").lines()[1][72..] }
+
+test "a replacement takes a yes, and doesn't add to the earlier instruction" with scenarios {
+  with_desk(() => {
+    _ = answers("dne {call} 7")
+    expect answers("dne {call} 6\nYes") == """
+      {call}: long 10, in the money (intrinsic value 0.01).
+      Replace "do not exercise 7" with "do not exercise 6"? [y/N]
+      Accepted: do not exercise 6.
+      """
+    expect call_instruction() == "do not exercise 6"
+
+    for reply in ["n\n", "\n", ""] {
+      expect answers("dne {call} 5\n{reply}").ends_with("[y/N]\nThe earlier instruction stands.")
+    }
+
+    expect answers("dne {call} 11").ends_with("0.01).\nRefused: the account holds only 10 long.")
+    expect call_instruction() == "do not exercise 6"
+  })
+}
+
+test "a command in place of an answer is a no, and is then carried out" with scenarios {
+  with_desk(() => {
+    output = answers("dne {call} 7\ndne {call} 6\nexercise {put} 1")
+    expect output.ends_with("Accepted: exercise anyway 1.")
+    expect call_instruction() == "do not exercise 7"
+  })
+}
+
+test "a withdrawal takes a yes" with scenarios {
+  with_desk(() => {
+    _ = answers("dne {call} 7\nwithdraw {call}\nn")
+    expect answers("withdraw {call}\ny")
+      .ends_with("Withdraw \"do not exercise 7\"? [y/N]\nAccepted: the instruction is withdrawn.")
+    expect call_instruction() == "-"
+    expect answers("withdraw {call}").ends_with("Refused: there is no instruction to withdraw.")
+  })
+}
+
+test "what changes while a question is open counts against the answer" with scenarios {
+  with_desk(() => {
+    desk = start_command("day")
+    converse(desk, "dne {call} 1", "Accepted")
+
+    converse(desk, "dne {call} 2", "[y/N]")
+    _ = answers("dne {call} 3\ny")
+    converse(desk, "y", "Refused: this instruction has been changed at another desk")
+
+    converse(desk, "dne {call} 10", "[y/N]")
+    write_file("day/positions.csv", sample_files().positions.replace("call,10", "call,9"))
+    converse(desk, "y", "Refused: the account holds only 9 long.")
+
+    converse(desk, "dne {call} 4", "[y/N]")
+    move_clock(1h + 1s)
+    converse(desk, "y", "Refused: the cutoff has passed.")
+
+    desk.close_input()
+    expect call_instruction() == "do not exercise 3"
+  })
+}
+
+test "of several clerks who instruct one position at once, one is accepted" with scenarios {
+  with_desk(() => {
+    outputs = tasks.map([6, 7, 8, 9], 4, contracts => answers("dne {call} {contracts}"))
+    accepted = outputs.filter(output => output.contains("Accepted"))
+    expect accepted.size == 1
+    expect accepted[0].ends_with("Accepted: {call_instruction()}.")
   })
 }

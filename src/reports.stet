@@ -32,8 +32,23 @@ pub fn position_status(day: Day, position: Position) -> Text {
   "{position.name()}: long {day.long(position)}, {money_status(day, series)}{detail}."
 }
 
-pub fn instruction_text(instruction: Instruction) -> Text {
+fn instruction_text(instruction: Instruction) -> Text {
   "{instruction.advice.title} {instruction.contracts}"
+}
+
+pub fn replacement_question(earlier: Instruction, next: Instruction?) -> Text {
+  match next {
+    some(instruction) =>
+      "Replace \"{instruction_text(earlier)}\" with \"{instruction_text(instruction)}\"?"
+    none => "Withdraw \"{instruction_text(earlier)}\"?"
+  }
+}
+
+pub fn acceptance(instruction: Instruction?) -> Text {
+  match instruction {
+    some(accepted) => "Accepted: {instruction_text(accepted)}."
+    none => "Accepted: the instruction is withdrawn."
+  }
 }
 
 // Says so if the instruction has been overtaken by a change to the day's files.

@@ -1,6 +1,6 @@
 // A clerk's session: reads each command, carries it out and says what happened.
 import io
-import ./book { Instruction, Refusal }
+import ./book { Entry, Instruction, Refusal }
 import ./clerk { Clerk, tell }
 import ./commands { Command, Mistyped, parse_command }
 import ./day { BadFile, Position }
@@ -8,6 +8,9 @@ import ./folder { Folder, Unsaved }
 import ./reports
 
 type Session { folder: Folder, clerk: Clerk }
+
+// The clerk didn't agree to replace or withdraw an instruction.
+data Declined {}
 
 // Runs commands until the clerk leaves. Returns true if every one was carried out.
 pub fn run(path: Path) -> Bool {
@@ -25,6 +28,7 @@ pub fn run(path: Path) -> Bool {
       tell(match e {
         Mistyped(mistyped) => "Not understood: {mistyped.hint}."
         Refusal(refusal) => "Refused: {reports.refusal_text(refusal)}."
+        Declined(_) => "The earlier instruction stands."
         Unsaved(unsaved) => "Failed: {unsaved.cause}. This may not be saved, so enter it again."
         BadFile(bad) => "Failed: {bad}."
         io.Error(failure) => "Failed: {failure}."
@@ -38,7 +42,8 @@ pub fn run(path: Path) -> Bool {
 fn Session.carry_out(edit self, command: Command) {
   match command {
     :show(account) => @show(account)
-    :instruct(position, instruction) => @instruct(position, instruction)
+    :instruct(position, instruction) => @enter(position, instruction)
+    :withdraw(position) => @enter(position, none)
     :help => tell(commands.help)
     :blank | :quit => {}
   }
@@ -54,9 +59,19 @@ fn Session.show(edit self, account: Str) {
   }
 }
 
-fn Session.instruct(edit self, position: Position, instruction: Instruction) {
+// Gives the position this instruction, or withdraws the one that it has.
+fn Session.enter(edit self, position: Position, instruction: Instruction?) {
   book = @folder.read_book()
   tell(reports.position_status(book.day.value, position))
-  @folder.enter(position, instruction, none)
-  tell("Accepted: {reports.instruction_text(instruction)}.")
+
+  // This only spares the clerk a pointless question. The folder decides, after the answer.
+  if book.refusal(Entry { at: Clock.now(), position, instruction }) is some(reason) { fail reason }
+
+  replacing = book.instruction(position)
+  if replacing is some(earlier) {
+    if not @clerk.confirm(reports.replacement_question(earlier, instruction)) { fail Declined {} }
+  }
+
+  @folder.enter(position, instruction, replacing)
+  tell(reports.acceptance(instruction))
 }
