@@ -8,6 +8,7 @@ pub type Command =
   | show(account: Text)
   | instruct(Position, Instruction)
   | withdraw(Position)
+  | summary(account: Text?)
   | help
   | quit
 
@@ -19,6 +20,7 @@ pub const help = """
   dne ACCOUNT SERIES CONTRACTS       do not exercise contracts that are in the money
   exercise ACCOUNT SERIES CONTRACTS  exercise contracts that aren't
   withdraw ACCOUNT SERIES            take an instruction back
+  summary [ACCOUNT]                  print each account's instructions, or one's
   help                               print this list
   quit                               leave the desk
   A SERIES is an underlying, expiry, strike and call or put: ACME 2030-01-18 150 call
@@ -61,6 +63,10 @@ pub fn parse_command(line: Str) -> Command {
         else fail Mistyped { hint: "type withdraw ACCOUNT UNDERLYING EXPIRY STRIKE call|put" }
 
       :withdraw(parse_position(account, rest[1..]))
+    }
+    "summary" => {
+      if rest.size > 1 { fail Mistyped { hint: "type summary, or summary ACCOUNT" } }
+      :summary(rest.first()?.upper_ascii())
     }
     "help" if rest.is_empty() => :help
     "quit" if rest.is_empty() => :quit

@@ -7,7 +7,7 @@ test "commands and accounts may be typed in any case" {
 }
 
 test "other lines are mistyped" {
-  expect parse_command(each("show", "quit now", "A100")) fails Mistyped { .. }
+  expect parse_command(each("show", "summary a b", "quit now", "A100")) fails Mistyped { .. }
 }
 
 test "an instruction has an account, a series and its contracts" {

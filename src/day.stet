@@ -9,7 +9,9 @@ pub const positions_file = "positions.csv"
 
 pub type Held = Int where it >= 0, "can't be negative"
 pub data Position { account: Text, series: Series }
-pub data Terms { expiry: time.Date, cutoff: Moment, threshold: Threshold }
+
+// `cutoff_text` is the cutoff as the file gives it, in the desk's own time zone.
+pub data Terms { expiry: time.Date, cutoff: Moment, cutoff_text: Text, threshold: Threshold }
 pub data Day { terms: Terms, closes: Map<Text, Price>, longs: Map<Position, Held> }
 
 pub fn Position.name(self) -> Text { "{@account} {@series.name()}" }
@@ -82,7 +84,7 @@ fn parse_terms(text: Str) -> Terms {
     reason: "the cutoff must be a time with an offset, such as 2030-01-18T17:30:00-05:00",
   }
 
-  Terms { expiry: row.expiry, cutoff, threshold: row.threshold }
+  Terms { expiry: row.expiry, cutoff, cutoff_text: row.cutoff, threshold: row.threshold }
 }
 
 fn parse_closes(text: Str) -> Map<Text, Price> {

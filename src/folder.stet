@@ -37,6 +37,8 @@ fn Folder.refresh(edit self) {
 }
 
 pub fn Folder.read_book(edit self) -> Book {
+  // Waiting here lets an entry that beat the cutoff reach the disk before a summary is read.
+  _lock = io.lock("{@path}/", shared: true)
   @refresh()
   Book(@day, read_entries(@path))
 }

@@ -1,23 +1,32 @@
-// desk FOLDER
+// desk FOLDER [--summary]
 //
 // Records contrary instructions for the expiration day whose files are in FOLDER.
 import cli
 import io
 import system
+import ./folder { Folder }
 import ./session
 
 // Records do-not-exercise and exercise-anyway instructions on expiration day.
 data Options {
   folder: cli.File,  // holds day.csv, prices.csv and positions.csv
+  summary: Bool,     // print each account's instructions, and exit
 }
 
 Options is cli.Cli { folder as "FOLDER" }
 
+// Returns true if everything that was asked for was done.
+fn run(options: Options) -> Bool {
+  var folder = Folder.open(options.folder.path())
+  if not options.summary { return session.run(folder) }
+
+  session.print_summary(edit folder, none)
+  true
+}
+
 fn main() -> u8 {
   options = cli.read<Options>("desk") catch e { return cli.report(e) }
-  all_done = session.run(options.folder.path()) catch e {
-    return io.report(2, "desk: {system.unquoted_line("{e}")}")
-  }
+  all_done = run(options) catch e { return io.report(2, "desk: {system.unquoted_line("{e}")}") }
 
   if all_done { 0 } else { 1 }
 }

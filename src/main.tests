@@ -2,11 +2,12 @@
 import tasks
 import time
 import server/scenarios {
-  CommandResult, HostProcess, becomes_true, read_file, set_disk_fault, checkpoint, move_clock,
-  run_command, start_command, write_file,
+  CommandResult, HostProcess, becomes_true, check_all_or_nothing, check_concurrent, read_file,
+  set_disk_fault, checkpoint, move_clock, run_command, start_command, write_file,
 }
 import ./fixtures { sample_files }
 
+const cutoff = "2030-01-18T17:30:00-05:00"
 const call = "A100 ACME 2030-01-18 150.00 call"  // The account is long 10, and it's in the money.
 const put = "A100 ACME 2030-01-18 150.00 put"    // The account is long 5, and it isn't.
 
@@ -42,10 +43,10 @@ test "the desk opens with the day's terms, and stops at quit" with scenarios {
   with_desk(() => {
     terms = "Expiry 2030-01-18, in the money from 0.01."
     expect run_command("day", input: "\nquit\nhelp\n")
-      == CommandResult { stdout: "{terms} The cutoff is 2030-01-18T22:30:00Z, in 1h 0m 0s.\n" }
+      == CommandResult { stdout: "{terms} The cutoff is {cutoff}, in 1h 0m 0s.\n" }
 
     move_clock(61m)
-    expect run_command("day").stdout == "{terms} The cutoff, 2030-01-18T22:30:00Z, has passed.\n"
+    expect run_command("day").stdout == "{terms} The cutoff, {cutoff}, has passed.\n"
   })
 }
 
@@ -241,5 +242,87 @@ test "of several clerks who instruct one position at once, one is accepted" with
     accepted = outputs.filter(output => output.contains("Accepted"))
     expect accepted.size == 1
     expect accepted[0].ends_with("Accepted: {call_instruction()}.")
+  })
+}
+
+test "the summary is by account, in order, with totals" with scenarios {
+  with_desk(() => {
+    title = "Instructions for 2030-01-18, open until {cutoff}"
+    expect answers("summary") == "{title}\n\nThe desk has no instructions."
+
+    _ = answers("""
+      exercise B200 BOLT 2030-01-18 42 c 8
+      dne A100 BOLT 2030-01-18 42.5 p 15
+      exercise {put} 2
+      dne {call} 4
+      """)
+    first = """
+      Account A100
+      Series                       Long  Status            Instruction
+      ACME 2030-01-18 150.00 call    10  in the money      do not exercise 4
+      ACME 2030-01-18 150.00 put      5  not in the money  exercise anyway 2
+      BOLT 2030-01-18 42.50 put      20  in the money      do not exercise 15
+      Total: do not exercise 19, exercise anyway 2
+      """
+    second = """
+      Account B200
+      Series                      Long  Status            Instruction
+      BOLT 2030-01-18 42.00 call     8  not in the money  exercise anyway 8
+      Total: do not exercise 0, exercise anyway 8
+      """
+    expect answers("summary") == "{title}\n\n{first}\n\n{second}"
+    expect answers("summary b200") == "{title}\n\n{second}"
+    expect answers("summary z9") == "{title}\n\nZ9 has no instructions."
+
+    move_clock(2h)
+    closed = "Instructions for 2030-01-18, closed at {cutoff}"
+    expect run_command("day --summary")
+      == CommandResult { stdout: "{closed}\n\n{first}\n\n{second}\n" }
+  })
+}
+
+test "the summary marks instructions that later figures have overtaken" with scenarios {
+  with_desk(() => {
+    _ = answers("dne {call} 8\nexercise {put} 2")
+    positions = sample_files().positions.replace("call,10", "call,6").replace("150,put", "151,put")
+    write_file("day/positions.csv", positions)
+    write_file("day/prices.csv", "underlying,close\nACME,150\n")
+    expect answers("summary").ends_with("""
+      {call[5..]}     6  not in the money  do not exercise 6 (reduced from 8) (no longer contrary)
+      {put[5..]}      0  not in the money  exercise anyway 0 (reduced from 2)
+      Total: do not exercise 6, exercise anyway 0
+      """)
+  })
+}
+
+// What a clerk may type while the call already has an instruction.
+table Typing  | lines: Str {
+  new_one     | "exercise A100 ACME 2030-01-18 150 put 2"
+  another     | "exercise A100 ACME 2030-01-18 155 call 3"
+  replacement | "dne A100 ACME 2030-01-18 150 call 9\ny"
+  withdrawal  | "withdraw A100 ACME 2030-01-18 150 call\ny"
+}
+
+test "whatever fails, an entry is saved whole or not at all" with scenarios {
+  typing = each(Typing.new_one, Typing.replacement, Typing.withdrawal)
+  with_desk(() => {
+    _ = answers("dne {call} 7")
+    check_all_or_nothing("day", input: typing.lines, reads: ["day --summary"], ignored_files: [
+      "day/instructions.csv",
+    ])
+  })
+}
+
+test "two clerks at once lose none of each other's entries" with scenarios {
+  typing = each(Typing.new_one, Typing.replacement, Typing.withdrawal)
+  with_desk(() => {
+    _ = answers("dne {call} 7")
+    check_concurrent(
+      "day",
+      "day",
+      reads: ["day --summary"],
+      first_input: typing.lines,
+      second_input: Typing.another.lines,
+    )
   })
 }

@@ -1,12 +1,11 @@
 // The words and tables that the desk prints.
-import time
 import unicode
-import ./book { Book, Instruction, Refusal, Standing, contrary_advice }
-import ./day { Day, Position, Terms }
+import ./book { Advice, Book, Instruction, Refusal, Standing, contrary_advice }
+import ./day { Day, Position, Terms, listing_order }
 import ./series { Series }
 
 fn cutoff_status(terms: Terms, now: Moment) -> Text {
-  cutoff = time.Timestamp.of(terms.cutoff)
+  cutoff = terms.cutoff_text
   if now > terms.cutoff { return "The cutoff, {cutoff}, has passed." }
 
   seconds = (terms.cutoff - now).seconds()
@@ -95,4 +94,44 @@ pub fn positions_table(book: Book, account: Str, listed: [Series]) -> Text {
   }
 
   unicode.format_table(rows, [:left, :right, :right, :right]).trim_end()
+}
+
+fn account_summary(book: Book, account: Str, positions: [Position]) -> Text {
+  day = book.day.value
+  var rows: List<List<Text>> = [["Series", "Long", "Status", "Instruction"]]
+  var totals: [i128; Advice.all.size] = [0; Advice.all.size]
+  for position in positions {
+    series = position.series
+    standing = book.standing.get(position) else panic("only instructed positions are summarized")
+    totals[Int(standing.asked.advice)] += standing.contracts
+    rows.push([
+      series.name(),
+      "{day.long(position)}",
+      money_status(day, series),
+      standing_text(day, series, standing),
+    ])
+  }
+
+  total = Advice.all.map(advice => "{advice.title} {totals[Int(advice)]}").join(", ")
+  "Account {account}\n{unicode.format_table(rows, [:left, :right])}Total: {total}"
+}
+
+// Lists the instructions of one account, or of every account that has any.
+pub fn summary(book: Book, only_account: Str?, now: Moment) -> Text {
+  terms = book.day.terms
+  state = if now > terms.cutoff { "closed at" } else { "open until" }
+  var sections: List<Text> = ["Instructions for {terms.expiry}, {state} {terms.cutoff_text}"]
+
+  var positions = book.standing.keys()
+  if only_account is some(account) { positions.retain(position => position.account == account) }
+  positions.sort_by(position => (position.account[..], listing_order(position.series)))
+  for account, held in positions.group_by(position => position.account) {
+    sections.push(account_summary(book, account, held))
+  }
+
+  if positions.is_empty() {
+    sections.push("{only_account else "The desk"} has no instructions.")
+  }
+
+  sections.join("\n\n")
 }

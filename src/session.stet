@@ -13,8 +13,8 @@ type Session { folder: Folder, clerk: Clerk }
 data Declined {}
 
 // Runs commands until the clerk leaves. Returns true if every one was carried out.
-pub fn run(path: Path) -> Bool {
-  var session = Session { folder: Folder.open(path), clerk: Clerk() }
+pub fn run(take folder: Folder) -> Bool {
+  var session = Session { folder, clerk: Clerk() }
   tell(reports.heading(session.folder.day.terms, Clock.now()))
 
   var all_done = true
@@ -44,9 +44,16 @@ fn Session.carry_out(edit self, command: Command) {
     :show(account) => @show(account)
     :instruct(position, instruction) => @enter(position, instruction)
     :withdraw(position) => @enter(position, none)
+    :summary(account) => print_summary(edit @folder, account)
     :help => tell(commands.help)
     :blank | :quit => {}
   }
+}
+
+pub fn print_summary(edit folder: Folder, account: Str?) {
+  // A summary that says "closed" has to have been read after the cutoff, so the clock comes first.
+  now = Clock.now()
+  tell(reports.summary(folder.read_book(), account, now))
 }
 
 fn Session.show(edit self, account: Str) {

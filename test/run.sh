@@ -22,7 +22,8 @@ printf 'account,underlying,expiry,strike,right,long\nA1,ACME,2999-01-18,150,C,10
 check 'show A1' 0 '0.01  in the money'
 check 'dne A1 ACME 2999-01-18 150 c 11' 1 'Refused: the account holds only 10 long.'
 check 'dne A1 ACME 2999-01-18 150 c 4' 0 'Accepted: do not exercise 4.'
-check 'show A1' 0 'do not exercise 4'
+check 'dne A1 ACME 2999-01-18 150 c 9\ny' 0 'Accepted: do not exercise 9.'
+check 'summary' 0 'Total: do not exercise 9, exercise anyway 0'
 
 printf 'expiry,cutoff,threshold\n2999-01-18,2001-01-18T17:30:00-05:00,0.01\n' > day/day.csv
 check 'dne A1 ACME 2999-01-18 150 c 4' 1 'Refused: the cutoff has passed.'
