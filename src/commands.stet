@@ -5,7 +5,7 @@ import ./series { parse_series }
 
 pub type Command =
   | blank
-  | show(account: Text)
+  | show(account: Text, search: Text)
   | instruct(Position, Instruction)
   | withdraw(Position)
   | summary(account: Text?)
@@ -16,7 +16,7 @@ pub type Command =
 pub data Mistyped { hint: Text }
 
 pub const help = """
-  show ACCOUNT                       list the account's expiring series
+  show ACCOUNT [SEARCH]              list the account's expiring series
   dne ACCOUNT SERIES CONTRACTS       do not exercise contracts that are in the money
   exercise ACCOUNT SERIES CONTRACTS  exercise contracts that aren't
   withdraw ACCOUNT SERIES            take an instruction back
@@ -53,8 +53,8 @@ pub fn parse_command(line: Str) -> Command {
   rest = words[1..]
   match verb.lower_ascii() {
     "show" => {
-      [account] = rest else fail Mistyped { hint: "type show ACCOUNT" }
-      :show(account.upper_ascii())
+      account = rest.first() else fail Mistyped { hint: "type show ACCOUNT" }
+      :show(account.upper_ascii(), rest[1..].join(" "))
     }
     "dne" => parse_instruction("dne", :do_not_exercise, rest)
     "exercise" => parse_instruction("exercise", :exercise_anyway, rest)

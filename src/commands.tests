@@ -1,7 +1,8 @@
 import ./fixtures { position_named }
 
 test "commands and accounts may be typed in any case" {
-  expect parse_command("  SHOW  a100 ") == :show("A100")
+  expect parse_command("  SHOW  a100 ") == :show("A100", "")
+  expect parse_command("show a100 acme  15") == :show("A100", "acme 15")
   expect parse_command("Quit") == :quit
   expect parse_command(" \t") == :blank
 }

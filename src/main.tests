@@ -62,6 +62,16 @@ test "show says which of an account's series are in the money" with scenarios {
   })
 }
 
+test "show can search the account's series" with scenarios {
+  with_desk(() => {
+    expect answers("show b200 42\nshow b200 zz") == """
+      Series                      Long  Close  Intrinsic  Status            Instruction
+      BOLT 2030-01-18 42.00 call     8  42.00       0.00  not in the money  -
+      B200 holds nothing long that expires on 2030-01-18 and matches "zz".
+      """
+  })
+}
+
 test "a mistyped line doesn't stop the desk, but shows in its exit code" with scenarios {
   with_desk(() => {
     ran = run_command("day", input: "shw\nhelp")

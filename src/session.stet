@@ -6,6 +6,7 @@ import ./commands { Command, Mistyped, parse_command }
 import ./day { BadFile, Position }
 import ./folder { Folder, Unsaved }
 import ./reports
+import ./search { matching_series }
 
 type Session { folder: Folder, clerk: Clerk }
 
@@ -41,7 +42,7 @@ pub fn run(take folder: Folder) -> Bool {
 
 fn Session.carry_out(edit self, command: Command) {
   match command {
-    :show(account) => @show(account)
+    :show(account, search) => @show(account, search)
     :instruct(position, instruction) => @enter(position, instruction)
     :withdraw(position) => @enter(position, none)
     :summary(account) => print_summary(edit @folder, account)
@@ -56,11 +57,12 @@ pub fn print_summary(edit folder: Folder, account: Str?) {
   tell(reports.summary(folder.read_book(), account, now))
 }
 
-fn Session.show(edit self, account: Str) {
+fn Session.show(edit self, account: Str, search: Str) {
   book = @folder.read_book()
-  listed = book.day.expiring_series(account)
+  listed = matching_series(book.day.value, account, search)
   if listed.is_empty() {
-    tell("{account} holds nothing long that expires on {book.day.terms.expiry}.")
+    and_matches = if search.is_empty() { "" } else { " and matches \"{search}\"" }
+    tell("{account} holds nothing long that expires on {book.day.terms.expiry}{and_matches}.")
   } else {
     tell(reports.positions_table(book, account, listed))
   }
