@@ -29,13 +29,25 @@ pub fn listing_order(series: Series) -> (Str, Int, Int) {
   (series.underlying[..], series.strike.units, Int(series.right))
 }
 
+fn Day.is_expiring(self, position: Position, long: Held) -> Bool {
+  long > 0 and position.series.expiry == @terms.expiry
+}
+
+// Returns the accounts that are long in a series that expires on the day, in order.
+pub fn Day.expiring_accounts(self) -> List<Text> {
+  var accounts = Set<Text>()
+  for position, long in @longs {
+    if @is_expiring(position, long) { accounts.add(position.account) }
+  }
+
+  accounts.keys().sorted()
+}
+
 // Returns the series that expire on the day and that the account holds long, in listing order.
 pub fn Day.expiring_series(self, account: Str) -> List<Series> {
   var found = List<Series>()
   for position, long in @longs {
-    if position.account == account and long > 0 and position.series.expiry == @terms.expiry {
-      found.push(position.series)
-    }
+    if position.account == account and @is_expiring(position, long) { found.push(position.series) }
   }
 
   found.sort_by(series => listing_order(series))

@@ -1,0 +1,40 @@
+import ./commands
+import ./fixtures { sample_files }
+
+// Returns the line as each candidate would leave it.
+fn completed(line: Str) -> List<Text> {
+  offered = complete(sample_files().parse(), line)
+  offered.candidates.map(candidate => line[..offered.start] + candidate)
+}
+
+test "the first word completes to a command" {
+  expect completed(" S") == [" show ", " summary "]
+  expect completed("ex") == ["exercise "]
+}
+
+test "the help has the commands that Tab offers" {
+  listed = commands.help.lines().map(line => line.cut(' ').0)
+  expect listed[..listed.size - 1] == Verb.all.map(verb => verb.name)
+}
+
+test "the second word completes to an account" {
+  expect completed("dne ") == ["dne A100 ", "dne B200 "]
+  expect completed("summary  b") == ["summary  B200 "]
+}
+
+test "the rest completes to one of that account's series" {
+  expect completed("dne a100 42") == ["dne a100 BOLT 2030-01-18 42.50 put "]
+  expect completed("withdraw B200 42") == ["withdraw B200 BOLT 2030-01-18 42.00 call "]
+  expect completed("dne A100 ACME 2030-01-18 150.00 pu") == ["dne A100 ACME 2030-01-18 150.00 put "]
+  expect completed("dne A100 ").size == 4
+}
+
+test "nothing is offered where no account or series belongs" {
+  expect completed(each("quit ", "what ", "summary A100 ", "dne Z9 ")).is_empty()
+  expect completed("dne A100 ACME 2030-01-18 150 put " + each("", "1")).is_empty()
+}
+
+test "any text can be completed" (start: Verb?, rest: Text) {
+  _ = completed("{start?.name else ""} A100 {rest}")
+  _ = completed(rest)
+}
