@@ -1,19 +1,82 @@
-// The clerk's side of the conversation.
+// The clerk's side of the conversation: a line editor on a terminal, and plain lines without one.
+import file_details
 import io
 import printf
+import screen_io { Interrupted, ScreenIo }
+import terminal { NoTerminal }
+import extra/prompt
+import ./completion { complete }
+import ./day { Day }
 
-// `unread` is a line that came where an answer was expected, and is the next command.
-pub type Clerk { input: io.Reader, unread: Text? = none }
+const history_file = "history"
 
-pub fn Clerk.new() -> Clerk { Clerk { input: io.stdin() } }
+// `has_terminal` is true until the editor finds that there is none.
+// `unread` is a plain line that came where an answer was expected, and is the next command.
+pub type Clerk {
+  history_path: Path,
+  editor: prompt.Input,
+  has_terminal: Bool = true,
+  input: io.Reader,
+  unread: Text? = none,
+}
 
-// Returns none when the input has ended.
-pub fn Clerk.next_line(edit self) -> Text? { @unread.take() else @input.read_line()?.utf8_lossy() }
+// History is only a convenience, so trouble with it is reported and doesn't stop the desk.
+fn read_history(path: Path) -> List<Text> {
+  contents = io.read(path) catch e {
+    if e.reason is not :missing { tell("The history can't be read: {e}.") }
+    return []
+  }
+
+  prompt.parse_history(contents, contents.size)
+}
+
+fn Clerk.remember(self, line: Str) {
+  file_details.append(@history_path, prompt.encode_history_entry(line), 0o666) catch e {
+    tell("The history can't be saved: {e}.")
+  }
+}
+
+pub fn Clerk.new(folder: Path) -> Clerk {
+  history_path: Path = "{folder}/{history_file}"
+  editor = prompt.Input.new("desk> ", read_history(history_path))
+  Clerk { history_path, editor, input: io.stdin() }
+}
+
+// Returns the next command line, or none when the input has ended. Tab completes from `day`.
+pub fn Clerk.next_line(edit self, day: Day) -> Text? {
+  if not @has_terminal { return @plain_line() }
+
+  typed = terminal.prompt(screen => with ScreenIo = screen {
+    @editor.read(complete: line => complete(day, line))
+  }) catch NoTerminal(_) {
+    @has_terminal = false
+    return @plain_line()
+  }
+
+  match typed {
+    :text(line) => {
+      @remember(line)
+      line
+    }
+    :interrupted => ""  // Ctrl-C only discards the line.
+    :eof => none
+  }
+}
+
+fn Clerk.plain_line(edit self) -> Text? { @unread.take() else @input.read_line()?.utf8_lossy() }
 
 // Returns true only if the clerk says yes.
 pub fn Clerk.confirm(edit self, question: Str) -> Bool {
+  if not @has_terminal { return @confirm_plainly(question) }
+
+  terminal.prompt(screen => with ScreenIo = screen {
+    prompt.confirm(question, false) catch Interrupted(_) { false }  // Ctrl-C is a no.
+  })
+}
+
+fn Clerk.confirm_plainly(edit self, question: Str) -> Bool {
   tell("{question} [y/N]")
-  line = @next_line() else return false
+  line = @plain_line() else return false
   match line.trim().lower_ascii() {
     "y" | "yes" => true
     "n" | "no" => false

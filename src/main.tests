@@ -1,6 +1,7 @@
 // These tests run the real main on a simulated machine.
 import tasks
 import time
+import extra/tui
 import server/scenarios {
   CommandResult, HostProcess, becomes_true, check_all_or_nothing, check_concurrent, read_file,
   set_disk_fault, checkpoint, move_clock, run_command, start_command, write_file,
@@ -334,5 +335,86 @@ test "two clerks at once lose none of each other's entries" with scenarios {
       first_input: typing.lines,
       second_input: Typing.another.lines,
     )
+  })
+}
+
+fn screen(desk: HostProcess) -> Text {
+  var pane = tui.Pane.new(80, 24, 0)
+  _ = pane.push(desk.terminal_output().bytes)
+  pane.frame(0).text().trim_end()
+}
+
+// Presses the keys, and waits for the screen to end with the text.
+fn press(desk: HostProcess, keys: Str, expected: Str) {
+  desk.type_text(keys)
+  _ = becomes_true(1s, () => screen(desk).ends_with(expected))
+  expect screen(desk).last_bytes(expected.size) == expected
+}
+
+fn open_on_terminal() -> HostProcess {
+  desk = start_command("day", has_terminal: true)
+  press(desk, "", "desk>")
+  desk
+}
+
+test "Tab completes a command, an account and a series" with scenarios {
+  with_desk(() => {
+    desk = open_on_terminal()
+    press(desk, "dn\ta\t42\t", "desk> dne A100 BOLT 2030-01-18 42.50 put")
+    press(desk, "15\r", "Accepted: do not exercise 15.\ndesk>")
+    desk.type_text("\u{4}")
+    expect desk.wait_for_exit(1s) == 0
+  })
+}
+
+test "Up recalls a line of an earlier session" with scenarios {
+  with_desk(() => {
+    first = open_on_terminal()
+    press(first, "dne {call} 4\r", "Accepted: do not exercise 4.\ndesk>")
+    first.signal(:kill)
+
+    second = open_on_terminal()
+    press(second, "\u{1b}[A", "desk> dne {call} 4")
+    press(second, "\u{7f}6\r", "with \"do not exercise 6\"? [y/N]")
+    press(second, "y\r", "Accepted: do not exercise 6.\ndesk>")
+    second.type_text("quit\r")
+    expect second.wait_for_exit(1s) == 0
+  })
+}
+
+test "Enter, n and Ctrl-C all keep the earlier instruction" with scenarios {
+  with_desk(() => {
+    _ = answers("dne {call} 4")
+    desk = open_on_terminal()
+    for keys in ["\r", "n\r", "\u{3}"] {
+      press(desk, "withdraw {call}\r", "[y/N]")
+      press(desk, keys, "The earlier instruction stands.\ndesk>")
+    }
+
+    // At the prompt, Ctrl-C discards the line.
+    press(desk, "exercise {put} 1\u{3}", "\ndesk>")
+    press(desk, "summary\r", "Total: do not exercise 4, exercise anyway 0\ndesk>")
+    desk.signal(:kill)
+  })
+}
+
+test "a signal during a question ends the desk and changes nothing" with scenarios {
+  with_desk(() => {
+    _ = answers("dne {call} 4")
+    desk = open_on_terminal()
+    press(desk, "withdraw {call}\r", "[y/N]")
+    desk.signal(:term)
+    expect desk.wait_for_exit(1s) == 143
+    expect call_instruction() == "do not exercise 4"
+  })
+}
+
+test "a history that can't be used doesn't stop an instruction" with scenarios {
+  with_desk(() => {
+    write_file("day/history/in-the-way", "")
+    desk = open_on_terminal()
+    press(desk, "dne {call} 4\r", "Accepted: do not exercise 4.\ndesk>")
+    expect screen(desk).contains("The history can't be saved")
+    desk.signal(:kill)
   })
 }

@@ -15,11 +15,11 @@ data Declined {}
 
 // Runs commands until the clerk leaves. Returns true if every one was carried out.
 pub fn run(take folder: Folder) -> Bool {
-  var session = Session { folder, clerk: Clerk() }
-  tell(reports.heading(session.folder.day.terms, Clock.now()))
+  tell(reports.heading(folder.day.terms, Clock.now()))
+  var session = Session { clerk: Clerk(folder.path), folder }
 
   var all_done = true
-  while session.clerk.next_line() is some(line) {
+  while session.clerk.next_line(session.folder.day.value) is some(line) {
     {
       command = parse_command(line)
       if command is :quit { break }
@@ -33,6 +33,7 @@ pub fn run(take folder: Folder) -> Bool {
         Unsaved(unsaved) => "Failed: {unsaved.cause}. This may not be saved, so enter it again."
         BadFile(bad) => "Failed: {bad}."
         io.Error(failure) => "Failed: {failure}."
+        else => fail e  // A signal has arrived, or the terminal has gone.
       })
     }
   }
