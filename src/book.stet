@@ -29,6 +29,10 @@ pub type Refusal =
 pub type Book { pub readonly day: Frozen<Day>, pub readonly standing: Map<Position, Standing> }
   // No account's instructed contracts in a series exceed its long position in that series.
   claim every position, held in @standing { held.contracts <= long_in(@day.value, position) }
+  // The holder gets all that was asked for, as far as the position goes, and never more.
+  claim every position, held in @standing {
+    held.contracts == min(held.asked.contracts, long_in(@day.value, position))
+  }
 
 spec fn long_in(day: Day, position: Position) -> Int { day.longs.get(position) else 0 }
 
@@ -46,11 +50,34 @@ spec fn is_allowed(book: Book, entry: Entry) -> Bool {
   }
 }
 
+// What the position's last entry asked for, if anything.
+spec fn last_instruction(entries: [Entry], position: Position) -> Instruction? {
+  entry = entries.last() else return none
+  if entry.position == position { return entry.instruction }
+  last_instruction(entries[..entries.size - 1], position)
+}
+
+// Each position that expires on the day has its last instruction, and no other position has one.
+spec fn follows(book: Book, entries: [Entry]) -> Bool {
+  every position: Position {
+    book.standing.get(position)?.asked
+      == if position.series.expiry == book.day.terms.expiry {
+        last_instruction(entries, position)
+      } else {
+        none
+      }
+  }
+}
+
 // Rebuilds a book from the entries that were accepted, oldest first. The day's files may have
 // changed since then.
 pub fn Book.new(take day: Frozen<Day>, accepted: [Entry]) -> Book {
+  claim identical(result.day, old day) and follows(result, accepted)
+
   var book = Book { day, standing: Map() }
-  for entry in accepted {
+  for done, entry in accepted {
+    invariant identical(book.day, old day) and follows(book, accepted[..done])
+
     if entry.position.series.expiry == book.day.terms.expiry { book.record(entry) }
   }
 

@@ -53,6 +53,14 @@ pub fn Folder.enter(
   instruction: Instruction?,
   replacing: Instruction?,
 ) {
+  claim if succeeds { io.save returned _ }
+  claim before io.save(_, _, _) {
+    last Book.enter(_, entered, replaced) returned _
+      and last Clock.now returned now
+      and entered == Entry { at: now, position, instruction }
+      and replaced == replacing
+  }
+
   _lock = io.lock("{@path}/")
   @refresh()
   var entries = read_entries(@path)

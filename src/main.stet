@@ -15,6 +15,10 @@ data Options {
 
 Options is cli.Cli { folder as "FOLDER" }
 
+// Every save goes through the book's rules, and every entry through the clerk's confirmation.
+claim never uses io.save except [Folder.enter]
+claim never uses Folder.enter except [session.Session.enter]
+
 // Returns true if everything that was asked for was done.
 fn run(options: Options) -> Bool {
   var folder = Folder.open(options.folder.path())

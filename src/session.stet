@@ -71,6 +71,12 @@ fn Session.show(edit self, account: Str, search: Str) {
 
 // Gives the position this instruction, or withdraws the one that it has.
 fn Session.enter(edit self, position: Position, instruction: Instruction?) {
+  claim before Folder.enter(_, _, _, replaced) {
+    replaced is none or last Clerk.confirm returned true
+  }
+
+  claim before reports.acceptance(accepted) { Folder.enter(_, position, accepted, _) returned _ }
+
   book = @folder.read_book()
   tell(reports.position_status(book.day.value, position))
 
