@@ -7,6 +7,7 @@ import server/scenarios {
   set_disk_fault, checkpoint, move_clock, run_command, start_command, write_file,
 }
 import ./fixtures { sample_files }
+import ./model { Model, Step }
 
 const cutoff = "2030-01-18T17:30:00-05:00"
 const call = "A100 ACME 2030-01-18 150.00 call"  // The account is long 10, and it's in the money.
@@ -336,6 +337,27 @@ test "two clerks at once lose none of each other's entries" with scenarios {
       second_input: Typing.another.lines,
     )
   })
+}
+
+test "the desk agrees with a plain model" (early: List<Step>, late: List<Step>) with scenarios {
+  with_desk(() => {
+    var model = Model {}
+    for step in early { check_step(edit model, step) }
+    move_clock(2h)
+    model.is_late = true
+    for step in late.first_items(3) { check_step(edit model, step) }
+  })
+}
+
+fn check_step(edit model: Model, step: Step) {
+  is_accepted = model.apply(step)
+  for (name, contents) in model.files() { write_file("day/{name}", contents) }
+
+  output = answers("{step.typing()}\nsummary")
+  expect output.contains("Accepted") == is_accepted
+
+  lines = output.lines().filter(line => line.starts_with("Account ") or line.starts_with("X "))
+  expect lines.map(line => line.words().list().join(" ")) == model.summary()
 }
 
 fn screen(desk: HostProcess) -> Text {
