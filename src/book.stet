@@ -130,6 +130,7 @@ pub fn Book.enter(edit self, entry: Entry, replacing: Instruction?) {
     == (is_allowed(old self, entry) and (old @standing).get(entry.position)?.asked == replacing)
   claim if entry.at > old @day.terms.cutoff { fails }
   claim if fails { identical(self, old self) }
+  claim identical(@day, old @day)
 
   // The new instruction stands in full and alone, whatever was there before.
   claim if succeeds {

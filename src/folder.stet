@@ -54,6 +54,8 @@ pub fn Folder.enter(
   replacing: Instruction?,
 ) {
   claim if succeeds { io.save returned _ }
+  claim before read_entries(_) { io.lock returned _ }
+  claim before Clock.now() { read_entries returned _ }
   claim before io.save(_, _, _) {
     last Book.enter(_, entered, replaced) returned _
       and last Clock.now returned now
