@@ -14,3 +14,18 @@
 5. An instruction is only accepted if it's contrary: do-not-exercise in the money, and exercise-anyway otherwise.
 6. No instruction is replaced unless the clerk has said yes to replacing that very instruction.
 7. An instruction that the desk has called accepted isn't lost, by a crash or by another clerk's entry.
+
+## Other rules
+- An entry at the cutoff's very instant is in time. Its time is the machine's clock after the clerk's confirmation, just before the save. There is no opening time.
+- The day's files are read again for each command. While one is missing or bad, commands that need the figures fail, and old figures aren't used.
+- An accepted instruction stands if the cutoff, the threshold or a price is changed later. If it no longer changes what happens, it's marked as no longer contrary.
+- A series whose underlying has no closing price can't be instructed, but its instruction can be withdrawn.
+- A position has one instruction at a time, for one contract or more. Contracts that it doesn't cover follow the automatic rule.
+- Accounts and underlyings are single ASCII words. Case is ignored, and they're shown in capitals.
+- A file is refused whole if it lists a position or a price twice, has a negative amount or position, or has a fraction of a cent.
+- Enter never completes a partly typed series.
+- Anything but a yes keeps the earlier instruction. In piped input, a line that's neither yes nor no is then run as the next command.
+- A yes is refused if another clerk has changed the instruction since the question was asked.
+- Saved entries for an expiry other than the day's are kept, but don't count.
+- A damaged instructions.csv stops the desk from opening, and is never written over.
+- Only lines typed on a terminal go into the history, which the folder's clerks share. Trouble with that file is reported, and stops nothing.
