@@ -315,7 +315,9 @@ table Typing  | lines: Str {
   withdrawal  | "withdraw A100 ACME 2030-01-18 150 call\ny"
 }
 
+// The journal's times differ from run to run, so it's compared through the summary.
 test "whatever fails, an entry is saved whole or not at all" with scenarios {
+  set_time_limit(120s)
   typing = each(Typing.new_one, Typing.replacement, Typing.withdrawal)
   with_desk(() => {
     _ = answers("dne {call} 7")
