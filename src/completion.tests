@@ -29,6 +29,24 @@ test "the rest completes to one of that account's series" {
   expect completed("dne A100 ").size == 4
 }
 
+test "a strike and a right complete to the series that has both" {
+  expect completed("dne A100 150 c") == ["dne A100 ACME 2030-01-18 150.00 call "]
+  expect completed("exercise A100 150 PU") == ["exercise A100 ACME 2030-01-18 150.00 put "]
+  expect completed("dne A100 " + each("42.5 p", "42", "blt"))
+    == ["dne A100 BOLT 2030-01-18 42.50 put "]
+}
+
+test "a series that isn't held is never swapped for one that is" {
+  line = each(
+    "exercise B200 BOLT 2030-01-18 40 c",
+    "exercise B200 COIL 2030-01-18 10 c",
+    "dne B200 ACME 15 call",
+    "dne A100 42 p",
+    "dne A100 BLT 2030-01-18 42.50 put",
+  )
+  expect completed(line).is_empty()
+}
+
 test "nothing is offered where no account or series belongs" {
   expect completed(each("quit ", "what ", "summary A100 ", "dne Z9 ")).is_empty()
   expect completed("dne A100 ACME 2030-01-18 150 put " + each("", "1")).is_empty()

@@ -74,6 +74,17 @@ test "show can search the account's series" with scenarios {
   })
 }
 
+test "show lists no strike that only has the same digits" with scenarios {
+  with_desk(() => {
+    expect answers("show A100 150\nshow A100 45") == """
+      Series                       Long   Close  Intrinsic  Status            Instruction
+      ACME 2030-01-18 150.00 put      5  150.01       0.00  not in the money  -
+      ACME 2030-01-18 150.00 call    10  150.01       0.01  in the money      -
+      A100 holds nothing long that expires on 2030-01-18 and matches "45".
+      """
+  })
+}
+
 test "a mistyped line doesn't stop the desk, but shows in its exit code" with scenarios {
   with_desk(() => {
     ran = run_command("day", input: "shw\nhelp")
@@ -388,6 +399,29 @@ test "Tab completes a command, an account and a series" with scenarios {
     press(desk, "15\r", "Accepted: do not exercise 15.\ndesk>")
     desk.type_text("\u{4}")
     expect desk.wait_for_exit(1s) == 0
+  })
+}
+
+test "Tab leaves a series that isn't held as it was typed, so it's refused" with scenarios {
+  with_desk(() => {
+    desk = open_on_terminal()
+    press(desk, "exercise B200 BOLT 2030-01-18 40 c\t 8", "exercise B200 BOLT 2030-01-18 40 c 8")
+    press(desk, "\r", "Refused: the account holds none of this series long.\ndesk>")
+    desk.signal(:kill)
+    expect read_file("day/instructions.csv") is none
+  })
+}
+
+// If the editor put in the start that the two share, "GOOG", a second Tab could offer any strike.
+test "Tab keeps a typed strike and right while several series have them" with scenarios {
+  with_desk(() => {
+    more = "C300,GOOG,2030-01-18,5,call,1\nC300,GOOGL,2030-01-18,5,call,1\n"
+    write_file("day/positions.csv", sample_files().positions + more)
+    desk = open_on_terminal()
+    desk.type_text("dne C300 5 c\t")
+    expect becomes_true(1s, () => screen(desk).contains("GOOGL 2030-01-18 5.00 call"))
+    expect screen(desk).contains("desk> dne C300 5 c\n")
+    desk.signal(:kill)
   })
 }
 

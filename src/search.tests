@@ -1,7 +1,19 @@
 import ./fixtures { sample_files }
 
+// The sample day, with two more accounts whose series are easily taken for one another.
+fn searched_day() -> Day {
+  var files = sample_files()
+  files.positions.add("""
+    C300,CSCO,2030-01-18,53,call,1
+    C300,CSCO,2030-01-18,53,put,1
+    C300,C,2030-01-18,53,call,1
+    D400,7203,2030-01-18,25,put,1
+    """)
+  files.parse()
+}
+
 fn found(account: Str, typed: Str) -> List<Text> {
-  matching_series(sample_files().parse(), account, typed)
+  matching_series(searched_day(), account, typed)
     .map(series => series.name().replace(" 2030-01-18", ""))
 }
 
@@ -18,7 +30,30 @@ test "part of a strike or an underlying finds the series" {
 }
 
 test "the closest match comes first" {
-  expect found("A100", "150 c") == ["ACME 150.00 call", "ACME 155.00 call", "ACME 150.00 put"]
+  expect found("A100", "15 ac c") == ["ACME 150.00 call", "ACME 155.00 call", "ACME 150.00 put"]
+}
+
+test "a whole series finds itself or nothing" {
+  expect found("C300", "C 2030-01-18 53 c") == ["C 53.00 call"]
+  expect found("C300", "C 2030-01-18 53 " + each("p", "pu", "p csco")).is_empty()
+  expect found("D400", "7203 2030-01-18 25.00 put") == ["7203 25.00 put"]
+}
+
+test "a number before a right is the whole strike" {
+  expect found("A100", each("150", "150.", "0150", "150.000") + " c") == ["ACME 150.00 call"]
+  expect found("A100", each("15", "150.005", "-150", "99999999999999999999") + " c").is_empty()
+  expect found("C300", "csco 53 c") == ["CSCO 53.00 call"]
+  expect found("C300", "c 53 p") == ["CSCO 53.00 put"]
+  expect found("D400", "7203 25 p") == ["7203 25.00 put"]
+  expect found("D400", "7203 p").is_empty()
+}
+
+test "any other number begins the strike or the underlying" {
+  expect found("A100", "150") == ["ACME 150.00 put", "ACME 150.00 call"]
+  expect found("A100", "15") == ["ACME 150.00 put", "ACME 150.00 call", "ACME 155.00 call"]
+  expect found("A100", each("45", "50", ".5")).is_empty()
+  expect found("D400", "72") == ["7203 25.00 put"]
+  expect found("D400", "73").is_empty()
 }
 
 test "the expiry may be typed, but its digits don't match a strike" {
