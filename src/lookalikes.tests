@@ -1,0 +1,118 @@
+// Tries Tab and the search on drawn accounts, whose series are easily taken for one another.
+import ./completion { complete }
+import ./day { Day, Position }
+import ./fixtures { sample_files }
+import ./search { matching_series }
+import ./series { Price, Right, Series }
+
+// Some of these also read as a right, a strike or the start of the expiry.
+const underlyings: List<Text> = ["C", "CSCO", "PUT", "15", "1E2", "2030-"]
+const strikes: List<Text> = ["0.50", "1.50", "15.00", "105.00", "150.00"]
+const expiry = "2030-01-18"
+const later_expiry = "2030-02-15"
+
+type Stake = absent | long | closed | long_later
+
+// A stake in the call and the put of each underlying and strike.
+type Stakes = [Stake; 60]
+
+data Listed { underlying: Text, strike: Text, right: Text }
+
+fn Listed.name(self) -> Text { "{@underlying} {expiry} {@strike} {@right}" }
+
+fn every_series() -> List<Listed> {
+  underlyings.flat_map(underlying => strikes.flat_map(strike => {
+    ["call", "put"].map(right => Listed { underlying, strike, right })
+  }))
+}
+
+// `held` is what the account holds long that expires on the day.
+data Account { day: Day, held: List<Listed> }
+
+fn Account.new(stakes: Stakes) -> Account {
+  var files = sample_files(), held = List<Listed>()
+  for index, series in every_series() {
+    stake = stakes[index]
+    if stake is :absent { continue }
+    if stake is :long { held.push(series) }
+    date = if stake is :long_later { later_expiry } else { expiry }
+    long = if stake is :closed { 0 } else { 1 }
+    files.positions.add("Z9,{series.underlying},{date},{series.strike},{series.right},{long}\n")
+  }
+
+  Account { day: files.parse(), held }
+}
+
+// Expects the search and Tab to offer all the held series that are wanted, and no others.
+fn Account.expect_offers(self, typed: Str, is_wanted: fn(Listed) -> Bool) {
+  wanted = @held.filter(series => is_wanted(series)).map(series => series.name()).sorted()
+  found = matching_series(@day, "Z9", typed).map(series => series.name())
+  expect (typed, found.sorted()) == (typed, wanted)
+  expect complete(@day, "dne Z9 {typed}").candidates == found.map(name => "{name} ")
+}
+
+// How the clerk types a strike and a right.
+data Spelling { drops_zeros: Bool, right_letters: Letters, is_upper: Bool }
+type Letters = Int where 1 <= it <= 4
+
+fn Spelling.strike_and_right(self, series: Listed) -> Text {
+  strike = if @drops_zeros { series.strike.without_trailing_zeros() } else { series.strike }
+  right = series.right.first_bytes(@right_letters)
+  "{strike} {if @is_upper { right.upper_ascii() } else { right }}"
+}
+
+test "a whole series finds itself if it's held, and no other" (stakes: Stakes, spelling: Spelling) {
+  account = Account(stakes)
+  for typed in every_series() {
+    account.expect_offers(typed.name(), series => series == typed)
+
+    underlying = typed.underlying.lower_ascii()
+    rest = spelling.strike_and_right(typed)
+    account.expect_offers("{underlying} {expiry} {rest}", series => series == typed)
+    account.expect_offers("{underlying} {later_expiry} {rest}", _ => false)
+  }
+}
+
+test "a strike and a right find the series with both" (stakes: Stakes, spelling: Spelling) {
+  account = Account(stakes)
+  for typed in every_series().filter(series => series.underlying == "CSCO") {
+    both = spelling.strike_and_right(typed)
+    for search in [both, "2030-01 {both}", "{expiry} {both}"] {
+      account.expect_offers(
+        search,
+        series => (series.strike, series.right) == (typed.strike, typed.right),
+      )
+    }
+
+    for search in ["cso {both}", "{both} cso"] {
+      account.expect_offers(search, series => series == typed)
+    }
+  }
+}
+
+test "any other number finds the strikes and underlyings that it begins" (stakes: Stakes) {
+  account = Account(stakes)
+  for number in ["0", "1", "1.", "1.5", ".5", "5", "10", "15", "15.0", "150", "1E2", "20", "50"] {
+    account.expect_offers(number.lower_ascii(), series => {
+      series.strike.starts_with(number) or series.underlying.starts_with(number)
+    })
+
+    // The expiry comes between them, so this number isn't a whole strike.
+    account.expect_offers("{number} {expiry} call", series => {
+      series.right == "call"
+        and (series.strike.starts_with(number) or series.underlying.starts_with(number))
+    })
+  }
+}
+
+type Printable = u8 where '!' <= it <= '~'
+type Name = List<Printable> where it.size > 0
+
+test "any held series is found by its own name" (name: Name, strike: Price, right: Right) {
+  var day = sample_files().parse()
+  underlying = name.map(byte => "{Char(byte)}").join("").upper_ascii()
+  series = Series { underlying, expiry: day.terms.expiry, strike, right }
+  day.longs[Position { account: "A100", series }] = 1
+  expect matching_series(day, "A100", series.name()) == [series]
+  expect complete(day, "dne A100 {series.name()}").candidates == ["{series.name()} "]
+}
