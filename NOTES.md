@@ -1,6 +1,7 @@
 # Notes
 
 ## Open questions about the spec
+- **Is `40c`, with no space, a strike and a right?** The desk takes it as one word that isn't a number, so it matches loosely, and Tab can complete it to a 42.00 call. Only `40 c` is exact.
 - **Is intrinsic value per share or per contract?** The desk takes it per share, as clearing houses do: closing price less strike for a call, the reverse for a put, and never below zero.
 - **May the threshold be zero?** By the spec's rule, every worthless contract would then count as in the money and be exercised. The desk refuses a threshold under one cent.
 - **What if a position shrinks after its instruction was accepted?** The instruction then covers only what is still held, and is marked as reduced. If the position grows back, it covers more again, up to what the holder asked for.
@@ -14,6 +15,8 @@
 5. An instruction is only accepted if it's contrary: do-not-exercise in the money, and exercise-anyway otherwise.
 6. No instruction is replaced unless the clerk has said yes to replacing that very instruction.
 7. An instruction that the desk has called accepted isn't lost, by a crash or by another clerk's entry.
+8. Neither Tab nor `show` ever offers a series that contradicts a whole strike, a right after it, or a whole series that was typed.
+9. A series that the account holds long, and that expires on the day, is always found by its own name.
 
 ## Other rules
 - An entry at the cutoff's very instant is in time. Its time is the machine's clock after the clerk's confirmation, just before the save. There is no opening time.
@@ -24,6 +27,9 @@
 - Accounts and underlyings are single ASCII words. Case is ignored, and they're shown in capitals.
 - A file is refused whole if it lists a position or a price twice, has a negative amount or position, or has a fraction of a cent.
 - Enter never completes a partly typed series.
+- In a search, a whole series has its expiry in full, and may end in any beginning of its right, such as `pu`. Any words around it have to match that series too.
+- A whole strike is compared by its value, so `150`, `150.0` and `0150` are the same. One that no series could have, such as `150.005`, finds nothing.
+- Tab searches the positions as the desk last read them, when it opened or for a command.
 - Anything but a yes keeps the earlier instruction. In piped input, a line that's neither yes nor no is then run as the next command.
 - A yes is refused if another clerk has changed the instruction since the question was asked.
 - Saved entries for an expiry other than the day's are kept, but don't count.

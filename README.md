@@ -27,6 +27,13 @@ Then type:
 
 A series is an underlying, an expiry, a strike, and `call` or `put` (or `c` or `p`). Tab completes commands, accounts and the account's series from part of a strike or an underlying, so `dne A100 42` and Tab gives `BOLT 2030-01-18 42.50 put`. Up and Ctrl-R recall earlier lines. The desk asks before it replaces or withdraws an instruction.
 
+Tab and `show` search the series that the account holds long and that expire on the day. Case is ignored, and if nothing is found, Tab leaves the line alone.
+
+- A whole series, with all four words, finds that series or nothing.
+- A number directly followed by `call` or `put`, or the beginning of either, is a whole strike and a right. `150 c` finds only 150.00 calls.
+- Any other number has to begin the printed strike or the underlying. `15` finds 150.00 and 155.00, but not 105.00.
+- The day's expiry may be typed, or its start, such as `2030-01`. Any other word needs its characters in order in the underlying, strike and right, so `blt` finds BOLT.
+
 Commands can also be piped in, with `y` on the line after a replacement. `tmp/main tmp/day --summary` prints the summary and exits. The exit code is 0 if every line was carried out, 1 if any wasn't, and 2 if the desk couldn't start or go on.
 
 ## The day's folder
@@ -49,12 +56,14 @@ The desk writes `history`, and instructions.csv, which has every entry that was 
 - An accepted instruction takes the earlier one's place and changes no other. When the saved entries are replayed, each position has its last one.
 - An entry is saved only once those rules have passed, by a time that's read after any wait for other clerks. It's called accepted only once the save has succeeded.
 - Nothing is replaced or withdrawn unless the confirmation came back as a yes.
+- The search never finds a series that contradicts a whole series that was typed, or a strike and the right after it, where the right is typed as `call`, `put`, `c` or `p`.
 
 ## What's only tested
 
 - Reading the CSV files and noticing that they've changed, and that the saved file holds the entries that were accepted.
 - Reading typed commands and yes-or-no answers, and the wording and figures of all that's printed, including the summary.
-- Searching, completion and history.
+- The rest of searching: that a held series is always found by its own name, other beginnings of a right, other numbers and words, and the order of what's found.
+- What Tab and `show` do with the search, other completion, and history.
 - That no accepted instruction is lost in a crash, a power cut or a failing disk, or when clerks work at once.
 
 The whole desk is also compared with a plain model on generated days, and run on 200,000 positions.
