@@ -2,10 +2,6 @@
 
 ## Open questions about the spec
 - **Is `40c`, with no space, a strike and a right?** The desk takes it as one word that isn't a number, so it matches loosely, and Tab can complete it to a 42.00 call. Only `40 c` is exact.
-- **Is intrinsic value per share or per contract?** The desk takes it per share, as clearing houses do: closing price less strike for a call, the reverse for a put, and never below zero.
-- **May the threshold be zero?** By the spec's rule, every worthless contract would then count as in the money and be exercised. The desk refuses a threshold under one cent.
-- **What if a position shrinks after its instruction was accepted?** The instruction then covers only what is still held, and is marked as reduced. If the position grows back, it covers more again, up to what the holder asked for.
-- **Does the summary print by itself before the cutoff?** No. The clerk asks for it, before or after the cutoff, and it says how much time is left.
 
 ## Rules that must always hold
 1. No account's instructed contracts in a series ever exceed its long position in that series.
@@ -19,6 +15,10 @@
 9. A series that the account holds long, and that expires on the day, is always found by its own name.
 
 ## Other rules
+- Intrinsic value is per share: the closing price less the strike for a call, the reverse for a put, and never below zero.
+- A threshold under one cent is refused, since at zero every worthless contract would be exercised.
+- If a position shrinks after its instruction was accepted, the instruction covers only what is still held, and is marked as reduced. If the position grows back, it covers more again, up to what the holder asked for.
+- The summary prints only on request, before or after the cutoff. It gives the cutoff, and says whether the desk is open or closed.
 - An entry at the cutoff's very instant is in time. Its time is the machine's clock after the clerk's confirmation, just before the save. There is no opening time.
 - The day's files are read again for each command. While one is missing or bad, commands that need the figures fail, and old figures aren't used.
 - An accepted instruction stands if the cutoff, the threshold or a price is changed later. If it no longer changes what happens, it's marked as no longer contrary.
