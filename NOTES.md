@@ -24,7 +24,7 @@
 - An accepted instruction stands if the cutoff, the threshold or a price is changed later. If it no longer changes what happens, it's marked as no longer contrary.
 - A series whose underlying has no closing price can't be instructed, but its instruction can be withdrawn.
 - A position has one instruction at a time, for one contract or more. Contracts that it doesn't cover follow the automatic rule.
-- Accounts and underlyings are single ASCII words. Case is ignored, and they're shown in capitals.
+- Accounts and underlyings are single ASCII words. Case is ignored, in instructions.csv too, and they're shown and saved in capitals.
 - A file is refused whole if it lists a position or a price twice, has a negative amount or position, or has a fraction of a cent.
 - Enter never completes a partly typed series.
 - In a search, a whole series has its expiry in full, and may end in any beginning of its right, such as `pu`. Any words around it have to match that series too.
@@ -33,5 +33,5 @@
 - Anything but a yes keeps the earlier instruction. In piped input, a line that's neither yes nor no is then run as the next command.
 - A yes is refused if another clerk has changed the instruction since the question was asked.
 - Saved entries for an expiry other than the day's are kept, but don't count.
-- A damaged instructions.csv stops the desk from opening, and is never written over.
+- A damaged instructions.csv stops the desk from opening, and is never written over. An account or an underlying there that isn't one ASCII word is damage.
 - Only lines typed on a terminal go into the history, which the folder's clerks share. Trouble with that file is reported, and stops nothing.

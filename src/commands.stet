@@ -1,11 +1,11 @@
 // The lines that a clerk can type.
 import ./book { Advice, Contracts, Instruction }
 import ./day { Position }
-import ./series { parse_series }
+import ./series { Capitals, parse_series }
 
 pub type Command =
   | blank
-  | show(account: Text, search: Text)
+  | show(account: Capitals, search: Text)
   | instruct(Position, Instruction)
   | withdraw(Position)
   | summary(account: Text?)

@@ -1,18 +1,18 @@
 // The facts of one expiration day, which the desk reads from three CSV files and never changes.
 import csv
 import time
-import ./series { Price, Series, Threshold, parse_right }
+import ./series { Capitals, Price, Series, Threshold, parse_right }
 
 pub const terms_file = "day.csv"
 pub const prices_file = "prices.csv"
 pub const positions_file = "positions.csv"
 
 pub type Held = Int where it >= 0, "can't be negative"
-pub data Position { account: Text, series: Series }
+pub data Position { account: Capitals, series: Series }
 
 // `cutoff_text` is the cutoff as the file gives it, in the desk's own time zone.
 pub data Terms { expiry: time.Date, cutoff: Moment, cutoff_text: Text, threshold: Threshold }
-pub data Day { terms: Terms, closes: Map<Text, Price>, longs: Map<Position, Held> }
+pub data Day { terms: Terms, closes: Map<Capitals, Price>, longs: Map<Position, Held> }
 
 pub fn Position.name(self) -> Text { "{@account} {@series.name()}" }
 
@@ -62,7 +62,7 @@ pub BadFile is Shown {
 }
 
 // The clerk has to be able to type a name as one word.
-type Name = Text
+pub type Name = Text
   where not it.is_empty() and it.bytes.all(byte => byte is '!'..='~'), "must be one word in ASCII"
 
 // The cutoff is read as text, so that a time with no offset is refused and not taken for UTC.
@@ -99,8 +99,8 @@ fn parse_terms(text: Str) -> Terms {
   Terms { expiry: row.expiry, cutoff, cutoff_text: row.cutoff, threshold: row.threshold }
 }
 
-fn parse_closes(text: Str) -> Map<Text, Price> {
-  var closes = Map<Text, Price>()
+fn parse_closes(text: Str) -> Map<Capitals, Price> {
+  var closes = Map<Capitals, Price>()
   for row in decode_rows<PriceRow>(prices_file, text) {
     underlying = row.underlying.upper_ascii()
     if closes.has(underlying) {

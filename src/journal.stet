@@ -2,7 +2,7 @@
 import csv
 import time
 import ./book { Contracts, Entry, Instruction }
-import ./day { BadFile, Position, decode_rows }
+import ./day { BadFile, Name, Position, decode_rows }
 import ./series { Price, Right, Series }
 
 pub const journal_file = "instructions.csv"
@@ -41,14 +41,22 @@ fn row_of(entry: Entry) -> Row {
 }
 
 fn entry_of(row: Row) -> Entry {
+  // The file may have been edited by hand, so its names are read as those in the day's files are.
+  if Name.of(row.account) is none or Name.of(row.underlying) is none {
+    fail BadFile {
+      name: journal_file,
+      reason: "\"{row.account}\" and \"{row.underlying}\" must each be one word in ASCII",
+    }
+  }
+
   series = Series {
-    underlying: row.underlying,
+    underlying: row.underlying.upper_ascii(),
     expiry: row.expiry,
     strike: row.strike,
     right: row.right,
   }
 
-  position = Position { account: row.account, series }
+  position = Position { account: row.account.upper_ascii(), series }
   instruction: Instruction? = match (row.action, row.contracts) {
     (:do_not_exercise, some(contracts)) => Instruction { advice: :do_not_exercise, contracts }
     (:exercise_anyway, some(contracts)) => Instruction { advice: :exercise_anyway, contracts }

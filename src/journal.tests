@@ -39,3 +39,17 @@ test "a damaged journal is refused, and not taken for an empty one" {
   expect decode(start + damage) fails BadFile { .. }
   expect decode("") fails BadFile { .. }
 }
+
+test "a saved entry's account and underlying are read in any case" {
+  entries = decode("{header}2030-01-18T21:30:00Z, a100 ,Acme,2030-01-18,150,call,withdraw,")
+  expect entries.map(entry => entry.position) == [position_named("A100 ACME 2030-01-18 150 call")]
+}
+
+// No command could replace or withdraw such an entry, but the summary would pass it on.
+test "a saved name that the clerk couldn't type is damage" {
+  name = each("", "A 100", "A100\u{a0}", "\u{410}100")
+  names = each("{name},ACME", "A100,{name}")
+  expect decode(
+    "{header}2030-01-18T21:30:00Z,{names},2030-01-18,150,call,do_not_exercise,1"
+  ) fails BadFile { .. }
+}

@@ -219,6 +219,26 @@ test "a replacement takes a yes, and doesn't add to the earlier instruction" wit
   })
 }
 
+test "an instruction whose case was edited in the journal is still the same one" with scenarios {
+  (saved, edited) = each(("A100", "a100"), ("ACME", "Acme"))
+  with_desk(() => {
+    _ = answers("dne {call} 7")
+    journal = read_file("day/instructions.csv") else panic("it was saved")
+    write_file("day/instructions.csv", journal.replace(saved, edited))
+    expect answers("dne {call} 6\ny\nsummary") == """
+      {call}: long 10, in the money (intrinsic value 0.01).
+      Replace "do not exercise 7" with "do not exercise 6"? [y/N]
+      Accepted: do not exercise 6.
+      Instructions for 2030-01-18, open until {cutoff}
+
+      Account A100
+      Series                       Long  Status        Instruction
+      ACME 2030-01-18 150.00 call    10  in the money  do not exercise 6
+      Total: do not exercise 6, exercise anyway 0
+      """
+  })
+}
+
 test "a command in place of an answer is a no, and is then carried out" with scenarios {
   with_desk(() => {
     output = answers("dne {call} 7\ndne {call} 6\nexercise {put} 1")

@@ -2,7 +2,7 @@
 import unicode
 import ./book { Advice, Book, Instruction, Refusal, Standing, contrary_advice }
 import ./day { Day, Position, Terms, listing_order }
-import ./series { Series }
+import ./series { Capitals, Series }
 
 fn cutoff_status(terms: Terms, now: Moment) -> Text {
   cutoff = terms.cutoff_text
@@ -77,7 +77,7 @@ pub fn refusal_text(refusal: Refusal) -> Text {
 }
 
 // Returns a table of these series of the account's, in the order given.
-pub fn positions_table(book: Book, account: Str, listed: [Series]) -> Text {
+pub fn positions_table(book: Book, account: Capitals, listed: [Series]) -> Text {
   day = book.day.value
   var rows: List<List<Text>> = [["Series", "Long", "Close", "Intrinsic", "Status", "Instruction"]]
   for series in listed {

@@ -8,8 +8,11 @@ pub type Price = Usd where it >= 0, "can't be negative"
 // At zero, every worthless contract would count as in the money.
 pub type Threshold = Usd where it > 0, "must be at least 0.01"
 
+// Case is ignored in accounts and underlyings, so each is kept in just one spelling.
+pub type Capitals = Text where it.bytes.all(byte => byte is not 'a'..='z')
+
 pub type Right = call | put
-pub data Series { underlying: Text, expiry: time.Date, strike: Price, right: Right }
+pub data Series { underlying: Capitals, expiry: time.Date, strike: Price, right: Right }
 
 // Reads "call", "put", "c" or "p", in any case.
 pub fn parse_right(word: Str) -> Right? {

@@ -7,6 +7,7 @@ import ./day { BadFile, Position }
 import ./folder { Folder, Unsaved }
 import ./reports
 import ./search { matching_series }
+import ./series { Capitals }
 
 type Session { folder: Folder, clerk: Clerk }
 
@@ -58,7 +59,7 @@ pub fn print_summary(edit folder: Folder, account: Str?) {
   tell(reports.summary(folder.read_book(), account, now))
 }
 
-fn Session.show(edit self, account: Str, search: Str) {
+fn Session.show(edit self, account: Capitals, search: Str) {
   book = @folder.read_book()
   listed = matching_series(book.day.value, account, search)
   if listed.is_empty() {
