@@ -42,6 +42,8 @@ pub fn complete(day: Day, line: Str) -> Completions {
 }
 
 fn candidates_for(day: Day, line: Str) -> (Str, List<Text>) {
+  claim result.0.size <= line.size
+
   (first, some(after_verb)) = line.cut(' ') else return (line, verbs_starting(line))
   verb = Verb.from_name(first.lower_ascii()) else return ("", [])
   if not verb.takes_account { return ("", []) }

@@ -1,6 +1,10 @@
 // desk FOLDER [--summary]
 //
 // Records contrary instructions for the expiration day whose files are in FOLDER.
+
+// No file or typed line can overflow a figure or break a type, such as that of names in capitals.
+must only panic explicitly
+
 import cli
 import io
 import system

@@ -46,11 +46,15 @@ fn right_starting(word: Str) -> Right? {
 
 // If words[at] is a number and the next word is the start of a right, returns that right.
 fn right_after_number(words: [Str], at: Size) -> Right? {
+  claim if result is not none { at <= words.size }
+
   next = try words.get(at + 1)
   if is_number(words[at]) { right_starting(next) } else { none }
 }
 
 fn condition_at(words: [Str], at: Size) -> Condition {
+  require at < words.size
+
   word = words[at]
   if right_after_number(words, at + 2) is not none
       and time.Date.parse(words[at + 1]) is some(expiry) {
@@ -80,7 +84,8 @@ fn ranked(held: [Series], words: [Str], expiry: Str) -> List<Series> {
 
   // A query with a capital letter would be case-sensitive.
   query = fuzzy.query(terms.join(" ").lower_ascii())
-  query.best_match_indexes(names, names.size).map(index => held[index])
+  query.best_match_indexes(names, names.size)
+    .map(index => held.get(index) else panic("a match is one of the names"))
 }
 
 fn meeting_conditions(held: [Series], words: [Str]) -> List<Series> {
