@@ -58,7 +58,7 @@ spec fn last_instruction(entries: [Entry], position: Position) -> Instruction? {
 }
 
 // Each position that expires on the day has its last instruction, and no other position has one.
-spec fn follows(book: Book, entries: [Entry]) -> Bool {
+pub spec fn follows(book: Book, entries: [Entry]) -> Bool {
   every position: Position {
     book.standing.get(position)?.asked
       == if position.series.expiry == book.day.terms.expiry {

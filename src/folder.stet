@@ -1,26 +1,64 @@
 // The folder that holds a day's files.
 import io
-import ./book { Book, Entry, Instruction }
+import ./book { Book, Entry, Instruction, follows }
 import ./day { Day, DayFiles, Position, positions_file, prices_file, terms_file }
 import ./journal { journal_file }
 
 // `day` is what `files` held at the last look, so that unchanged files aren't parsed again.
 pub type Folder { pub readonly path: Path, files: DayFiles, pub readonly day: Frozen<Day> }
+  claim identical(@day.value, @files.parse())
+
+fn file_in(folder: Path, name: Str) -> Path { "{folder}/{name}" }
+
+// With the slash, it's the folder itself that's locked.
+fn lock_path(folder: Path) -> Path { "{folder}/" }
+
+spec fn was_read(folder: Path, name: Str, contents: Str) -> Bool {
+  any io.read_text(file, _) returned text { file == file_in(folder, name) and text == contents }
+}
+
+// The book is what the day's files and the journal held when this call last read them.
+spec fn is_up_to_date(book: Book, folder: Path) -> Bool {
+  last read_day_files(folder) returned files
+    and last read_entries(folder) returned entries
+    and files.parse() returns day
+    and identical(book.day.value, day)
+    and follows(book, entries)
+}
 
 fn read_day_files(path: Path) -> DayFiles {
+  claim if succeeds {
+    was_read(path, terms_file, result.terms)
+      and was_read(path, prices_file, result.prices)
+      and was_read(path, positions_file, result.positions)
+  }
+
   DayFiles {
-    terms: io.read_text("{path}/{terms_file}"),
-    prices: io.read_text("{path}/{prices_file}"),
-    positions: io.read_text("{path}/{positions_file}"),
+    terms: io.read_text(file_in(path, terms_file)),
+    prices: io.read_text(file_in(path, prices_file)),
+    positions: io.read_text(file_in(path, positions_file)),
   }
 }
 
 fn read_entries(path: Path) -> List<Entry> {
-  text = io.read_text("{path}/{journal_file}") catch io.Error { reason: :missing, .. } { return [] }
+  claim before io.read_text(file, _) { file == file_in(path, journal_file) }
+
+  // Only a missing journal counts as empty, so one that can't be read is never written over.
+  claim if succeeds {
+    (last io.read_text returned text and result == journal.decode(text))
+      or (io.read_text failed io.Error { reason: :missing, .. } and result.is_empty())
+  }
+
+  text = io.read_text(file_in(path, journal_file)) catch io.Error { reason: :missing, .. } {
+    return []
+  }
+
   journal.decode(text)
 }
 
 pub fn Folder.open(path: Path) -> Folder {
+  claim if succeeds { result.path == path and read_entries(path) returned _ }
+
   files = read_day_files(path)
   day = Frozen.of(files.parse())
   _ = read_entries(path)  // The clerk should hear of a damaged journal at once.
@@ -29,6 +67,11 @@ pub fn Folder.open(path: Path) -> Folder {
 
 // Any of the files may have changed since the last command.
 fn Folder.refresh(edit self) {
+  claim @path == old @path
+  claim if succeeds {
+    last read_day_files(@path) returned files and identical(@day.value, files.parse())
+  }
+
   files = read_day_files(@path)
   if files != @files {
     @day = Frozen.of(files.parse())
@@ -37,8 +80,11 @@ fn Folder.refresh(edit self) {
 }
 
 pub fn Folder.read_book(edit self) -> Book {
+  claim if succeeds { is_up_to_date(result, old @path) }
+  claim before io.read_text(_, _) { io.lock(lock_path(old @path)) returned _ }
+
   // Waiting here lets an entry that beat the cutoff reach the disk before a summary is read.
-  _lock = io.lock("{@path}/", shared: true)
+  _lock = io.lock(lock_path(@path), shared: true)
   @refresh()
   Book(@day, read_entries(@path))
 }
@@ -53,9 +99,12 @@ pub fn Folder.enter(
   instruction: Instruction?,
   replacing: Instruction?,
 ) {
+  claim never uses files except [files.read, io.lock, io.save]
   claim if succeeds { io.save returned _ }
+  claim before io.read_text(_, _) { io.lock(lock_path(old @path), shared: false) returned _ }
   claim before read_entries(_) { io.lock returned _ }
   claim before Clock.now() { read_entries returned _ }
+  claim before Book.enter(deciding, _, _) { is_up_to_date(deciding, old @path) }
   claim before io.save(_, _, _) {
     last Book.enter(_, entered, replaced) returned _
       and last Clock.now returned now
@@ -63,7 +112,18 @@ pub fn Folder.enter(
       and replaced == replacing
   }
 
-  _lock = io.lock("{@path}/")
+  // The journal gets the entries that it had and then the accepted one, and nothing else.
+  claim before io.save(file, contents, durable) {
+    file == file_in(old @path, journal_file)
+      and durable
+      and last read_entries(old @path) returned earlier
+      and last Book.enter(_, entered, _) returned _
+      and last journal.encode(encoded) returned text
+      and encoded == earlier + [entered]
+      and contents == text
+  }
+
+  _lock = io.lock(lock_path(@path))
   @refresh()
   var entries = read_entries(@path)
   var book = Book(copy @day, entries)
@@ -74,5 +134,5 @@ pub fn Folder.enter(
 
   entries.push(entry)
   text = journal.encode(entries)
-  io.save("{@path}/{journal_file}", text) catch cause { fail Unsaved { cause } }
+  io.save(file_in(@path, journal_file), text) catch cause { fail Unsaved { cause } }
 }

@@ -8,6 +8,7 @@ must only panic explicitly
 import cli
 import io
 import system
+import ./clerk
 import ./folder { Folder }
 import ./session
 
@@ -22,6 +23,9 @@ Options is cli.Cli { folder as "FOLDER" }
 // Every save goes through the book's rules, and every entry through the clerk's confirmation.
 claim never uses io.save except [Folder.enter]
 claim never uses Folder.enter except [session.Session.enter]
+
+// Nothing else changes a file, apart from adding to the history.
+claim never uses files except [files.read, io.lock, Folder.enter, clerk.Clerk.remember]
 
 // Returns true if everything that was asked for was done.
 fn run(options: Options) -> Bool {

@@ -190,6 +190,24 @@ test "a damaged journal is never written over" with scenarios {
   })
 }
 
+test "the journal keeps every accepted entry in order, with other days' too" with scenarios {
+  with_desk(() => {
+    header = "accepted_at,account,underlying,expiry,strike,right,action,contracts"
+    old_row = "2029-12-21T20:00:00.000Z,A100,ACME,2029-12-21,150.00,call,do_not_exercise,1"
+    write_file("day/instructions.csv", "{header}\n{old_row}\n")
+    _ = answers("dne {call} 7\ndne {call} 11\ndne {call} 5\nn\ndne {call} 6\ny\nwithdraw {call}\ny")
+
+    rows = (read_file("day/instructions.csv") else "").lines().map(row => copy row)
+    expect rows[..2] == [header, old_row]
+    expect rows[2..].all(row => row.starts_with("2030-01-18T21:"))
+    expect rows[2..].map(row => row.cut(',').1 else "") == [
+      "A100,ACME,2030-01-18,150.00,call,do_not_exercise,7",
+      "A100,ACME,2030-01-18,150.00,call,do_not_exercise,6",
+      "A100,ACME,2030-01-18,150.00,call,withdraw,",
+    ]
+  })
+}
+
 test "an instruction that can't be saved isn't called accepted" with scenarios {
   with_desk(() => {
     set_disk_fault(:full)
