@@ -3,7 +3,7 @@ import csv
 import time
 import ./book { Contracts, Entry, Instruction }
 import ./day { BadFile, Name, Position, decode_rows }
-import ./series { Price, Right, Series }
+import ./series { Price, Right, Series, is_in_capitals }
 
 pub const journal_file = "instructions.csv"
 
@@ -22,7 +22,20 @@ data Row {
 
 Row is csv.Csv { is_saved = true }
 
+// The row and the entry say the same, apart from the case of the row's names.
+spec fn records(row: Row, entry: Entry) -> Bool {
+  series = entry.position.series
+  row.accepted_at == entry.at
+    and is_in_capitals(row.account, entry.position.account)
+    and is_in_capitals(row.underlying, series.underlying)
+    and (row.expiry, row.strike, row.right) == (series.expiry, series.strike, series.right)
+    and row.contracts == entry.instruction?.contracts
+    and row.action.name == (entry.instruction?.advice.name else "withdraw")
+}
+
 fn row_of(entry: Entry) -> Row {
+  claim records(result, entry)
+
   series = entry.position.series
   Row {
     accepted_at: entry.at,
@@ -41,6 +54,8 @@ fn row_of(entry: Entry) -> Row {
 }
 
 fn entry_of(row: Row) -> Entry {
+  claim if succeeds { records(row, result) }
+
   // The file may have been edited by hand, so its names are read as those in the day's files are.
   if Name.of(row.account) is none or Name.of(row.underlying) is none {
     fail BadFile {
@@ -71,6 +86,15 @@ fn entry_of(row: Row) -> Entry {
 }
 
 pub fn encode(entries: [Entry]) -> Text {
+  // Each entry is written once, in order.
+  claim before csv.Writer.write_record<Row>(_, row) {
+    entries.get(csv.Writer.write_record<Row>.calls.size) is some(entry) and records(row, entry)
+  }
+
+  claim if succeeds { csv.Writer.write_record<Row>.calls.size == entries.size }
+  claim if succeeds { csv.Writer.write_record<Row> never failed }
+  claim if succeeds { last csv.Writer.take_text returned text and result == text }
+
   var writer = csv.Writer.for_programs(',', line_ending: :lf)
   writer.write_header<Row>()
   for entry in entries {
@@ -83,5 +107,11 @@ pub fn encode(entries: [Entry]) -> Text {
 }
 
 pub fn decode(text: Str) -> List<Entry> {
+  // No row is skipped, and the entries keep the rows' order.
+  claim if succeeds {
+    rows = decode_rows<Row>(journal_file, text)
+    result.size == rows.size and every at, row in rows { records(row, result[at]) }
+  }
+
   decode_rows<Row>(journal_file, text).map(row => entry_of(row))
 }

@@ -11,6 +11,10 @@ pub type Threshold = Usd where it > 0, "must be at least 0.01"
 // Case is ignored in accounts and underlyings, so each is kept in just one spelling.
 pub type Capitals = Text where it.bytes.all(byte => byte is not 'a'..='z')
 
+pub spec fn is_in_capitals(name: Str, capitals: Str) -> Bool {
+  capitals.size == name.size and every at in 0..name.size { capitals[at] == name[at].upper_ascii() }
+}
+
 pub type Right = call | put
 pub data Series { underlying: Capitals, expiry: time.Date, strike: Price, right: Right }
 
