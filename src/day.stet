@@ -1,7 +1,7 @@
 // The facts of one expiration day, which the desk reads from three CSV files and never changes.
 import csv
 import time
-import ./series { Capitals, Price, Series, Threshold, parse_right }
+import ./series { Capitals, Price, Series, Threshold, is_in_capitals, parse_right }
 
 pub const terms_file = "day.csv"
 pub const prices_file = "prices.csv"
@@ -89,6 +89,13 @@ pub fn decode_rows<T: csv.Csv + Owned>(name: Str, text: Str) -> List<T> {
 }
 
 fn parse_terms(text: Str) -> Terms {
+  claim if succeeds {
+    decode_rows<TermsRow>(terms_file, text) is [row]
+      and (result.expiry, result.threshold) == (row.expiry, row.threshold)
+      and time.parse(row.cutoff) == result.cutoff
+      and result.cutoff_text == row.cutoff
+  }
+
   rows = decode_rows<TermsRow>(terms_file, text)
   [row] = rows else fail BadFile { name: terms_file, reason: "must have one row below its header" }
   cutoff = time.parse(row.cutoff) else fail BadFile {
@@ -100,6 +107,14 @@ fn parse_terms(text: Str) -> Terms {
 }
 
 fn parse_closes(text: Str) -> Map<Capitals, Price> {
+  // There's one close for each row, and it's that row's.
+  claim if succeeds {
+    rows = decode_rows<PriceRow>(prices_file, text)
+    result.size == rows.size and every at, close in result.entry_list() {
+      is_in_capitals(rows[at].underlying, close.key) and close.value == rows[at].close
+    }
+  }
+
   var closes = Map<Capitals, Price>()
   for row in decode_rows<PriceRow>(prices_file, text) {
     underlying = row.underlying.upper_ascii()
@@ -113,7 +128,23 @@ fn parse_closes(text: Str) -> Map<Capitals, Price> {
   closes
 }
 
+spec fn is_listed_in(position: Position, row: PositionRow) -> Bool {
+  series = position.series
+  is_in_capitals(row.account, position.account)
+    and is_in_capitals(row.underlying, series.underlying)
+    and (series.expiry, series.strike) == (row.expiry, row.strike)
+    and parse_right(row.right) == series.right
+}
+
 fn parse_longs(text: Str) -> Map<Position, Held> {
+  // There's one position for each row, and it's long just what that row says.
+  claim if succeeds {
+    rows = decode_rows<PositionRow>(positions_file, text)
+    result.size == rows.size and every at, held in result.entry_list() {
+      is_listed_in(held.key, rows[at]) and held.value == rows[at].long
+    }
+  }
+
   var longs = Map<Position, Held>()
   for row in decode_rows<PositionRow>(positions_file, text) {
     account = row.account.upper_ascii()
@@ -141,5 +172,11 @@ fn parse_longs(text: Str) -> Map<Position, Held> {
 pub data DayFiles { terms: Text, prices: Text, positions: Text }
 
 pub fn DayFiles.parse(self) -> Day {
+  claim if succeeds {
+    result.terms == parse_terms(@terms)
+      and identical(result.closes, parse_closes(@prices))
+      and identical(result.longs, parse_longs(@positions))
+  }
+
   Day { terms: parse_terms(@terms), closes: parse_closes(@prices), longs: parse_longs(@positions) }
 }

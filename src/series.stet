@@ -20,6 +20,9 @@ pub data Series { underlying: Capitals, expiry: time.Date, strike: Price, right:
 
 // Reads "call", "put", "c" or "p", in any case.
 pub fn parse_right(word: Str) -> Right? {
+  claim (result == :call) == (word.lower_ascii() is "call" | "c")
+  claim (result == :put) == (word.lower_ascii() is "put" | "p")
+
   match word.lower_ascii() {
     "call" | "c" => :call
     "put" | "p" => :put
