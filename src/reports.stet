@@ -1,8 +1,8 @@
 // The words and tables that the desk prints.
 import unicode
-import ./book { Advice, Book, Instruction, Refusal, Standing, contrary_advice }
+import ./book { Advice, Book, Instruction, Refusal, Standing, contrary_advice, long_in }
 import ./day { Day, Position, Terms, listing_order }
-import ./series { Capitals, Series }
+import ./series { Capitals, Series, gain_in_cents }
 
 fn cutoff_status(terms: Terms, now: Moment) -> Text {
   cutoff = terms.cutoff_text
@@ -16,7 +16,16 @@ pub fn heading(terms: Terms, now: Moment) -> Text {
   "Expiry {terms.expiry}, in the money from {terms.threshold}. {cutoff_status(terms, now)}"
 }
 
+// What the clerk has to read about the series, worked out from the day's figures.
+spec fn true_status(day: Day, series: Series) -> Str {
+  close = day.closes.get(series.underlying) else return "no price"
+  is_reached = max(gain_in_cents(series, close), 0) >= day.terms.threshold.units
+  if is_reached { "in the money" } else { "not in the money" }
+}
+
 fn money_status(day: Day, series: Series) -> Str {
+  claim result == true_status(day, series)
+
   match day.is_in_the_money(series) {
     some(true) => "in the money"
     some(false) => "not in the money"
@@ -25,6 +34,10 @@ fn money_status(day: Day, series: Series) -> Str {
 }
 
 pub fn position_status(day: Day, position: Position) -> Text {
+  claim result.starts_with(
+    "{position.name()}: long {long_in(day, position)}, {true_status(day, position.series)}"
+  )
+
   series = position.series
   value = day.closes.get(series.underlying).map(close => series.intrinsic_value(close))
   detail = value.map(amount => " (intrinsic value {amount})") else ""
@@ -50,8 +63,30 @@ pub fn acceptance(instruction: Instruction?) -> Text {
   }
 }
 
+// Whether the advice now says to do what would happen without it.
+spec fn is_redundant(day: Day, series: Series, advice: Advice) -> Bool {
+  true_status(day, series)
+    == if advice is :exercise_anyway { "in the money" } else { "not in the money" }
+}
+
+// The text gives the holder's advice and this many contracts, with any marks that apply.
+spec fn describes(text: Str, day: Day, series: Series, asked: Instruction, count: Int) -> Bool {
+  reduced = if count < asked.contracts { " (reduced from {asked.contracts})" } else { "" }
+  redundant = if is_redundant(day, series, asked.advice) { " (no longer contrary)" } else { "" }
+  text == "{asked.advice.title} {count}" + reduced + redundant
+}
+
+// The text gives the position's instruction, for as many contracts as were asked for and are held.
+spec fn gives_instruction(text: Str, book: Book, position: Position) -> Bool {
+  asked = book.standing.get(position)?.asked else return text == "-"
+  day = book.day.value
+  describes(text, day, position.series, asked, min(asked.contracts, long_in(day, position)))
+}
+
 // Says so if the instruction has been overtaken by a change to the day's files.
 fn standing_text(day: Day, series: Series, standing: Standing) -> Text {
+  claim describes(result, day, series, standing.asked, standing.contracts)
+
   asked = standing.asked
   var text = "{asked.advice.title} {standing.contracts}"
   if standing.contracts < asked.contracts { text.add(" (reduced from {asked.contracts})") }
@@ -76,22 +111,42 @@ pub fn refusal_text(refusal: Refusal) -> Text {
   }
 }
 
+spec fn is_position_row(row: [Text], book: Book, position: Position) -> Bool {
+  row is [name, long, _, _, status, instruction]
+    and name == position.series.name()
+    and long == "{long_in(book.day.value, position)}"
+    and status == true_status(book.day.value, position.series)
+    and gives_instruction(instruction, book, position)
+}
+
+fn position_row(book: Book, position: Position) -> List<Text> {
+  claim is_position_row(result, book, position)
+
+  day = book.day.value
+  series = position.series
+  close = day.closes.get(series.underlying)
+  [
+    series.name(),
+    "{day.long(position)}",
+    close.map(price => "{price}") else "-",
+    close.map(price => "{series.intrinsic_value(price)}") else "-",
+    money_status(day, series),
+    book.standing.get(position).map(standing => standing_text(day, series, standing)) else "-",
+  ]
+}
+
 // Returns a table of these series of the account's, in the order given.
 pub fn positions_table(book: Book, account: Capitals, listed: [Series]) -> Text {
-  day = book.day.value
-  var rows: List<List<Text>> = [["Series", "Long", "Close", "Intrinsic", "Status", "Instruction"]]
-  for series in listed {
-    position = Position { account, series }
-    close = day.closes.get(series.underlying)
-    rows.push([
-      series.name(),
-      "{day.long(position)}",
-      close.map(price => "{price}") else "-",
-      close.map(price => "{series.intrinsic_value(price)}") else "-",
-      money_status(day, series),
-      book.standing.get(position).map(standing => standing_text(day, series, standing)) else "-",
-    ])
+  claim before unicode.format_table(rows, _) {
+    rows.size == listed.size + 1 and every at, series in listed {
+      is_position_row(rows[at + 1], book, Position { account, series })
+    }
   }
+
+  claim last unicode.format_table returned laid_out and result == laid_out.trim_end()
+
+  var rows: List<List<Text>> = [["Series", "Long", "Close", "Intrinsic", "Status", "Instruction"]]
+  for series in listed { rows.push(position_row(book, Position { account, series })) }
 
   unicode.format_table(rows, [:left, :right, :right, :right]).trim_end()
 }

@@ -76,6 +76,12 @@ fn Session.enter(edit self, position: Position, instruction: Instruction?) {
     replaced is none or last Clerk.confirm returned true
   }
 
+  // The clerk reads the position's status, by the latest figures, before anything is entered.
+  claim before Folder.enter(_, _, _, _) {
+    last Folder.read_book returned book
+      and tell(reports.position_status(book.day.value, position)) called
+  }
+
   claim before reports.acceptance(accepted) { Folder.enter(_, position, accepted, _) returned _ }
 
   book = @folder.read_book()
