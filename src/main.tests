@@ -356,6 +356,22 @@ test "the summary marks instructions that later figures have overtaken" with sce
   })
 }
 
+test "the largest positions add up exactly" with scenarios {
+  with_desk(() => {
+    most = Int.max_value()
+    write_file(
+      "day/positions.csv",
+      """
+        account,underlying,expiry,strike,right,long
+        A100,ACME,2030-01-18,149,call,{most}
+        A100,ACME,2030-01-18,150,call,{most}
+        """,
+    )
+    expect answers("dne {call} {most}\ndne A100 ACME 2030-01-18 149 c {most}\nsummary")
+      .ends_with("Total: do not exercise 18446744073709551614, exercise anyway 0")
+  })
+}
+
 // What a clerk may type while the call already has an instruction.
 table Typing  | lines: Str {
   new_one     | "exercise A100 ACME 2030-01-18 150 put 2"
@@ -407,7 +423,7 @@ fn check_step(edit model: Model, step: Step) {
   output = answers("{step.typing()}\nsummary")
   expect output.contains("Accepted") == is_accepted
 
-  lines = output.lines().filter(line => line.starts_with("Account ") or line.starts_with("X "))
+  lines = output.lines().filter(line => line.cut(' ').0 is "Account" | "X" | "Total:")
   expect lines.map(line => line.words().list().join(" ")) == model.summary()
 }
 

@@ -88,11 +88,14 @@ pub fn Model.files(self) -> List<(Text, Text)> {
   ]
 }
 
-// The summary's lines about accounts and series, with one space between words.
+// The summary's lines about accounts, series and totals, with one space between words.
 pub fn Model.summary(self) -> List<Text> {
   var lines = List<Text>()
   for account in Account.all {
-    if @given.any((key, _) => key.0 == account) { lines.push("Account {account.name_typed}") }
+    if not @given.any((key, _) => key.0 == account) { continue }
+
+    lines.push("Account {account.name_typed}")
+    var exercised = 0, not_exercised = 0
     for contract in Contract.all {
       (is_exercise, count) = @given.get((account, contract)) else continue
       long = @long(account, contract)
@@ -102,7 +105,10 @@ pub fn Model.summary(self) -> List<Text> {
       if count > long { line.add(" (reduced from {count})") }
       if is_exercise == @is_automatic(contract) { line.add(" (no longer contrary)") }
       lines.push(line)
+      if is_exercise { exercised += min(count, long) } else { not_exercised += min(count, long) }
     }
+
+    lines.push("Total: do not exercise {not_exercised}, exercise anyway {exercised}")
   }
 
   lines

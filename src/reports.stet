@@ -151,42 +151,137 @@ pub fn positions_table(book: Book, account: Capitals, listed: [Series]) -> Text 
   unicode.format_table(rows, [:left, :right, :right, :right]).trim_end()
 }
 
-fn account_summary(book: Book, account: Str, positions: [Position]) -> Text {
+spec fn is_summary_row(row: [Text], book: Book, position: Position) -> Bool {
+  row is [name, long, status, instruction]
+    and name == position.series.name()
+    and long == "{long_in(book.day.value, position)}"
+    and status == true_status(book.day.value, position.series)
+    and gives_instruction(instruction, book, position)
+}
+
+fn summary_row(book: Book, position: Position) -> List<Text> {
+  claim is_summary_row(result, book, position)
+
   day = book.day.value
-  var rows: List<List<Text>> = [["Series", "Long", "Status", "Instruction"]]
-  var totals: [i128; Advice.all.size] = [0; Advice.all.size]
+  series = position.series
+  standing = book.standing.get(position) else panic("only instructed positions are summarized")
+  [
+    series.name(),
+    "{day.long(position)}",
+    money_status(day, series),
+    standing_text(day, series, standing),
+  ]
+}
+
+// How many of the position's contracts have this advice: those that were asked for and are held.
+spec fn advised(book: Book, position: Position, advice: Advice) -> Int {
+  asked = book.standing.get(position)?.asked else return 0
+  if asked.advice == advice { min(asked.contracts, long_in(book.day.value, position)) } else { 0 }
+}
+
+data Totals { do_not_exercise: i128 = 0, exercise_anyway: i128 = 0 }
+
+fn totals_of(book: Book, positions: [Position]) -> Totals {
+  claim result.do_not_exercise == positions.sum(each => advised(book, each, :do_not_exercise))
+  claim result.exercise_anyway == positions.sum(each => advised(book, each, :exercise_anyway))
+
+  // No more contracts are passed on than are held.
+  claim result.do_not_exercise + result.exercise_anyway
+    <= positions.sum(each => long_in(book.day.value, each))
+
+  var totals = Totals {}
   for position in positions {
-    series = position.series
     standing = book.standing.get(position) else panic("only instructed positions are summarized")
-    totals[Int(standing.asked.advice)] += standing.contracts
-    rows.push([
-      series.name(),
-      "{day.long(position)}",
-      money_status(day, series),
-      standing_text(day, series, standing),
-    ])
+    match standing.asked.advice {
+      :do_not_exercise => totals.do_not_exercise += standing.contracts
+      :exercise_anyway => totals.exercise_anyway += standing.contracts
+    }
   }
 
-  total = Advice.all.map(advice => "{advice.title} {totals[Int(advice)]}").join(", ")
+  totals
+}
+
+fn account_summary(book: Book, account: Str, positions: [Position]) -> Text {
+  claim before unicode.format_table(rows, _) {
+    rows.size == positions.size + 1
+      and every at, position in positions { is_summary_row(rows[at + 1], book, position) }
+  }
+
+  claim last unicode.format_table returned laid_out
+    and last totals_of(book, positions) returned totals
+    and result
+      == "Account {account}\n{laid_out}Total: "
+        + "do not exercise {totals.do_not_exercise}, exercise anyway {totals.exercise_anyway}"
+
+  var rows: List<List<Text>> = [["Series", "Long", "Status", "Instruction"]]
+  for position in positions { rows.push(summary_row(book, position)) }
+
+  totals = totals_of(book, positions)
+  total = "do not exercise {totals.do_not_exercise}, exercise anyway {totals.exercise_anyway}"
   "Account {account}\n{unicode.format_table(rows, [:left, :right])}Total: {total}"
+}
+
+spec fn is_summarized(book: Book, only_account: Str?, position: Position) -> Bool {
+  book.standing.has(position) and (only_account is none or only_account == position.account)
+}
+
+// Returns the instructed positions of one account or of all, in order.
+fn instructed_positions(book: Book, only_account: Str?) -> List<Position> {
+  claim every position: Position {
+    result.count_of(position) == if is_summarized(book, only_account, position) { 1 } else { 0 }
+  }
+
+  var positions = book.standing.keys()
+  prove every position: Position {
+    positions.count_of(position) == if book.standing.has(position) { 1 } else { 0 }
+  }
+
+  if only_account is some(account) { positions.retain(position => position.account == account) }
+  prove every position: Position {
+    positions.count_of(position) == if is_summarized(book, only_account, position) { 1 } else { 0 }
+  }
+
+  positions.sort_by(position => (position.account[..], listing_order(position.series)))
+  positions
+}
+
+fn by_account(book: Book, only_account: Str?) -> Map<Capitals, List<Position>> {
+  // Each instruction is listed once, under its own account, and nothing else is listed.
+  claim every account, positions in result {
+    every position: Position {
+      belongs = position.account == account and is_summarized(book, only_account, position)
+      positions.count_of(position) == if belongs { 1 } else { 0 }
+    }
+  }
+
+  claim every position: Position {
+    if is_summarized(book, only_account, position) { result.has(position.account) }
+  }
+
+  claim every _, positions in result { not positions.is_empty() }
+
+  instructed_positions(book, only_account).group_by(position => position.account)
 }
 
 // Lists the instructions of one account, or of every account that has any.
 pub fn summary(book: Book, only_account: Str?, now: Moment) -> Text {
+  // Every account's section is printed whole.
+  claim last by_account(book, only_account) returned accounts
+    and if not accounts.is_empty() {
+      result.ends_with(
+        accounts.entry_list().map(each => account_summary(book, each.key, each.value)).join("\n\n")
+      )
+    }
+
   terms = book.day.terms
   state = if now > terms.cutoff { "closed at" } else { "open until" }
-  var sections: List<Text> = ["Instructions for {terms.expiry}, {state} {terms.cutoff_text}"]
+  title = "Instructions for {terms.expiry}, {state} {terms.cutoff_text}"
 
-  var positions = book.standing.keys()
-  if only_account is some(account) { positions.retain(position => position.account == account) }
-  positions.sort_by(position => (position.account[..], listing_order(position.series)))
-  for account, held in positions.group_by(position => position.account) {
-    sections.push(account_summary(book, account, held))
+  accounts = by_account(book, only_account)
+  if accounts.is_empty() {
+    return "{title}\n\n{only_account else "The desk"} has no instructions."
   }
 
-  if positions.is_empty() {
-    sections.push("{only_account else "The desk"} has no instructions.")
-  }
-
-  sections.join("\n\n")
+  sections = accounts.map((account, positions) => account_summary(book, account, positions))
+  "{title}\n\n{sections.join("\n\n")}"
 }

@@ -54,6 +54,13 @@ fn Session.carry_out(edit self, command: Command) {
 }
 
 pub fn print_summary(edit folder: Folder, account: Str?) {
+  claim before Clock.now() { Folder.read_book never called }
+  claim before reports.summary(summarized, only_account, _) {
+    last Folder.read_book returned book and identical(summarized, book) and only_account == account
+  }
+
+  claim if succeeds { last reports.summary returned text and tell(text) called }
+
   // A summary that says "closed" has to have been read after the cutoff, so the clock comes first.
   now = Clock.now()
   tell(reports.summary(folder.read_book(), account, now))
