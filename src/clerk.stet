@@ -19,6 +19,13 @@ pub type Clerk {
   input: io.Reader,
   unread: Text? = none,
 }
+  // So a line from before a question can never be the yes to it.
+  claim if @unread is some(line) { not is_yes(line) }
+
+spec fn is_yes(line: Str) -> Bool {
+  answer = line.trim().lower_ascii()
+  answer == "y" or answer == "yes"
+}
 
 // History is only a convenience, so trouble with it is reported and doesn't stop the desk.
 fn read_history(path: Path) -> List<Text> {
@@ -67,6 +74,13 @@ fn Clerk.plain_line(edit self) -> Text? { @unread.take() else @input.read_line()
 
 // Returns true only if the clerk says yes.
 pub fn Clerk.confirm(edit self, question: Str) -> Bool {
+  // On a terminal, Enter by itself is a no.
+  claim before prompt.confirm(asked, default) { asked == question and default == false }
+  claim before Clerk.confirm_plainly(_, asked) { asked == question }
+  claim if succeeds {
+    result == (last prompt.confirm returned true or last Clerk.confirm_plainly returned true)
+  }
+
   if not @has_terminal { return @confirm_plainly(question) }
 
   terminal.prompt(screen => with ScreenIo = screen {
@@ -75,6 +89,11 @@ pub fn Clerk.confirm(edit self, question: Str) -> Bool {
 }
 
 fn Clerk.confirm_plainly(edit self, question: Str) -> Bool {
+  claim before io.Reader.read_line(_, _) { tell("{question} [y/N]") called }
+  claim if succeeds {
+    result == (last io.Reader.read_line returned some(line) and is_yes(line.utf8_lossy()))
+  }
+
   tell("{question} [y/N]")
   line = @plain_line() else return false
   match line.trim().lower_ascii() {

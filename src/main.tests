@@ -257,6 +257,20 @@ test "an instruction whose case was edited in the journal is still the same one"
   })
 }
 
+test "a line that only looks like a yes replaces nothing" with scenarios {
+  with_desk(() => {
+    _ = answers("dne {call} 7")
+    for reply in ["ye", "yes no", "yy", "y.", "no", "nyes", "ok", "1", "true"] {
+      expect answers("dne {call} 5\n{reply}").contains("[y/N]\nThe earlier instruction stands.")
+    }
+
+    // Nor does a yes from before the question, or one that was used for another.
+    expect answers("y\ndne {call} 5").ends_with("The earlier instruction stands.")
+    expect answers("dne {call} 6\n Y \ndne {call} 5").ends_with("The earlier instruction stands.")
+    expect call_instruction() == "do not exercise 6"
+  })
+}
+
 test "a command in place of an answer is a no, and is then carried out" with scenarios {
   with_desk(() => {
     output = answers("dne {call} 7\ndne {call} 6\nexercise {put} 1")
@@ -507,6 +521,19 @@ test "Enter, n and Ctrl-C all keep the earlier instruction" with scenarios {
     press(desk, "exercise {put} 1\u{3}", "\ndesk>")
     press(desk, "summary\r", "Total: do not exercise 4, exercise anyway 0\ndesk>")
     desk.signal(:kill)
+  })
+}
+
+test "on a terminal, a word that isn't yes or no answers nothing" with scenarios {
+  with_desk(() => {
+    _ = answers("dne {call} 4")
+    desk = open_on_terminal()
+    press(desk, "withdraw {call}\r", "[y/N]")
+    desk.type_text(each("ye", "yes no", "ok") + "\r")
+    expect not becomes_true(1s, () => screen(desk).ends_with("desk>"))
+    press(desk, "\u{3}", "The earlier instruction stands.\ndesk>")
+    desk.signal(:kill)
+    expect call_instruction() == "do not exercise 4"
   })
 }
 

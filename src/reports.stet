@@ -49,6 +49,12 @@ fn instruction_text(instruction: Instruction) -> Text {
 }
 
 pub fn replacement_question(earlier: Instruction, next: Instruction?) -> Text {
+  claim result == match next {
+    some(new) => "Replace \"{earlier.advice.title} {earlier.contracts}\" "
+      + "with \"{new.advice.title} {new.contracts}\"?"
+    none => "Withdraw \"{earlier.advice.title} {earlier.contracts}\"?"
+  }
+
   match next {
     some(instruction) =>
       "Replace \"{instruction_text(earlier)}\" with \"{instruction_text(instruction)}\"?"

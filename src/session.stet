@@ -83,6 +83,15 @@ fn Session.enter(edit self, position: Position, instruction: Instruction?) {
     replaced is none or last Clerk.confirm returned true
   }
 
+  // That yes was to a question about the very instructions that are swapped.
+  claim before Folder.enter(_, target, entered, replaced) {
+    (target, entered) == (position, instruction)
+      and if replaced is some(earlier) {
+        last Clerk.confirm(_, question) returned true
+          and question == reports.replacement_question(earlier, entered)
+      }
+  }
+
   // The clerk reads the position's status, by the latest figures, before anything is entered.
   claim before Folder.enter(_, _, _, _) {
     last Folder.read_book returned book
