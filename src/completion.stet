@@ -25,17 +25,34 @@ fn accounts_starting(day: Day, typed: Str) -> List<Text> {
     .map(account => "{account} ")
 }
 
-fn series_matching(day: Day, account: Str, typed: Str) -> List<Text> {
-  // Once the series is whole, what follows is the contracts, and Tab must leave both alone.
+// Once the series is whole, what follows is the contracts, and Tab must leave both alone.
+fn is_past_series(typed: Str) -> Bool {
   words = typed.words().list()
   is_whole = parse_series(words.first_items(4)) is not none
-  if is_whole and (words.size > 4 or typed.ends_with(" ")) { return [] }
+  is_whole and (words.size > 4 or typed.ends_with(" "))
+}
+
+fn series_matching(day: Day, account: Str, typed: Str) -> List<Text> {
+  if is_past_series(typed) { return [] }
 
   matching_series(day, account.upper_ascii(), typed).map(series => "{series.name()} ")
 }
 
 // `line` is the text before the cursor. Each candidate ends in a space, ready for the next word.
 pub fn complete(day: Day, line: Str) -> Completions {
+  // After a command and an account, Tab swaps what was typed for just what the search finds.
+  claim if line.trim_start().cut(' ') is (verb, some(operands))
+      and operands.trim_start().cut(' ') is (account, some(typed)) {
+    if verb.lower_ascii() is "show" | "dne" | "exercise" | "withdraw"
+        and not is_past_series(typed) {
+      found = matching_series(day, account.upper_ascii(), typed)
+      result.start == line.size - typed.size
+        and result.candidates == found.map(series => "{series.name()} ")
+    } else {
+      result.candidates.is_empty()
+    }
+  }
+
   // `typed` is the end of the line, which a candidate would replace.
   (typed, candidates) = candidates_for(day, line.trim_start())
   Completions { start: line.size - typed.size, candidates }

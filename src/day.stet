@@ -43,10 +43,22 @@ pub fn Day.expiring_accounts(self) -> List<Text> {
   accounts.keys().sorted()
 }
 
+// The account is long in the series, and it expires on the day.
+pub spec fn holds_expiring(day: Day, account: Capitals, series: Series) -> Bool {
+  (day.longs.get(Position { account, series }) else 0) > 0 and series.expiry == day.terms.expiry
+}
+
 // Returns the series that expire on the day and that the account holds long, in listing order.
-pub fn Day.expiring_series(self, account: Str) -> List<Series> {
+pub fn Day.expiring_series(self, account: Capitals) -> List<Series> {
+  claim every series: Series { result.has(series) == holds_expiring(self, account, series) }
+
   var found = List<Series>()
   for position, long in @longs {
+    invariant every series: Series {
+      found.has(series)
+        == (holds_expiring(self, account, series) and not _rest.has(Position { account, series }))
+    }
+
     if position.account == account and @is_expiring(position, long) { found.push(position.series) }
   }
 

@@ -1,17 +1,33 @@
 // Finds an account's series from a few typed letters or digits.
 import time
 import extra/fuzzy
-import ./day { Day }
-import ./series { Right, Series, Usd, parse_right, parse_series }
+import ./day { Day, holds_expiring }
+import ./series { Capitals, Right, Series, Usd, is_in_capitals, parse_right, parse_series }
 
-// Wherever a command would read the words as a strike and a right, or as a whole series, this
-// series is what they say.
+// The right that the word is, or is the beginning of.
+spec fn right_begun(word: Str) -> Right? {
+  match word.lower_ascii() {
+    "c" | "ca" | "cal" | "call" => :call
+    "p" | "pu" | "put" => :put
+    else => none
+  }
+}
+
+// Wherever the words read as a strike and a right, or as a whole series, this series is what they
+// say. That includes all that a command would read so.
 spec fn agrees_with(series: Series, words: [Str]) -> Bool {
   (every at in 0..words.size - 1 {
-    if Usd.read(words[at]) is some(strike) and parse_right(words[at + 1]) is some(right) {
+    if Usd.read(words[at]) is some(strike) and right_begun(words[at + 1]) is some(right) {
       series.strike == strike and series.right == right
     }
   })
+    and (every at in 0..words.size - 3 {
+      if time.Date.parse(words[at + 1]) is some(expiry)
+          and Usd.read(words[at + 2]) is not none
+          and right_begun(words[at + 3]) is not none {
+        is_in_capitals(words[at], series.underlying) and series.expiry == expiry
+      }
+    })
     and every at in 0..words.size - 3 {
       if parse_series(words[at..at + 4]) is some(named) { series == named }
     }
@@ -40,6 +56,7 @@ fn is_number(word: Str) -> Bool { Usd.read(word) is not none or word.to_float() 
 
 fn right_starting(word: Str) -> Right? {
   claim if parse_right(word) is some(right) { result == right }
+  claim if not word.is_empty() { result == right_begun(word) }
 
   Right.all.first_where(right => right.name.starts_with(word.lower_ascii()))
 }
@@ -89,15 +106,16 @@ fn ranked(held: [Series], words: [Str], expiry: Str) -> List<Series> {
 }
 
 fn meeting_conditions(held: [Series], words: [Str]) -> List<Series> {
-  claim every series in result { agrees_with(series, words) }
+  claim every series in result { held.has(series) and agrees_with(series, words) }
 
   conditions = List.filled_by(words.size, at => condition_at(words, at))
   held.filter(series => conditions.all(condition => condition.is_met_by(series)))
 }
 
 // Returns the account's expiring series that match what was typed, with the best first.
-pub fn matching_series(day: Day, account: Str, typed: Str) -> List<Series> {
+pub fn matching_series(day: Day, account: Capitals, typed: Str) -> List<Series> {
   claim every series in result { agrees_with(series, typed.words().list()) }
+  claim every series in result { holds_expiring(day, account, series) }
 
   words = typed.words().list()
   ranked(meeting_conditions(day.expiring_series(account), words), words, "{day.terms.expiry}")

@@ -67,6 +67,17 @@ pub fn print_summary(edit folder: Folder, account: Str?) {
 }
 
 fn Session.show(edit self, account: Capitals, search: Str) {
+  // It prints just what the search finds, by the latest figures, unless that's nothing.
+  claim if succeeds {
+    last Folder.read_book returned book
+      and last matching_series(searched, account, search) returned found
+      and identical(searched, book.day.value)
+      and (found.is_empty()
+        or last reports.positions_table(shown, account, found) returned text
+          and identical(shown, book)
+          and tell(text) called)
+  }
+
   book = @folder.read_book()
   listed = matching_series(book.day.value, account, search)
   if listed.is_empty() {
