@@ -33,12 +33,27 @@ spec fn agrees_with(series: Series, words: [Str]) -> Bool {
     }
 }
 
+// The words ask for the series, in one of the ways that leave nothing to a fuzzy match.
+spec fn asks_for(series: Series, words: [Str]) -> Bool {
+  match words {
+    [] => true
+    [number] => Usd.read(number) is not none and "{series.strike}".starts_with(number)
+    [strike, right] => Usd.read(strike) == series.strike and right_begun(right) == series.right
+    [underlying, expiry, strike, right] => is_in_capitals(underlying, series.underlying)
+      and time.Date.parse(expiry) == series.expiry
+      and Usd.read(strike) == series.strike
+      and right_begun(right) == series.right
+    else => false
+  }
+}
+
 // What a word says exactly, where a fuzzy match would let in other series with the same characters.
 type Condition =
   | underlying_and_expiry(Text, time.Date)  // These begin a whole series.
   | strike_and_right(Usd?, Right)           // The strike is none if no series could have it.
   | begins_with(Text)
-  | anything
+  | already_said  // The word before's condition covers this one.
+  | loose         // It's left to the fuzzy match.
 
 fn Condition.is_met_by(self, series: Series) -> Bool {
   match self {
@@ -47,7 +62,7 @@ fn Condition.is_met_by(self, series: Series) -> Bool {
     :strike_and_right(strike, right) => strike == series.strike and right == series.right
     :begins_with(number) =>
       "{series.strike}".starts_with(number) or series.underlying.starts_with(number)
-    :anything => true
+    :already_said | :loose => true
   }
 }
 
@@ -69,12 +84,28 @@ fn right_after_number(words: [Str], at: Size) -> Right? {
   if is_number(words[at]) { right_starting(next) } else { none }
 }
 
-fn condition_at(words: [Str], at: Size) -> Condition {
+// If a whole series begins at words[at], returns its expiry.
+fn expiry_after_underlying(words: [Str], at: Size) -> time.Date? {
   require at < words.size
 
+  _ = try right_after_number(words, at + 2)
+  time.Date.parse(words[at + 1])
+}
+
+proof fn right_is_no_strike(word: Str) {
+  claim if right_begun(word) is not none { Usd.read(word) is none }
+}
+
+fn condition_at(words: [Str], at: Size) -> Condition {
+  require at < words.size
+  claim every series: Series {
+    if asks_for(series, words) { result.is_met_by(series) }
+  }
+
+  proof if words is [_, _, strike, _] { right_is_no_strike(strike) }
+
   word = words[at]
-  if right_after_number(words, at + 2) is not none
-      and time.Date.parse(words[at + 1]) is some(expiry) {
+  if expiry_after_underlying(words, at) is some(expiry) {
     return :underlying_and_expiry(word.upper_ascii(), expiry)
   }
 
@@ -82,13 +113,17 @@ fn condition_at(words: [Str], at: Size) -> Condition {
     return :strike_and_right(Usd.read(word), right)
   }
 
-  if is_number(word) { :begins_with(word.upper_ascii()) } else { :anything }
+  if at > 0
+      and (expiry_after_underlying(words, at - 1) is not none
+        or right_after_number(words, at - 1) is not none) {
+    return :already_said
+  }
+
+  if is_number(word) { :begins_with(word.upper_ascii()) } else { :loose }
 }
 
-// Returns those of the series that match the words fuzzily, with the best first.
-fn ranked(held: [Series], words: [Str], expiry: Str) -> List<Series> {
-  claim every series in result { held.has(series) }
-
+// Returns the indexes of the series that match the words fuzzily, with the best first.
+fn fuzzy_matches(held: [Series], words: [Str], expiry: Str) -> List<Size> {
   // They all have the same expiry, and its digits would match almost any strike, so it's left out
   // of both sides. A whole strike is left out too, since it needn't be spelled as it's printed.
   var terms = List<Str>()
@@ -102,21 +137,93 @@ fn ranked(held: [Series], words: [Str], expiry: Str) -> List<Series> {
   // A query with a capital letter would be case-sensitive.
   query = fuzzy.query(terms.join(" ").lower_ascii())
   query.best_match_indexes(names, names.size)
-    .map(index => held.get(index) else panic("a match is one of the names"))
+}
+
+// Puts the series in the order of their fuzzy matches. Only a loose word can rule one out here.
+fn ranked(held: [Series], matches: [Size], drops_unmatched: Bool) -> List<Series> {
+  claim every series in result { held.has(series) }
+  claim if not drops_unmatched {
+    every series in held { result.has(series) }
+  }
+
+  var places = held.map(series => (Int.max_value(), series))
+  for place, index in matches {
+    edit matched = places.get(index) else panic("a match is one of the series")
+    matched.0 = place
+  }
+
+  if drops_unmatched { places.retain(((place, _)) => place < matches.size) }
+  places.sort_by_int(((place, _)) => place)
+  places.map(((_, series)) => series)
+}
+
+fn conditions_of(words: [Str]) -> List<Condition> {
+  List.filled_by(words.size, at => condition_at(words, at))
 }
 
 fn meeting_conditions(held: [Series], words: [Str]) -> List<Series> {
   claim every series in result { held.has(series) and agrees_with(series, words) }
+  claim every series in held {
+    if asks_for(series, words) { result.has(series) }
+  }
 
-  conditions = List.filled_by(words.size, at => condition_at(words, at))
+  conditions = conditions_of(words)
   held.filter(series => conditions.all(condition => condition.is_met_by(series)))
+}
+
+fn has_loose_word(words: [Str]) -> Bool {
+  claim every series: Series {
+    if asks_for(series, words) { not result }
+  }
+
+  conditions_of(words).any(condition => condition is :loose)
 }
 
 // Returns the account's expiring series that match what was typed, with the best first.
 pub fn matching_series(day: Day, account: Capitals, typed: Str) -> List<Series> {
   claim every series in result { agrees_with(series, typed.words().list()) }
   claim every series in result { holds_expiring(day, account, series) }
+  claim every series: Series {
+    if holds_expiring(day, account, series) and asks_for(series, typed.words().list()) {
+      result.has(series)
+    }
+  }
 
   words = typed.words().list()
-  ranked(meeting_conditions(day.expiring_series(account), words), words, "{day.terms.expiry}")
+  held = meeting_conditions(day.expiring_series(account), words)
+  ranked(held, fuzzy_matches(held, words, "{day.terms.expiry}"), has_loose_word(words))
+}
+
+spec fn is_word(text: [u8]) -> Bool {
+  text.size > 0 and every byte in text { byte > ' ' }
+}
+
+proof fn first_word(word: [u8], rest: [u8]) {
+  require is_word(word)
+  claim word.word_list() == [word]
+  claim (word + " " + rest).word_list() == [word] + rest.word_list()
+}
+
+// A held series' own name finds that series, and no other.
+pub proof fn found_by_own_name(day: Day, account: Capitals, series: Series, name: Str) {
+  require holds_expiring(day, account, series), is_word(series.underlying)
+  require series.name() returns _, name == series.name()
+  claim if matching_series(day, account, name) returns found {
+    found.has(series) and every other in found { other == series }
+  }
+
+  expiry = "{series.expiry}"
+  strike = "{series.strike}"
+  right = series.right.name
+  prove is_word(expiry)
+  prove is_word(strike)
+  prove is_word(right)
+  first_word(right, [])
+  first_word(strike, right)
+  first_word(expiry, strike + " " + right)
+  first_word(series.underlying, expiry + " " + strike + " " + right)
+  prove name.word_list() == [series.underlying, expiry, strike, right]
+  prove time.Date.parse(expiry) == series.expiry
+  prove Usd.read(strike) == series.strike
+  prove asks_for(series, name.words().list())
 }
