@@ -1,7 +1,7 @@
 // The lines that a clerk can type.
 import ./book { Advice, Contracts, Instruction }
 import ./day { Position }
-import ./series { Capitals, parse_series }
+import ./series { Capitals, is_in_capitals, parse_series }
 
 pub type Command =
   | blank
@@ -47,7 +47,28 @@ fn parse_instruction(verb: Str, advice: Advice, words: [Str]) -> Command {
   :instruct(position, Instruction { advice, contracts })
 }
 
+spec fn names(words: [Str], position: Position) -> Bool {
+  words.size == 5
+    and is_in_capitals(words[0], position.account)
+    and parse_series(words[1..]) == position.series
+}
+
 pub fn parse_command(line: Str) -> Command {
+  // No part of an instruction or a withdrawal is guessed, and no word is left over.
+  claim if succeeds and result is :instruct(position, instruction) {
+    typed = line.words().list()
+    typed.size == 7
+      and typed[0].lower_ascii()
+        == (if instruction.advice is :do_not_exercise { "dne" } else { "exercise" })
+      and names(typed[1..6], position)
+      and typed[6].to_int() == instruction.contracts
+  }
+
+  claim if succeeds and result is :withdraw(position) {
+    typed = line.words().list()
+    typed.size == 6 and typed[0].lower_ascii() == "withdraw" and names(typed[1..], position)
+  }
+
   words = line.words().list()
   verb = words.first() else return :blank
   rest = words[1..]

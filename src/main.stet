@@ -23,6 +23,7 @@ Options is cli.Cli { folder as "FOLDER" }
 // Every save goes through the book's rules, and every entry through the clerk's confirmation.
 claim never uses io.save except [Folder.enter]
 claim never uses Folder.enter except [session.Session.enter]
+claim never uses session.Session.enter except [session.Session.carry_out]
 
 // Nothing else changes a file, apart from adding to the history.
 claim never uses files except [files.read, io.lock, Folder.enter, clerk.Clerk.remember]

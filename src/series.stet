@@ -32,6 +32,14 @@ pub fn parse_right(word: Str) -> Right? {
 
 // Reads the four words of a series, as in "acme 2030-01-18 150 c".
 pub fn parse_series(words: [Str]) -> Series? {
+  claim if result is some(series) {
+    words is [underlying, expiry, strike, right]
+      and is_in_capitals(underlying, series.underlying)
+      and time.Date.parse(expiry) == series.expiry
+      and Usd.read(strike) == series.strike
+      and parse_right(right) == series.right
+  }
+
   [underlying, expiry, strike, right] = words else return none
   Series {
     underlying: underlying.upper_ascii(),

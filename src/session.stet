@@ -16,6 +16,12 @@ data Declined {}
 
 // Runs commands until the clerk leaves. Returns true if every one was carried out.
 pub fn run(take folder: Folder) -> Bool {
+  claim before Session.carry_out(_, command) {
+    last Clerk.next_line returned some(line)
+      and last parse_command(line) returned parsed
+      and parsed == command
+  }
+
   tell(reports.heading(folder.day.terms, Clock.now()))
   var session = Session { clerk: Clerk(folder.path), folder }
 
@@ -43,6 +49,14 @@ pub fn run(take folder: Folder) -> Bool {
 }
 
 fn Session.carry_out(edit self, command: Command) {
+  claim Session.enter.calls.size <= 1
+  claim before Session.enter(_, position, instruction) {
+    match instruction {
+      some(given) => command == :instruct(position, given)
+      none => command == :withdraw(position)
+    }
+  }
+
   match command {
     :show(account, search) => @show(account, search)
     :instruct(position, instruction) => @enter(position, instruction)
