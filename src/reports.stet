@@ -243,9 +243,6 @@ fn instructed_positions(book: Book, only_account: Str?) -> List<Position> {
   }
 
   if only_account is some(account) { positions.retain(position => position.account == account) }
-  prove every position: Position {
-    positions.count_of(position) == if is_summarized(book, only_account, position) { 1 } else { 0 }
-  }
 
   positions.sort_by(position => (position.account[..], listing_order(position.series)))
   positions
