@@ -13,6 +13,8 @@
 7. An instruction that the desk has called accepted isn't lost, by a crash or by another clerk's entry.
 8. Neither Tab nor `show` ever offers a series that contradicts a whole strike, a right after it, or a whole series that was typed.
 9. A series that the account holds long, and that expires on the day, is always found by its own name.
+10. A save adds the accepted entry to those already saved, and drops or adds no other.
+11. The summary lists each standing instruction once, and its counts and totals never exceed the long positions.
 
 ## Other rules
 - Intrinsic value is per share: the closing price less the strike for a call, the reverse for a put, and never below zero.

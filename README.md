@@ -50,20 +50,43 @@ The desk writes `history`, and instructions.csv, which has every entry that was 
 
 ## What's proved
 
+The rules:
+
 - An account's instructed contracts in a series never exceed its long position, even if the position shrinks later.
 - A series is in the money exactly when its intrinsic value in cents is at least the threshold. No call is in the money unless its strike is below the close, and no put unless its strike is above it.
 - An instruction is accepted exactly when it isn't after the cutoff, its series expires on the day and has a price, it's contrary, it's within the long position, and any instruction that it replaces is the one that was expected. A withdrawal is refused after the cutoff too.
 - An accepted instruction takes the earlier one's place and changes no other. When the saved entries are replayed, each position has its last one.
-- An entry is saved only once those rules have passed, by a time that's read after any wait for other clerks. It's called accepted only once the save has succeeded.
-- Nothing is replaced or withdrawn unless the confirmation came back as a yes.
-- The search never finds a series that contradicts a whole series that was typed, or a strike and the right after it, where the right is typed as `call`, `put`, `c` or `p`.
+- Accounts and underlyings are in capitals, whether they were typed, in the day's files or in instructions.csv. So case can't make two positions of one.
+
+Entering and saving:
+
+- What's entered has the account, series, advice and contracts of the line that was typed. That a good line or file is understood at all is only tested.
+- Nothing is replaced or withdrawn without a yes to a question that gives the earlier instruction and any new one. In piped input, a yes is `y` or `yes`, in any case, read after the question. On a terminal it's the prompt library's yes, with no as the default. Which keys that takes is only tested.
+- An entry is decided by the day's files and the saved entries, as they're read after any wait for other clerks, and by a time that's read after that. `show` and the summary read them afresh too. The figures and entries are just those in the files' rows, and only a missing instructions.csv counts as empty.
+- An entry is saved only once the rules have passed, and is called accepted only once the save has succeeded. What's saved is a row for each earlier entry, in order, then one for the new entry, and no others. Turning rows into CSV and back is only tested.
+
+What the clerk reads:
+
+- Before an entry, in `show` and in the summary, a series has its true status and long position. In the tables, an instruction has the contracts that were asked for and are still held, and is marked exactly when it's reduced or no longer contrary.
+- The summary lists every standing instruction, or all of one account's, once and under its own account. An account's totals add up its rows, and together never exceed what it holds long in those series.
+- These proofs stop at a table's cells, and at the text that's handed over to be printed.
+
+Searching:
+
+- The search finds only series that the account holds long and that expire on the day. None contradicts a whole series that was typed, or a strike and the right after it, however much of the right is typed.
+- It finds such a series by its own name, and then no other. It also finds it when all that's typed is the whole series, its strike and right, a number that begins its strike, or nothing.
+- `show` lists just what the search finds. So does Tab after a command and an account, unless the series has been finished, when it offers nothing.
+
+## What's checked as it runs
+
+No figure overflows and no index is out of range in the desk's own code, which is proved apart from simple counters, and doesn't cover its libraries. It would stop with a panic if the fuzzy library gave a match that wasn't in its list, or if the summary were handed a position with no instruction.
 
 ## What's only tested
 
-- Reading the CSV files and noticing that they've changed, and that the saved file holds the entries that were accepted.
-- Reading typed commands and yes-or-no answers, and the wording and figures of all that's printed, including the summary.
-- The rest of searching: that a held series is always found by its own name, other beginnings of a right, other numbers and words, and the order of what's found.
-- What Tab and `show` do with the search, other completion, and history.
-- That no accepted instruction is lost in a crash, a power cut or a failing disk, or when clerks work at once.
+- Reading and writing CSV, dates and amounts, and which files are refused.
+- The order and layout of what's printed, the closes and intrinsic values that are shown, the lines about the cutoff, and the wording of other messages.
+- The rest of searching: loose words such as `blt`, other mixes of words, numbers that no strike could be, that a lone number finds nothing more, and the order of what's found.
+- What the line editor does with Tab's offers, completing commands and accounts, and history.
+- That the folder stays locked until a save ends, and that no accepted instruction is lost in a crash, a power cut or a failing disk, or when clerks work at once.
 
 The whole desk is also compared with a plain model on generated days, and run on 200,000 positions.
