@@ -1,4 +1,5 @@
 // These tests run the real main on a simulated machine.
+import sim
 import tasks
 import time
 import extra/tui
@@ -417,6 +418,25 @@ test "two clerks at once lose none of each other's entries" with scenarios {
       first_input: typing.lines,
       second_input: Typing.another.lines,
     )
+  })
+}
+
+// Enough to pause any command at each of its file operations.
+const most_operations = 40
+
+test "a slow show doesn't make another clerk's entry miss the cutoff" with scenarios {
+  operation = each(1..=most_operations)
+  with_desk(() => {
+    move_clock(59m + 30s)
+    (_, entered) = sim.pause_at_file_operation(
+      operation,
+      1m,
+      () => answers("show a100"),
+      _ => answers("dne {call} 7"),
+    )
+
+    if operation == most_operations { expect entered is none }
+    if entered is some(output) { expect output.ends_with("Accepted: do not exercise 7.") }
   })
 }
 
