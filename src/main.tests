@@ -424,19 +424,51 @@ test "two clerks at once lose none of each other's entries" with scenarios {
 // Enough to pause any command at each of its file operations.
 const most_operations = 40
 
-test "a slow show doesn't make another clerk's entry miss the cutoff" with scenarios {
-  operation = each(1..=most_operations)
+// Each way to use the desk that saves nothing, while the call has an instruction.
+table Looking | arguments: Str  | lines: Str {
+  show        | "day"           | "show a100"
+  summary     | "day"           | "summary"
+  report      | "day --summary" | ""
+  refused     | "day"           | "dne A100 ACME 2030-01-18 150 call 11"
+  declined    | "day"           | "withdraw A100 ACME 2030-01-18 150 call\nn"
+}
+
+test "a desk that saves nothing never makes another's entry miss the cutoff" with scenarios {
+  set_time_limit(120s)
+  (looking, operation) = (each(Looking.all), each(1..=most_operations))
   with_desk(() => {
+    _ = answers("dne {call} 7")
     move_clock(59m + 30s)
     (_, entered) = sim.pause_at_file_operation(
       operation,
       1m,
-      () => answers("show a100"),
-      _ => answers("dne {call} 7"),
+      () => run_command(looking.arguments, input: looking.lines),
+      _ => answers("exercise {put} 2"),
     )
 
     if operation == most_operations { expect entered is none }
-    if entered is some(output) { expect output.ends_with("Accepted: do not exercise 7.") }
+    if entered is some(output) { expect output.ends_with("Accepted: exercise anyway 2.") }
+  })
+}
+
+test "a summary that says closed has every entry, however slow its save" with scenarios {
+  operation = each(1..=most_operations)
+  with_desk(() => {
+    (entered, summarized) = sim.pause_at_file_operation(
+      operation,
+      1m,
+      () => answers("dne {call} 7"),
+      _ => {
+        move_clock(2h)
+        run_command("day --summary").stdout
+      },
+    )
+
+    if operation == most_operations { expect summarized is none }
+    if summarized is some(summary) {
+      expect summary.contains("closed at")
+      expect summary.contains("do not exercise 7") == entered.contains("Accepted")
+    }
   })
 }
 
