@@ -15,6 +15,8 @@
 9. A series that the account holds long, and that expires on the day, is always found by its own name.
 10. A save adds the accepted entry to those already saved, and drops or adds no other.
 11. The summary lists each standing instruction once, and its counts and totals never exceed the long positions.
+12. A summary that says the desk is closed has every entry that was accepted.
+13. Before the cutoff, only another clerk's save can keep an entry waiting.
 
 ## Other rules
 - Intrinsic value is per share: the closing price less the strike for a call, the reverse for a put, and never below zero.

@@ -26,6 +26,12 @@ spec fn is_up_to_date(book: Book, folder: Path) -> Bool {
     and follows(book, entries)
 }
 
+spec fn is_past_cutoff(folder: Path, now: Moment) -> Bool {
+  last read_day_files(folder) returned files
+    and files.parse() returns day
+    and now > day.terms.cutoff
+}
+
 fn read_day_files(path: Path) -> DayFiles {
   claim if succeeds {
     was_read(path, terms_file, result.terms)
@@ -79,13 +85,28 @@ fn Folder.refresh(edit self) {
   }
 }
 
-pub fn Folder.read_book(edit self) -> Book {
+// `now` is a time from before the call. If that's after the cutoff, the book is final.
+pub fn Folder.read_book(edit self, now: Moment) -> Book {
   claim if succeeds { is_up_to_date(result, old @path) }
-  claim before io.read_text(_, _) { io.lock(lock_path(old @path)) returned _ }
 
-  // Waiting here lets an entry that beat the cutoff reach the disk before a summary is read.
-  _lock = io.lock(lock_path(@path), shared: true)
+  // While an entry could be accepted, a reader takes no lock that would keep it waiting.
+  claim before io.lock(_, _, _) { is_past_cutoff(old @path, now) }
+
+  // After that it waits for any entry that beat the cutoff, and is still on its way to the disk.
+  claim before read_entries(_) { read_day_files returned _ }
+  claim before read_entries(_) {
+    not is_past_cutoff(old @path, now) or io.lock(lock_path(old @path)) returned _
+  }
+
   @refresh()
+
+  // A save replaces the journal whole, so it's safe to read during one.
+  _lock: io.Lock? = if now > @day.terms.cutoff {
+    io.lock(lock_path(@path), shared: true)
+  } else {
+    none
+  }
+
   Book(@day, read_entries(@path))
 }
 

@@ -69,15 +69,19 @@ fn Session.carry_out(edit self, command: Command) {
 
 pub fn print_summary(edit folder: Folder, account: Str?) {
   claim before Clock.now() { Folder.read_book never called }
-  claim before reports.summary(summarized, only_account, _) {
-    last Folder.read_book returned book and identical(summarized, book) and only_account == account
+  claim before reports.summary(summarized, only_account, at) {
+    last Clock.now returned now
+      and at == now
+      and last Folder.read_book(_, at) returned book
+      and identical(summarized, book)
+      and only_account == account
   }
 
   claim if succeeds { last reports.summary returned text and tell(text) called }
 
   // A summary that says "closed" has to have been read after the cutoff, so the clock comes first.
   now = Clock.now()
-  tell(reports.summary(folder.read_book(), account, now))
+  tell(reports.summary(folder.read_book(now), account, now))
 }
 
 fn Session.show(edit self, account: Capitals, search: Str) {
@@ -92,7 +96,7 @@ fn Session.show(edit self, account: Capitals, search: Str) {
           and tell(text) called)
   }
 
-  book = @folder.read_book()
+  book = @folder.read_book(Clock.now())
   listed = matching_series(book.day.value, account, search)
   if listed.is_empty() {
     and_matches = if search.is_empty() { "" } else { " and matches \"{search}\"" }
@@ -125,7 +129,7 @@ fn Session.enter(edit self, position: Position, instruction: Instruction?) {
 
   claim before reports.acceptance(accepted) { Folder.enter(_, position, accepted, _) returned _ }
 
-  book = @folder.read_book()
+  book = @folder.read_book(Clock.now())
   tell(reports.position_status(book.day.value, position))
 
   // This only spares the clerk a pointless question. The folder decides, after the answer.
