@@ -209,6 +209,22 @@ test "the journal keeps every accepted entry in order, with other days' too" wit
   })
 }
 
+test "a save keeps a column that was added to the journal by hand" with scenarios {
+  with_desk(() => {
+    earlier = """
+      accepted_at,account,underlying,expiry,strike,right,action,contracts,note
+      2030-01-18T20:00:00.000Z,A100,ACME,2030-01-18,150.00,call,do_not_exercise,4,by phone
+
+      """
+    write_file("day/instructions.csv", earlier)
+    expect answers("exercise {put} 2").ends_with("Accepted: exercise anyway 2.")
+
+    saved = read_file("day/instructions.csv") else panic("it was saved")
+    expect saved.starts_with(earlier)
+    expect saved.ends_with("Z,A100,ACME,2030-01-18,150.00,put,exercise_anyway,2,\n")
+  })
+}
+
 test "an instruction that can't be saved isn't called accepted" with scenarios {
   with_desk(() => {
     set_disk_fault(:full)
