@@ -144,6 +144,12 @@ pub fn Folder.enter(
       and contents == text
   }
 
+  // No byte that the journal held is lost, whatever the desk made of it.
+  claim before io.save(saved, contents, _) {
+    (last io.read_text(file, _) returned text and file == saved and contents.starts_with(text))
+      or io.read_text(saved) failed io.Error { reason: :missing, .. }
+  }
+
   _lock = io.lock(lock_path(@path))
   @refresh()
   var entries = read_entries(@path)
