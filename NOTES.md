@@ -13,7 +13,7 @@
 7. An instruction that the desk has called accepted isn't lost, by a crash or by another clerk's entry.
 8. Neither Tab nor `show` ever offers a series that contradicts a whole strike, a right after it, or a whole series that was typed.
 9. A series that the account holds long, and that expires on the day, is always found by its own name.
-10. A save adds the accepted entry to those already saved, and drops or adds no other.
+10. A save adds one row, for the accepted entry, and keeps every byte that instructions.csv held.
 11. The summary lists each standing instruction once, and its counts and totals never exceed the long positions.
 12. A summary that says the desk is closed has every entry that was accepted.
 13. Before the cutoff, only another clerk's save can keep an entry waiting.
@@ -37,5 +37,6 @@
 - Anything but a yes keeps the earlier instruction. In piped input, a line that's neither yes nor no is then run as the next command.
 - A yes is refused if another clerk has changed the instruction since the question was asked.
 - Saved entries for an expiry other than the day's are kept, but don't count.
+- instructions.csv may have its columns in any order, and others beside them, which a new row leaves empty.
 - A damaged instructions.csv stops the desk from opening, and is never written over. An account or an underlying there that isn't one ASCII word is damage.
 - Only lines typed on a terminal go into the history, which the folder's clerks share. Trouble with that file is reported, and stops nothing.

@@ -63,7 +63,7 @@ Entering and saving:
 - What's entered has the account, series, advice and contracts of the line that was typed. That a good line or file is understood at all is only tested.
 - Nothing is replaced or withdrawn without a yes to a question that gives the earlier instruction and any new one. In piped input, a yes is `y` or `yes`, in any case, read after the question. On a terminal it's the prompt library's yes, with no as the default. Which keys that takes is only tested.
 - An entry is decided by the day's files and the saved entries, as they're read after any wait for other clerks, and by a time that's read after that. `show` and the summary read them afresh too. The figures and entries are just those in the files' rows, and only a missing instructions.csv counts as empty.
-- An entry is saved only once the rules have passed, and is called accepted only once the save has succeeded. What's saved is a row for each earlier entry, in order, then one for the new entry, and no others. Turning rows into CSV and back is only tested.
+- An entry is saved only once the rules have passed, and is called accepted only once the save has succeeded. What's saved is all the text that instructions.csv held, and then one row for the new entry. Turning that row into CSV, in the file's own columns, and reading it back are only tested.
 
 What the clerk reads:
 

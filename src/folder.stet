@@ -20,10 +20,10 @@ spec fn was_read(folder: Path, name: Str, contents: Str) -> Bool {
 // The book is what the day's files and the journal held when this call last read them.
 spec fn is_up_to_date(book: Book, folder: Path) -> Bool {
   last read_day_files(folder) returned files
-    and last read_entries(folder) returned entries
+    and last read_journal(folder) returned saved
     and files.parse() returns day
     and identical(book.day.value, day)
-    and follows(book, entries)
+    and follows(book, saved.entries)
 }
 
 spec fn is_past_cutoff(folder: Path, now: Moment) -> Bool {
@@ -46,28 +46,34 @@ fn read_day_files(path: Path) -> DayFiles {
   }
 }
 
-fn read_entries(path: Path) -> List<Entry> {
+data Journal { text: Text, entries: List<Entry> }
+
+fn read_journal(path: Path) -> Journal {
   claim before io.read_text(file, _) { file == file_in(path, journal_file) }
 
   // Only a missing journal counts as empty, so one that can't be read is never written over.
   claim if succeeds {
-    (last io.read_text returned text and result == journal.decode(text))
-      or (io.read_text failed io.Error { reason: :missing, .. } and result.is_empty())
+    (last io.read_text(file_in(path, journal_file)) returned text
+        and result.text == text
+        and result.entries == journal.decode(text))
+      or (io.read_text(file_in(path, journal_file)) failed io.Error { reason: :missing, .. }
+        and result.text == journal.empty()
+        and result.entries.is_empty())
   }
 
   text = io.read_text(file_in(path, journal_file)) catch io.Error { reason: :missing, .. } {
-    return []
+    return Journal { text: journal.empty(), entries: [] }
   }
 
-  journal.decode(text)
+  Journal { entries: journal.decode(text), text }
 }
 
 pub fn Folder.open(path: Path) -> Folder {
-  claim if succeeds { result.path == path and read_entries(path) returned _ }
+  claim if succeeds { result.path == path and read_journal(path) returned _ }
 
   files = read_day_files(path)
   day = Frozen.of(files.parse())
-  _ = read_entries(path)  // The clerk should hear of a damaged journal at once.
+  _ = read_journal(path)  // The clerk should hear of a damaged journal at once.
   Folder { path, files, day }
 }
 
@@ -93,8 +99,8 @@ pub fn Folder.read_book(edit self, now: Moment) -> Book {
   claim before io.lock(_, _, _) { is_past_cutoff(old @path, now) }
 
   // After that it waits for any entry that beat the cutoff, and is still on its way to the disk.
-  claim before read_entries(_) { read_day_files returned _ }
-  claim before read_entries(_) {
+  claim before read_journal(_) { read_day_files returned _ }
+  claim before read_journal(_) {
     not is_past_cutoff(old @path, now) or io.lock(lock_path(old @path)) returned _
   }
 
@@ -107,7 +113,7 @@ pub fn Folder.read_book(edit self, now: Moment) -> Book {
     none
   }
 
-  Book(@day, read_entries(@path))
+  Book(@day, read_journal(@path).entries)
 }
 
 // A save that fails late may still have replaced the journal.
@@ -123,8 +129,8 @@ pub fn Folder.enter(
   claim never uses files except [files.read, io.lock, io.save]
   claim if succeeds { io.save returned _ }
   claim before io.read_text(_, _) { io.lock(lock_path(old @path), shared: false) returned _ }
-  claim before read_entries(_) { io.lock returned _ }
-  claim before Clock.now() { read_entries returned _ }
+  claim before read_journal(_) { io.lock returned _ }
+  claim before Clock.now() { read_journal returned _ }
   claim before Book.enter(deciding, _, _) { is_up_to_date(deciding, old @path) }
   claim before io.save(_, _, _) {
     last Book.enter(_, entered, replaced) returned _
@@ -137,10 +143,9 @@ pub fn Folder.enter(
   claim before io.save(file, contents, durable) {
     file == file_in(old @path, journal_file)
       and durable
-      and last read_entries(old @path) returned earlier
+      and last read_journal(old @path) returned earlier
       and last Book.enter(_, entered, _) returned _
-      and last journal.encode(encoded) returned text
-      and encoded == earlier + [entered]
+      and last journal.with_entry(earlier.text, entered) returned text
       and contents == text
   }
 
@@ -152,14 +157,13 @@ pub fn Folder.enter(
 
   _lock = io.lock(lock_path(@path))
   @refresh()
-  var entries = read_entries(@path)
-  var book = Book(copy @day, entries)
+  earlier = read_journal(@path)
+  var book = Book(copy @day, earlier.entries)
 
   // The clock is read last, since the cutoff may pass during any of the waits above.
   entry = Entry { at: Clock.now(), position, instruction }
   book.enter(entry, replacing)
 
-  entries.push(entry)
-  text = journal.encode(entries)
+  text = journal.with_entry(earlier.text, entry)
   io.save(file_in(@path, journal_file), text) catch cause { fail Unsaved { cause } }
 }

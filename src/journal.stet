@@ -85,25 +85,36 @@ fn entry_of(row: Row) -> Entry {
   Entry { at: row.accepted_at, position, instruction }
 }
 
-pub fn encode(entries: [Entry]) -> Text {
-  // Each entry is written once, in order.
-  claim before csv.Writer.write_record<Row>(_, row) {
-    entries.get(csv.Writer.write_record<Row>.calls.size) is some(entry) and records(row, entry)
+// The text of a journal with no entries.
+pub fn empty() -> Text { csv.column_names<Row>().join(",") + "\n" }
+
+// Returns the names in the journal's header. Someone may have reordered them, or added others.
+fn columns_of(text: Str) -> List<Text> {
+  reader = csv.named_reader(text, ',') catch e {
+    fail BadFile { name: journal_file, reason: "{e}" }
   }
 
-  claim if succeeds { csv.Writer.write_record<Row>.calls.size == entries.size }
-  claim if succeeds { csv.Writer.write_record<Row> never failed }
-  claim if succeeds { last csv.Writer.take_text returned text and result == text }
+  reader.names.map(name => copy name.trim())
+}
+
+// Returns the journal's text with one more row, which leaves any columns of other people's empty.
+pub fn with_entry(text: Str, entry: Entry) -> Text {
+  claim before csv.Writer.write_record<Row>(_, row) { records(row, entry) }
+  claim if succeeds {
+    csv.Writer.write_record<Row>.calls.size == 1
+      and csv.Writer.write_record<Row> never failed
+      and last csv.Writer.take_text returned row
+      and (result == text + row or result == text + "\n" + row)
+  }
 
   var writer = csv.Writer.for_programs(',', line_ending: :lf)
-  writer.write_header<Row>()
-  for entry in entries {
-    writer.write_record(row_of(entry)) catch e {
-      fail BadFile { name: journal_file, reason: "{e}" }
-    }
+  writer.use_header(columns_of(text))
+  writer.write_record(row_of(entry)) catch _ {
+    fail BadFile { name: journal_file, reason: "needs the columns {empty().trim_end()}" }
   }
 
-  writer.take_text()
+  row = writer.take_text()
+  if text.ends_with("\n") { text + row } else { text + "\n" + row }
 }
 
 pub fn decode(text: Str) -> List<Entry> {

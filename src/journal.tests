@@ -2,6 +2,12 @@ import ./fixtures { position_named }
 
 const header = "accepted_at,account,underlying,expiry,strike,right,action,contracts\n"
 
+fn encode(entries: [Entry]) -> Text {
+  var text = empty()
+  for entry in entries { text = with_entry(text, entry) }
+  text
+}
+
 test "the journal has a row for each entry" {
   position = position_named("A100 ACME 2030-01-18 150 call")
   at = time.parse("2030-01-18T21:30:00Z") else panic("that's a time")
@@ -31,6 +37,51 @@ test "entries read back as they were written" (
   })
 
   expect decode(encode(entries)) == entries
+}
+
+// How a person or a spreadsheet may have left the journal.
+data Layout {
+  first_column: u8,
+  note: Text?,
+  has_spaces: Bool,
+  has_byte_order_mark: Bool,
+  is_crlf: Bool,
+  last_line_endings: Endings,
+}
+
+type Endings = Int where 0 <= it <= 2
+
+fn Layout.line(self, cells: Str, last_cell: Str) -> Text {
+  var all = cells.split(',').map(cell => if @has_spaces { " {cell}\t" } else { copy cell })
+  if @note is not none { all.push("\"{last_cell.replace("\"", "\"\"")}\"") }
+  first = Int(@first_column) % all.size
+  (all[first..] + all[..first]).join(",")
+}
+
+test "an entry is added to a journal in any layout" (layout: Layout, instruction: Instruction?) {
+  row = "2030-01-18T16:30:00-05:00,a100,Acme,2030-01-18,150,call,do_not_exercise,4"
+  ending = if layout.is_crlf { "\r\n" } else { "\n" }
+  text = (if layout.has_byte_order_mark { "\u{feff}" } else { "" })
+    + layout.line(header.trim_end(), "note")
+    + ending
+    + layout.line(row, layout.note else "")
+    + ending.repeat(layout.last_line_endings)
+
+  position = position_named("B200 BOLT 2030-01-18 42 put")
+  entry = Entry { at: Moment.epoch(), position, instruction }
+  added = with_entry(text, entry)
+  expect added.starts_with(text)
+  expect decode(added) == decode(header + row) + [entry]
+}
+
+test "no entry is added to a journal that has no column for its contracts" {
+  position = position_named("A100 ACME 2030-01-18 150 call")
+  instruction = Instruction { advice: :do_not_exercise, contracts: 4 }
+  expect with_entry(header.replace(",contracts", ""), Entry {
+    at: Moment.epoch(),
+    position,
+    instruction,
+  }) fails BadFile { .. }
 }
 
 test "a damaged journal is refused, and not taken for an empty one" {
