@@ -95,6 +95,22 @@ test "a mistyped line doesn't stop the desk, but shows in its exit code" with sc
   })
 }
 
+// Text that's pasted from a mail often brings such a character along.
+test "a name that only looks like an account's isn't said to have nothing" with scenarios {
+  line = each(
+    "summary A100\u{a0}",
+    "show A100\u{200b}",
+    "withdraw \u{410}100 ACME 2030-01-18 150 call",
+    "withdraw A100 ACME\u{200b} 2030-01-18 150 call",
+  )
+  with_desk(() => {
+    _ = answers("dne {call} 7")
+    ran = run_command("day", input: line)
+    expect after_heading(ran.stdout).starts_with("Not understood: ")
+    expect ran.exit_code == 1
+  })
+}
+
 test "the desk doesn't open on missing or bad files" with scenarios {
   with_desk(() => {
     expect run_command("none")
