@@ -8,7 +8,7 @@ pub type Command =
   | show(account: Capitals, search: Text)
   | instruct(Position, Instruction)
   | withdraw(Position)
-  | summary(account: Text?)
+  | summary(account: Capitals?)
   | help
   | quit
 

@@ -1,7 +1,7 @@
 // The facts of one expiration day, which the desk reads from three CSV files and never changes.
 import csv
 import time
-import ./series { Capitals, Price, Series, Threshold, is_in_capitals, parse_right }
+import ./series { Capitals, Name, Price, Series, Threshold, is_in_capitals, parse_right }
 
 pub const terms_file = "day.csv"
 pub const prices_file = "prices.csv"
@@ -72,10 +72,6 @@ pub data BadFile { name: Text, reason: Text }
 pub BadFile is Shown {
   fn text(self) -> Text { "{@name}: {@reason}" }
 }
-
-// The clerk has to be able to type a name as one word.
-pub type Name = Text
-  where not it.is_empty() and it.bytes.all(byte => byte is '!'..='~'), "must be one word in ASCII"
 
 // The cutoff is read as text, so that a time with no offset is refused and not taken for UTC.
 data TermsRow { expiry: time.Date, cutoff: Text, threshold: Threshold }

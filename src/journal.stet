@@ -2,8 +2,8 @@
 import csv
 import time
 import ./book { Contracts, Entry, Instruction }
-import ./day { BadFile, Name, Position, decode_rows }
-import ./series { Price, Right, Series, is_in_capitals }
+import ./day { BadFile, Position, decode_rows }
+import ./series { Name, Price, Right, Series, is_in_capitals }
 
 pub const journal_file = "instructions.csv"
 

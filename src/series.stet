@@ -8,8 +8,12 @@ pub type Price = Usd where it >= 0, "can't be negative"
 // At zero, every worthless contract would count as in the money.
 pub type Threshold = Usd where it > 0, "must be at least 0.01"
 
+// The clerk has to be able to type a name as one word, and to tell it from another by sight.
+pub type Name = Text
+  where not it.is_empty() and it.bytes.all(byte => byte is '!'..='~'), "must be one word in ASCII"
+
 // Case is ignored in accounts and underlyings, so each is kept in just one spelling.
-pub type Capitals = Text where it.bytes.all(byte => byte is not 'a'..='z')
+pub type Capitals = Name where it.bytes.all(byte => byte is not 'a'..='z')
 
 pub spec fn is_in_capitals(name: Str, capitals: Str) -> Bool {
   capitals.size == name.size and every at in 0..name.size { capitals[at] == name[at].upper_ascii() }
