@@ -28,7 +28,7 @@
 - An accepted instruction stands if the cutoff, the threshold or a price is changed later. If it no longer changes what happens, it's marked as no longer contrary.
 - A series whose underlying has no closing price can't be instructed, but its instruction can be withdrawn.
 - A position has one instruction at a time, for one contract or more. Contracts that it doesn't cover follow the automatic rule.
-- Accounts and underlyings are single ASCII words. Case is ignored, in instructions.csv too, and they're shown and saved in capitals.
+- Accounts and underlyings are single ASCII words, and a command with any other isn't understood. Case is ignored, in instructions.csv too, and they're shown and saved in capitals.
 - A file is refused whole if it lists a position or a price twice, has a negative amount or position, or has a fraction of a cent.
 - Enter never completes a partly typed series.
 - In a search, a whole series has its expiry in full, and may end in any beginning of its right, such as `pu`. Any words around it have to match that series too.

@@ -56,7 +56,7 @@ The rules:
 - A series is in the money exactly when its intrinsic value in cents is at least the threshold. No call is in the money unless its strike is below the close, and no put unless its strike is above it.
 - An instruction is accepted exactly when it isn't after the cutoff, its series expires on the day and has a price, it's contrary, it's within the long position, and any instruction that it replaces is the one that was expected. A withdrawal is refused after the cutoff too.
 - An accepted instruction takes the earlier one's place and changes no other. When the saved entries are replayed, each position has its last one.
-- Accounts and underlyings are in capitals, whether they were typed, in the day's files or in instructions.csv. So case can't make two positions of one.
+- Accounts and underlyings are single ASCII words in capitals, whether they were typed, in the day's files or in instructions.csv. So neither case nor an invisible character can make two positions of one.
 
 Entering and saving:
 

@@ -1,7 +1,7 @@
 // The lines that a clerk can type.
 import ./book { Advice, Contracts, Instruction }
 import ./day { Position }
-import ./series { Capitals, is_in_capitals, parse_series }
+import ./series { Capitals, is_in_capitals, parse_name, parse_series }
 
 pub type Command =
   | blank
@@ -26,12 +26,16 @@ pub const help = """
   A SERIES is an underlying, expiry, strike and call or put: ACME 2030-01-18 150 call
   """
 
+fn parse_account(word: Str) -> Capitals {
+  parse_name(word) else fail Mistyped { hint: "an account must be one word in ASCII" }
+}
+
 fn parse_position(account: Str, words: [Str]) -> Position {
   series = parse_series(words) else fail Mistyped {
     hint: "a series is an underlying, expiry, strike and call or put: ACME 2030-01-18 150 call",
   }
 
-  Position { account: account.upper_ascii(), series }
+  Position { account: parse_account(account), series }
 }
 
 fn parse_contracts(word: Str) -> Contracts? { Contracts.of(try word.to_int()) }
@@ -75,7 +79,7 @@ pub fn parse_command(line: Str) -> Command {
   match verb.lower_ascii() {
     "show" => {
       account = rest.first() else fail Mistyped { hint: "type show ACCOUNT" }
-      :show(account.upper_ascii(), rest[1..].join(" "))
+      :show(parse_account(account), rest[1..].join(" "))
     }
     "dne" => parse_instruction("dne", :do_not_exercise, rest)
     "exercise" => parse_instruction("exercise", :exercise_anyway, rest)
@@ -87,7 +91,8 @@ pub fn parse_command(line: Str) -> Command {
     }
     "summary" => {
       if rest.size > 1 { fail Mistyped { hint: "type summary, or summary ACCOUNT" } }
-      :summary(rest.first()?.upper_ascii())
+      account = rest.first() else return :summary(none)
+      :summary(parse_account(account))
     }
     "help" if rest.is_empty() => :help
     "quit" if rest.is_empty() => :quit

@@ -2,7 +2,7 @@
 import extra/term_ui { Completions }
 import ./day { Day }
 import ./search { matching_series }
-import ./series { parse_series }
+import ./series { parse_name, parse_series }
 
 table Verb | takes_account: Bool | takes_series: Bool {
   show     | true                | true
@@ -35,7 +35,8 @@ fn is_past_series(typed: Str) -> Bool {
 fn series_matching(day: Day, account: Str, typed: Str) -> List<Text> {
   if is_past_series(typed) { return [] }
 
-  matching_series(day, account.upper_ascii(), typed).map(series => "{series.name()} ")
+  name = parse_name(account) else return []
+  matching_series(day, name, typed).map(series => "{series.name()} ")
 }
 
 // `line` is the text before the cursor. Each candidate ends in a space, ready for the next word.
@@ -44,8 +45,9 @@ pub fn complete(day: Day, line: Str) -> Completions {
   claim if line.trim_start().cut(' ') is (verb, some(operands))
       and operands.trim_start().cut(' ') is (account, some(typed)) {
     if verb.lower_ascii() is "show" | "dne" | "exercise" | "withdraw"
+        and parse_name(account) is some(name)
         and not is_past_series(typed) {
-      found = matching_series(day, account.upper_ascii(), typed)
+      found = matching_series(day, name, typed)
       result.start == line.size - typed.size
         and result.candidates == found.map(series => "{series.name()} ")
     } else {

@@ -3,7 +3,7 @@ import csv
 import time
 import ./book { Contracts, Entry, Instruction }
 import ./day { BadFile, Position, decode_rows }
-import ./series { Name, Price, Right, Series, is_in_capitals }
+import ./series { Price, Right, Series, is_in_capitals, parse_name }
 
 pub const journal_file = "instructions.csv"
 
@@ -57,21 +57,14 @@ fn entry_of(row: Row) -> Entry {
   claim if succeeds { records(row, result) }
 
   // The file may have been edited by hand, so its names are read as those in the day's files are.
-  if Name.of(row.account) is none or Name.of(row.underlying) is none {
-    fail BadFile {
+  (some(account), some(underlying)) = (parse_name(row.account), parse_name(row.underlying))
+    else fail BadFile {
       name: journal_file,
       reason: "\"{row.account}\" and \"{row.underlying}\" must each be one word in ASCII",
     }
-  }
 
-  series = Series {
-    underlying: row.underlying.upper_ascii(),
-    expiry: row.expiry,
-    strike: row.strike,
-    right: row.right,
-  }
-
-  position = Position { account: row.account.upper_ascii(), series }
+  series = Series { underlying, expiry: row.expiry, strike: row.strike, right: row.right }
+  position = Position { account, series }
   instruction: Instruction? = match (row.action, row.contracts) {
     (:do_not_exercise, some(contracts)) => Instruction { advice: :do_not_exercise, contracts }
     (:exercise_anyway, some(contracts)) => Instruction { advice: :exercise_anyway, contracts }

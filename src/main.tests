@@ -55,12 +55,13 @@ test "the desk opens with the day's terms, and stops at quit" with scenarios {
 
 test "show says which of an account's series are in the money" with scenarios {
   with_desk(() => {
-    expect answers("show b200\nshow z\u{1b}9") == """
+    expect answers("show b200\nshow z9\nshow z9 \u{1b}x") == """
       Series                       Long   Close  Intrinsic  Status            Instruction
       ACME 2030-01-18 150.00 call     2  150.01       0.01  in the money      -
       BOLT 2030-01-18 42.00 call      8   42.00       0.00  not in the money  -
       COIL 2030-01-18 10.00 put       1       -          -  no price          -
-      Z\u{fffd}9 holds nothing long that expires on 2030-01-18.
+      Z9 holds nothing long that expires on 2030-01-18.
+      Z9 holds nothing long that expires on 2030-01-18 and matches "\u{fffd}x".
       """
   })
 }

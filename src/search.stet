@@ -206,7 +206,7 @@ proof fn first_word(word: [u8], rest: [u8]) {
 
 // A held series' own name finds that series, and no other.
 pub proof fn found_by_own_name(day: Day, account: Capitals, series: Series, name: Str) {
-  require holds_expiring(day, account, series), is_word(series.underlying)
+  require holds_expiring(day, account, series)
   require series.name() returns _, name == series.name()
   claim if matching_series(day, account, name) returns found {
     found.has(series) and every other in found { other == series }

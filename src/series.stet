@@ -19,6 +19,15 @@ pub spec fn is_in_capitals(name: Str, capitals: Str) -> Bool {
   capitals.size == name.size and every at in 0..name.size { capitals[at] == name[at].upper_ascii() }
 }
 
+// Reads an account or an underlying, in any case.
+pub fn parse_name(word: Str) -> Capitals? {
+  claim (result is none) == (Name.of(word) is none)
+  claim if result is some(name) { is_in_capitals(word, name) }
+
+  name = try Name.of(word)
+  name.upper_ascii()
+}
+
 pub type Right = call | put
 pub data Series { underlying: Capitals, expiry: time.Date, strike: Price, right: Right }
 
@@ -46,7 +55,7 @@ pub fn parse_series(words: [Str]) -> Series? {
 
   [underlying, expiry, strike, right] = words else return none
   Series {
-    underlying: underlying.upper_ascii(),
+    underlying: try parse_name(underlying),
     expiry: try time.Date.parse(expiry),
     strike: try Price.of(try Usd.read(strike)),
     right: try parse_right(right),
