@@ -47,6 +47,11 @@ test "a series that isn't held is never swapped for one that is" {
   expect completed(line).is_empty()
 }
 
+test "a strike and a right need no space between them" {
+  expect completed("exercise B200 " + each("40c", "BOLT 2030-01-18 40c", "2call")).is_empty()
+  expect completed("dne A100 150c") == ["dne A100 ACME 2030-01-18 150.00 call "]
+}
+
 test "nothing is offered where no account or series belongs" {
   expect completed(each("quit ", "what ", "summary A100 ", "dne Z9 ")).is_empty()
   expect completed("dne A100 ACME 2030-01-18 150 put " + each("", "1")).is_empty()
