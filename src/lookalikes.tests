@@ -52,13 +52,14 @@ fn Account.expect_offers(self, typed: Str, is_wanted: fn(Listed) -> Bool) {
 }
 
 // How the clerk types a strike and a right.
-data Spelling { drops_zeros: Bool, right_letters: Letters, is_upper: Bool }
+data Spelling { drops_zeros: Bool, has_space: Bool, right_letters: Letters, is_upper: Bool }
 type Letters = Int where 1 <= it <= 4
 
 fn Spelling.strike_and_right(self, series: Listed) -> Text {
   strike = if @drops_zeros { series.strike.without_trailing_zeros() } else { series.strike }
   right = series.right.first_bytes(@right_letters)
-  "{strike} {if @is_upper { right.upper_ascii() } else { right }}"
+  space = if @has_space { " " } else { "" }
+  "{strike}{space}{if @is_upper { right.upper_ascii() } else { right }}"
 }
 
 test "a whole series finds itself if it's held, and no other" (stakes: Stakes, spelling: Spelling) {

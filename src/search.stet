@@ -28,9 +28,21 @@ spec fn agrees_with(series: Series, words: [Str]) -> Bool {
         is_in_capitals(words[at], series.underlying) and series.expiry == expiry
       }
     })
-    and every at in 0..words.size - 3 {
+    and (every at in 0..words.size - 3 {
       if parse_series(words[at..at + 4]) is some(named) { series == named }
+    })
+    and every word in words { agrees_with_word(series, word) }
+}
+
+// A word such as "40c" is the series' strike and right, unless it begins the underlying.
+spec fn agrees_with_word(series: Series, word: Str) -> Bool {
+  every ending in ["c", "ca", "cal", "call", "p", "pu", "put"] {
+    if word.lower_ascii().strip_suffix(ending) is some(number)
+        and Usd.read(number) is some(strike) {
+      (series.strike == strike and series.right == right_begun(ending))
+        or series.underlying.starts_with(word.upper_ascii())
     }
+  }
 }
 
 // The words ask for the series, in one of the ways that leave nothing to a fuzzy match.
