@@ -1,7 +1,7 @@
 # Notes
 
 ## Open questions about the spec
-- **Is `40c`, with no space, a strike and a right?** The desk takes it as one word that isn't a number, so it matches loosely, and Tab can complete it to a 42.00 call. Only `40 c` is exact.
+- **Should a right with no strike before it, or a strike that's run into an underlying, be exact?** They match loosely, as the owner's rule for other words says. So Tab can complete `aapl p` to an AAPL call, and `bolt40` to a 42.00 call. If they were exact, `c` and `p` couldn't also search underlyings.
 
 ## Rules that must always hold
 1. No account's instructed contracts in a series ever exceed its long position in that series.
@@ -33,6 +33,7 @@
 - Enter never completes a partly typed series.
 - In a search, a whole series has its expiry in full, and may end in any beginning of its right, such as `pu`. Any words around it have to match that series too.
 - A whole strike is compared by its value, so `150`, `150.0` and `0150` are the same. One that no series could have, such as `150.005`, finds nothing.
+- A strike and a right may be one word, such as `40c`. That also finds an underlying that begins so, as `3p` does 3PL.
 - Tab searches the positions as the desk last read them, when it opened or for a command.
 - Anything but a yes keeps the earlier instruction. In piped input, a line that's neither yes nor no is then run as the next command.
 - A yes is refused if another clerk has changed the instruction since the question was asked.

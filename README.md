@@ -30,7 +30,7 @@ A series is an underlying, an expiry, a strike, and `call` or `put` (or `c` or `
 Tab and `show` search the series that the account holds long and that expire on the day. Case is ignored, and if nothing is found, Tab leaves the line alone.
 
 - A whole series, with all four words, finds that series or nothing.
-- A number directly followed by `call` or `put`, or the beginning of either, is a whole strike and a right. `150 c` finds only 150.00 calls.
+- A number directly followed by `call` or `put`, or the beginning of either, is a whole strike and a right. `150 c` and `150c` find only 150.00 calls.
 - Any other number has to begin the printed strike or the underlying. `15` finds 150.00 and 155.00, but not 105.00.
 - The day's expiry may be typed, or its start, such as `2030-01`. Any other word needs its characters in order in the underlying, strike and right, so `blt` finds BOLT.
 
@@ -73,8 +73,8 @@ What the clerk reads:
 
 Searching:
 
-- The search finds only series that the account holds long and that expire on the day. None contradicts a whole series that was typed, or a strike and the right after it, however much of the right is typed.
-- It finds such a series by its own name, and then no other. It also finds it when all that's typed is the whole series, its strike and right, a number that begins its strike, or nothing.
+- The search finds only series that the account holds long and that expire on the day. None contradicts a whole series that was typed, or a strike and the right after it, however much of the right is typed. A word such as `40c` finds only that strike and right, or an underlying that begins so.
+- It finds such a series by its own name, and then no other. It also finds it when all that's typed is the whole series in four words, its strike and right in two, a number that begins its strike, or nothing.
 - `show` lists just what the search finds. So does Tab after a command and an account, unless the series has been finished, when it offers nothing.
 
 ## What's checked as it runs
@@ -85,7 +85,7 @@ No figure overflows and no index is out of range in the desk's own code, which i
 
 - Reading and writing CSV, dates and amounts, and which files are refused.
 - The order and layout of what's printed, the closes and intrinsic values that are shown, the lines about the cutoff, and the wording of other messages.
-- The rest of searching: loose words such as `blt`, other mixes of words, numbers that no strike could be, that a lone number finds nothing more, and the order of what's found.
+- The rest of searching: loose words such as `blt`, that `40c` finds all it should and can end a whole series, other mixes of words, numbers that no strike could be, that a lone number finds nothing more, and the order of what's found.
 - What the line editor does with Tab's offers, completing commands and accounts, and history.
 - That the folder stays locked until a save ends, and that no accepted instruction is lost in a crash, a power cut or a failing disk, or when clerks work at once.
 

@@ -36,6 +36,7 @@ spec fn agrees_with(series: Series, words: [Str]) -> Bool {
 
 // A word such as "40c" is the series' strike and right, unless it begins the underlying.
 spec fn agrees_with_word(series: Series, word: Str) -> Bool {
+  if Usd.read(word) is not none { return true }  // It's a strike alone.
   every ending in ["c", "ca", "cal", "call", "p", "pu", "put"] {
     if word.lower_ascii().strip_suffix(ending) is some(number)
         and Usd.read(number) is some(strike) {
@@ -63,6 +64,7 @@ spec fn asks_for(series: Series, words: [Str]) -> Bool {
 type Condition =
   | underlying_and_expiry(Text, time.Date)  // These begin a whole series.
   | strike_and_right(Usd?, Right)           // The strike is none if no series could have it.
+  | joined(Text, Usd?, Right)               // Both in one word, which may begin an underlying too.
   | begins_with(Text)
   | already_said  // The word before's condition covers this one.
   | loose         // It's left to the fuzzy match.
@@ -72,6 +74,8 @@ fn Condition.is_met_by(self, series: Series) -> Bool {
     :underlying_and_expiry(underlying, expiry) =>
       series.underlying == underlying and series.expiry == expiry
     :strike_and_right(strike, right) => strike == series.strike and right == series.right
+    :joined(word, strike, right) =>
+      (strike == series.strike and right == series.right) or series.underlying.starts_with(word)
     :begins_with(number) =>
       "{series.strike}".starts_with(number) or series.underlying.starts_with(number)
     :already_said | :loose => true
@@ -96,12 +100,43 @@ fn right_after_number(words: [Str], at: Size) -> Right? {
   if is_number(words[at]) { right_starting(next) } else { none }
 }
 
+// Reads a number and the start of a right that have no space between them, as in "40c".
+fn joined_strike_and_right(word: Str) -> (Usd?, Right)? {
+  claim every series: Series {
+    if result is some((strike, right)) {
+      if strike == series.strike and right == series.right { agrees_with_word(series, word) }
+    } else {
+      agrees_with_word(series, word)
+    }
+  }
+
+  claim if Usd.read(word) is not none { result is none }
+  claim if time.Date.parse(word) is not none { result is none }
+  claim if right_begun(word) is not none { result is none }
+
+  if Usd.read(word) is not none { return none }
+
+  lower = word.lower_ascii()
+  for ending in ["c", "ca", "cal", "call", "p", "pu", "put"] {
+    number = lower.strip_suffix(ending) else continue
+    if number.is_empty() or not is_number(number) { return none }
+    return (Usd.read(number), try right_starting(ending))
+  }
+
+  none
+}
+
+// Whether a whole strike and a right begin at words[at], in two words or in one.
+fn is_whole_strike(words: [Str], at: Size) -> Bool {
+  word = words.get(at) else return false
+  right_after_number(words, at) is not none or joined_strike_and_right(word) is not none
+}
+
 // If a whole series begins at words[at], returns its expiry.
 fn expiry_after_underlying(words: [Str], at: Size) -> time.Date? {
   require at < words.size
 
-  _ = try right_after_number(words, at + 2)
-  time.Date.parse(words[at + 1])
+  if is_whole_strike(words, at + 2) { time.Date.parse(words[at + 1]) } else { none }
 }
 
 proof fn right_is_no_strike(word: Str) {
@@ -119,6 +154,10 @@ fn condition_at(words: [Str], at: Size) -> Condition {
   word = words[at]
   if expiry_after_underlying(words, at) is some(expiry) {
     return :underlying_and_expiry(word.upper_ascii(), expiry)
+  }
+
+  if joined_strike_and_right(word) is some((strike, right)) {
+    return :joined(word.upper_ascii(), strike, right)
   }
 
   if right_after_number(words, at) is some(right) {
@@ -141,7 +180,7 @@ fn fuzzy_matches(held: [Series], words: [Str], expiry: Str) -> List<Size> {
   var terms = List<Str>()
   for at, word in words {
     is_expiry = word.has('-') and expiry.starts_with(word)
-    if not is_expiry and right_after_number(words, at) is none { terms.push(word) }
+    if not is_expiry and not is_whole_strike(words, at) { terms.push(word) }
   }
 
   names = held.map(series => "{series.underlying} {series.strike} {series.right.name}")

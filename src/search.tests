@@ -1,6 +1,6 @@
 import ./fixtures { sample_files }
 
-// The sample day, with two more accounts whose series are easily taken for one another.
+// The sample day, with more accounts whose series are easily taken for one another.
 fn searched_day() -> Day {
   var files = sample_files()
   files.positions.add("""
@@ -8,6 +8,10 @@ fn searched_day() -> Day {
     C300,CSCO,2030-01-18,53,put,1
     C300,C,2030-01-18,53,call,1
     D400,7203,2030-01-18,25,put,1
+    E500,3PL,2030-01-18,1,call,1
+    E500,3P,2030-01-18,1,call,1
+    E500,X,2030-01-18,3,put,1
+    E500,X,2030-01-18,30,put,1
     """)
   files.parse()
 }
@@ -46,6 +50,13 @@ test "a number before a right is the whole strike" {
   expect found("C300", "c 53 p") == ["CSCO 53.00 put"]
   expect found("D400", "7203 25 p") == ["7203 25.00 put"]
   expect found("D400", "7203 p").is_empty()
+}
+
+test "a strike and a right in one word may also begin an underlying" {
+  expect found("E500", "3p") == ["3P 1.00 call", "3PL 1.00 call", "X 3.00 put"]
+  expect found("E500", "x 3P") == ["X 3.00 put"]
+  expect found("E500", "3p 2030-01-18 " + each("1c", "1 c")) == ["3P 1.00 call"]
+  expect found("E500", each("3c", "3.005p")).is_empty()
 }
 
 test "any other number begins the strike or the underlying" {
