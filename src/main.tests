@@ -593,6 +593,16 @@ test "Up recalls a line of an earlier session" with scenarios {
   })
 }
 
+test "a pasted instruction isn't taken for the search of the line before" with scenarios {
+  with_desk(() => {
+    desk = open_on_terminal()
+    press(desk, "\u{1b}[200~show A100\ndne {call} 4\u{1b}[201~", "dne {call} 4")
+    press(desk, "\r", "Not understood: enter one line at a time.\ndesk>")
+    desk.type_text("quit\r")
+    expect desk.wait_for_exit(1s) == 1
+  })
+}
+
 test "Enter, n and Ctrl-C all keep the earlier instruction" with scenarios {
   with_desk(() => {
     _ = answers("dne {call} 4")
