@@ -73,6 +73,11 @@ pub fn parse_command(line: Str) -> Command {
     typed.size == 6 and typed[0].lower_ascii() == "withdraw" and names(typed[1..], position)
   }
 
+  // The words of two lines are never run together into one command.
+  claim if succeeds {
+    every byte in line.trim().bytes { byte != '\n' and byte != '\r' }
+  }
+
   words = line.words().list()
   verb = words.first() else return :blank
   rest = words[1..]
