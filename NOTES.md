@@ -31,6 +31,7 @@
 - Accounts and underlyings are single ASCII words, and a command with any other isn't understood. Case is ignored, in instructions.csv too, and they're shown and saved in capitals.
 - A file is refused whole if it lists a position or a price twice, has a negative amount or position, or has a fraction of a cent.
 - Enter never completes a partly typed series.
+- A paste of several lines isn't understood, and none of it is carried out. A list of commands has to be piped in.
 - In a search, a whole series has its expiry in full, and may end in any beginning of its right, such as `pu`. Any words around it have to match that series too.
 - A whole strike is compared by its value, so `150`, `150.0` and `0150` are the same. One that no series could have, such as `150.005`, finds nothing.
 - A strike and a right may be one word, such as `40c`. That also finds an underlying that begins so, as `3p` does 3PL.

@@ -78,6 +78,11 @@ pub fn parse_command(line: Str) -> Command {
     every byte in line.trim().bytes { byte != '\n' and byte != '\r' }
   }
 
+  // The line editor hands over a paste whole, however many lines it has.
+  if line.trim().has('\n') or line.trim().has('\r') {
+    fail Mistyped { hint: "enter one line at a time" }
+  }
+
   words = line.words().list()
   verb = words.first() else return :blank
   rest = words[1..]

@@ -11,6 +11,12 @@ test "other lines are mistyped" {
   expect parse_command(each("show", "summary a b", "quit now", "A100")) fails Mistyped { .. }
 }
 
+test "a command is one line, though it may have blank ones around it" {
+  ending = each("\n", "\r", "\r\n")
+  expect parse_command("summary{ending}quit") fails Mistyped { .. }
+  expect parse_command("{ending}summary{ending}") == :summary(none)
+}
+
 test "an instruction has an account, a series and its contracts" {
   position = position_named("A100 ACME 2030-01-18 150 put")
   expect parse_command("dne a100 acme 2030-01-18 150 p 4")
