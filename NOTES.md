@@ -2,6 +2,7 @@
 
 ## Open questions about the spec
 - **Should a right with no strike before it, or a strike that's run into an underlying, be exact?** They match loosely, as the owner's rule for other words says. So Tab can complete `aapl p` to an AAPL call, and `bolt40` to a 42.00 call. If they were exact, `c` and `p` couldn't also search underlyings.
+- **Should an open desk notice that instructions.csv has gone?** A missing file counts as empty, so if it's deleted or moved, the summary says that there are no instructions, and the next entry starts a new file. The desk could refuse to go on instead, but then clearing a folder would mean closing every desk.
 
 ## Rules that must always hold
 1. No account's instructed contracts in a series ever exceed its long position in that series.

@@ -60,7 +60,7 @@ The rules:
 
 Entering and saving:
 
-- What's entered has the account, series, advice and contracts of the line that was typed. That a good line or file is understood at all is only tested.
+- What's entered has the account, series, advice and contracts of the line that was typed, and `show` and `summary` are about the account that was typed. Two lines are never run together, and an entry that isn't saved always fails. That a good line or file is understood at all is only tested.
 - Nothing is replaced or withdrawn without a yes to a question that gives the earlier instruction and any new one. In piped input, a yes is `y` or `yes`, in any case, read after the question. On a terminal it's the prompt library's yes, with no as the default. Which keys that takes is only tested.
 - An entry is decided by the day's files and the saved entries, as they're read after any wait for other clerks, and by a time that's read after that. `show` and the summary read them afresh too. The figures and entries are just those in the files' rows, and only a missing instructions.csv counts as empty.
 - An entry is saved only once the rules have passed, and is called accepted only once the save has succeeded. What's saved is all the text that instructions.csv held, and then one row for the new entry. Turning that row into CSV, in the file's own columns, and reading it back are only tested.
@@ -68,7 +68,8 @@ Entering and saving:
 What the clerk reads:
 
 - Before an entry, in `show` and in the summary, a series has its true status and long position. In the tables, an instruction has the contracts that were asked for and are still held, and is marked exactly when it's reduced or no longer contrary.
-- The summary lists every standing instruction, or all of one account's, once and under its own account. An account's totals add up its rows, and together never exceed what it holds long in those series.
+- The summary lists every standing instruction, or all of one account's, once and under its own account, and nothing else. An account's totals add up its rows, and together never exceed what it holds long in those series.
+- The summary says that the desk is closed exactly when it's asked for after the cutoff, and then it has waited for the folder's lock before reading the entries. Before the cutoff, reading takes no lock.
 - These proofs stop at a table's cells, and at the text that's handed over to be printed.
 
 Searching:
@@ -84,7 +85,7 @@ No figure overflows and no index is out of range in the desk's own code, which i
 ## What's only tested
 
 - Reading and writing CSV, dates and amounts, and which files are refused.
-- The order and layout of what's printed, the closes and intrinsic values that are shown, the lines about the cutoff, and the wording of other messages.
+- The order and layout of what's printed, the closes and intrinsic values that are shown, the opening line, and the wording of other messages.
 - The rest of searching: loose words such as `blt`, that `40c` finds all it should and can end a whole series, other mixes of words, numbers that no strike could be, that a lone number finds nothing more, and the order of what's found.
 - What the line editor does with Tab's offers, completing commands and accounts, and history.
 - That the folder stays locked until a save ends, and that no accepted instruction is lost in a crash, a power cut or a failing disk, or when clerks work at once.

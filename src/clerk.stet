@@ -51,6 +51,11 @@ pub fn Clerk.new(folder: Path) -> Clerk {
 
 // Returns the next command line, or none when the input has ended. Tab completes from `day`.
 pub fn Clerk.next_line(edit self, day: Day) -> Text? {
+  // The line is the one that was read, unless Ctrl-C has left it blank.
+  claim if succeeds and result is some(line) and not line.is_empty() {
+    last prompt.Input.read returned :text(line) or last Clerk.plain_line returned some(line)
+  }
+
   if not @has_terminal { return @plain_line() }
 
   typed = terminal.prompt(screen => with ScreenIo = screen {
@@ -70,7 +75,19 @@ pub fn Clerk.next_line(edit self, day: Day) -> Text? {
   }
 }
 
-fn Clerk.plain_line(edit self) -> Text? { @unread.take() else @input.read_line()?.utf8_lossy() }
+fn Clerk.plain_line(edit self) -> Text? {
+  // A line that was put back comes first, and only once.
+  claim @unread is none
+  claim if succeeds {
+    if old @unread is some(line) {
+      result == line and io.Reader.read_line never called
+    } else {
+      last io.Reader.read_line returned line and result == line?.utf8_lossy()
+    }
+  }
+
+  @unread.take() else @input.read_line()?.utf8_lossy()
+}
 
 // Returns true only if the clerk says yes.
 pub fn Clerk.confirm(edit self, question: Str) -> Bool {

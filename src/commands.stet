@@ -73,6 +73,22 @@ pub fn parse_command(line: Str) -> Command {
     typed.size == 6 and typed[0].lower_ascii() == "withdraw" and names(typed[1..], position)
   }
 
+  // A question is about the account that was typed, and about every account only if none was.
+  claim if succeeds and result is :summary(only_account) {
+    typed = line.words().list()
+    match only_account {
+      some(account) => typed.size == 2 and is_in_capitals(typed[1], account)
+      none => typed.size == 1
+    }
+  }
+
+  claim if succeeds and result is :show(account, _) {
+    line.words().list().get(1) is some(typed) and is_in_capitals(typed, account)
+  }
+
+  // No line with a word on it is passed over in silence.
+  claim if succeeds and result is :blank { line.words().list().is_empty() }
+
   // The words of two lines are never run together into one command.
   claim if succeeds {
     every byte in line.trim().bytes { byte != '\n' and byte != '\r' }

@@ -266,15 +266,29 @@ fn by_account(book: Book, only_account: Str?) -> Map<Capitals, List<Position>> {
   instructed_positions(book, only_account).group_by(position => position.account)
 }
 
+// The desk is open for just as long as it would accept an entry.
+spec fn true_title(terms: Terms, now: Moment) -> Text {
+  if now <= terms.cutoff {
+    "Instructions for {terms.expiry}, open until {terms.cutoff_text}"
+  } else {
+    "Instructions for {terms.expiry}, closed at {terms.cutoff_text}"
+  }
+}
+
 // Lists the instructions of one account, or of every account that has any.
 pub fn summary(book: Book, only_account: Str?, now: Moment) -> Text {
-  // Every account's section is printed whole.
+  // It has a title, and then every account's section, whole and once, and nothing else.
   claim last by_account(book, only_account) returned accounts
-    and if not accounts.is_empty() {
-      result.ends_with(
-        accounts.entry_list().map(each => account_summary(book, each.key, each.value)).join("\n\n")
-      )
-    }
+    and result
+      == true_title(book.day.terms, now)
+        + "\n\n"
+        + if accounts.is_empty() {
+          "{only_account else "The desk"} has no instructions."
+        } else {
+          accounts.entry_list()
+            .map(each => account_summary(book, each.key, each.value))
+            .join("\n\n")
+        }
 
   terms = book.day.terms
   state = if now > terms.cutoff { "closed at" } else { "open until" }

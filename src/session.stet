@@ -57,6 +57,16 @@ fn Session.carry_out(edit self, command: Command) {
     }
   }
 
+  // A command that doesn't fail has been carried out.
+  claim if succeeds {
+    match command {
+      :show(account, search) => Session.show(_, account, search) returned _
+      :instruct(_, _) | :withdraw(_) => Session.enter returned _
+      :summary(account) => last print_summary(_, summarized) returned _ and summarized == account
+      :help | :blank | :quit => true
+    }
+  }
+
   match command {
     :show(account, search) => @show(account, search)
     :instruct(position, instruction) => @enter(position, instruction)
@@ -128,6 +138,7 @@ fn Session.enter(edit self, position: Position, instruction: Instruction?) {
   }
 
   claim before reports.acceptance(accepted) { Folder.enter(_, position, accepted, _) returned _ }
+  claim if succeeds { Folder.enter returned _ }
 
   book = @folder.read_book(Clock.now())
   tell(reports.position_status(book.day.value, position))
