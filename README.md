@@ -34,7 +34,7 @@ Tab and `show` search the series that the account holds long and that expire on 
 - Any other number has to begin the printed strike or the underlying. `15` finds 150.00 and 155.00, but not 105.00.
 - The day's expiry may be typed, or its start, such as `2030-01`. Any other word needs its characters in order in the underlying, strike and right, so `blt` finds BOLT.
 
-Commands can also be piped in, with `y` on the line after a replacement. `tmp/main tmp/day --summary` prints the summary and exits. The exit code is 0 if every line was carried out, 1 if any wasn't, and 2 if the desk couldn't start or go on.
+Commands can also be piped in, with `y` on the line after a replacement. `tmp/main tmp/day --summary` prints the summary and exits. The exit code is 0 if every line was carried out, 1 if any wasn't, and 2 if the desk couldn't start or go on. It's 101 if the output couldn't be written, and 141 if its pipe was closed. Entries may still have been saved then, so check the summary.
 
 ## The day's folder
 
