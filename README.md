@@ -84,7 +84,7 @@ No figure overflows and no index is out of range in the desk's own code, which i
 
 ## What's only tested
 
-- Reading and writing CSV, dates and amounts, and which files are refused.
+- Reading and writing CSV, dates and amounts, which files are refused, and the exit codes.
 - The order and layout of what's printed, the closes and intrinsic values that are shown, the opening line, and the wording of other messages.
 - The rest of searching: loose words such as `blt`, that `40c` finds all it should and can end a whole series, other mixes of words, numbers that no strike could be, that a lone number finds nothing more, and the order of what's found.
 - What the line editor does with Tab's offers, completing commands and accounts, and history.

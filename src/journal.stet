@@ -98,6 +98,7 @@ pub fn with_entry(text: Str, entry: Entry) -> Text {
       and csv.Writer.write_record<Row> never failed
       and last csv.Writer.take_text returned row
       and (result == text + row or result == text + "\n" + row)
+      and result[..result.size - row.size].ends_with("\n")
   }
 
   var writer = csv.Writer.for_programs(',', line_ending: :lf)
