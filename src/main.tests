@@ -5,14 +5,15 @@ import time
 import extra/tui
 import server/scenarios {
   CommandResult, HostProcess, becomes_true, check_all_or_nothing, check_concurrent, read_file,
-  set_disk_fault, checkpoint, move_clock, run_command, start_command, write_file,
+  remove_file, set_disk_fault, checkpoint, move_clock, run_command, start_command, write_file,
 }
 import ./fixtures { sample_files }
 import ./model { Model, Step }
 
 const cutoff = "2030-01-18T17:30:00-05:00"
 const call = "A100 ACME 2030-01-18 150.00 call"  // The account is long 10, and it's in the money.
-const put = "A100 ACME 2030-01-18 150.00 put"    // The account is long 5, and it isn't.
+const put = "A100 ACME 2030-01-18 150.00 put"  // The account is long 5, and it isn't.
+const other_call = "B200 ACME 2030-01-18 150.00 call"  // The account is long 2.
 
 // Runs a scene with the sample day in the folder "day", an hour before its cutoff.
 fn with_desk(scene: fn()) {
@@ -236,9 +237,115 @@ test "a save keeps a column that was added to the journal by hand" with scenario
     write_file("day/instructions.csv", earlier)
     expect answers("exercise {put} 2").ends_with("Accepted: exercise anyway 2.")
 
-    saved = read_file("day/instructions.csv") else panic("it was saved")
+    saved = read_journal()
     expect saved.starts_with(earlier)
     expect saved.ends_with("Z,A100,ACME,2030-01-18,150.00,put,exercise_anyway,2,\n")
+  })
+}
+
+fn read_journal() -> Text { read_file("day/instructions.csv") else panic("it was saved") }
+
+fn lost(position: Str) -> Text {
+  "Failed: instructions.csv has lost or changed an entry for {position}. "
+    + "Put it back, or restart the desk to go on without it.\n"
+}
+
+// Expects the desk's whole answer to be that the position's entry is lost, with nothing saved.
+fn expect_loss(desk: HostProcess, line: Str, position: Str) {
+  (seen, journal) = (desk.stdout().size, read_file("day/instructions.csv"))
+  converse(desk, line, lost(position))
+  expect desk.stdout()[seen..] == lost(position)
+  expect read_file("day/instructions.csv") == journal
+}
+
+test "an open desk notices an older copy of the journal, and a new one doesn't" with scenarios {
+  is_late = each(false, true)
+  with_desk(() => {
+    desk = start_command("day")
+    converse(desk, "dne {call} 4", "Accepted")
+    older = read_journal()
+    converse(desk, "dne {other_call} 2", "Accepted")
+    write_file("day/instructions.csv", older)
+    if is_late { move_clock(2h) }
+
+    for line in ["summary", "show A100", "exercise {put} 2", "dne {call} 5", "withdraw {call}"] {
+      expect_loss(desk, line, other_call)
+    }
+
+    desk.close_input()
+    expect desk.wait_for_exit(1s) == 1
+
+    restarted = run_command("day", input: "summary")
+    expect restarted.exit_code == 0
+    expect restarted.stdout.contains("do not exercise 4") and not restarted.stdout.contains("B200")
+  })
+}
+
+test "a desk fails while its journal is away, and works again when it's back" with scenarios {
+  with_desk(() => {
+    desk = start_command("day")
+    converse(desk, "dne {call} 4", "Accepted")
+    journal = read_journal()
+    remove_file("day/instructions.csv")
+    expect_loss(desk, "summary", call)
+    expect_loss(desk, "dne {other_call} 2", call)
+
+    write_file("day/instructions.csv", journal)
+    converse(desk, "dne {other_call} 2", "Accepted")
+    converse(desk, "summary", "Total: do not exercise 2,")
+    expect desk.stdout().contains("Total: do not exercise 4,")
+    desk.close_input()
+  })
+}
+
+test "a changed entry is noticed by every desk that has read it" with scenarios {
+  with_desk(() => {
+    (entering, showing) = (start_command("day"), start_command("day"))
+    converse(showing, "help", "leave the desk")
+    converse(entering, "dne {call} 4", "Accepted")
+    converse(showing, "show B200", "COIL")
+    only_opened = start_command("day")
+    converse(only_opened, "help", "leave the desk")
+
+    write_file("day/instructions.csv", read_journal().replace(",4\n", ",5\n"))
+    for desk in [entering, showing, only_opened] {
+      expect_loss(desk, "summary", call)
+      desk.close_input()
+    }
+  })
+}
+
+test "a note or another spelling in the journal loses nothing" with scenarios {
+  with_desk(() => {
+    desk = start_command("day")
+    converse(desk, "dne {call} 4", "Accepted")
+    edited = read_journal()
+      .replace("contracts\n", "contracts,note\n")
+      .replace(",4\n", ",4,phoned\n")
+      .replace("A100", "a100")
+      .replace("150.00", "150")
+    write_file("day/instructions.csv", edited)
+
+    converse(desk, "dne {other_call} 2", "Accepted")
+    converse(desk, "summary", "Total: do not exercise 2,")
+    expect desk.stdout().contains("Total: do not exercise 4,")
+    expect read_journal().starts_with(edited)
+    desk.close_input()
+  })
+}
+
+test "a yes saves nothing if the journal went while the question waited" with scenarios {
+  with_desk(() => {
+    (desk, unaware) = (start_command("day"), start_command("day"))
+    converse(unaware, "summary", "no instructions")
+    converse(desk, "dne {call} 4", "Accepted")
+    converse(desk, "dne {call} 6", "[y/N]")
+    remove_file("day/instructions.csv")
+    expect_loss(desk, "y", call)
+    desk.close_input()
+
+    converse(unaware, "dne {call} 4", "Accepted")
+    unaware.close_input()
   })
 }
 
@@ -275,8 +382,7 @@ test "an instruction whose case was edited in the journal is still the same one"
   (saved, edited) = each(("A100", "a100"), ("ACME", "Acme"))
   with_desk(() => {
     _ = answers("dne {call} 7")
-    journal = read_file("day/instructions.csv") else panic("it was saved")
-    write_file("day/instructions.csv", journal.replace(saved, edited))
+    write_file("day/instructions.csv", read_journal().replace(saved, edited))
     expect answers("dne {call} 6\ny\nsummary") == """
       {call}: long 10, in the money (intrinsic value 0.01).
       Replace "do not exercise 7" with "do not exercise 6"? [y/N]
