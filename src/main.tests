@@ -8,6 +8,7 @@ import server/scenarios {
   remove_file, set_disk_fault, checkpoint, move_clock, run_command, start_command, write_file,
 }
 import ./fixtures { sample_files }
+import ./hand_edits { EditedJournal, HandEdit }
 import ./model { Model, Step }
 
 const cutoff = "2030-01-18T17:30:00-05:00"
@@ -346,6 +347,71 @@ test "a yes saves nothing if the journal went while the question waited" with sc
 
     converse(unaware, "dne {call} 4", "Accepted")
     unaware.close_input()
+  })
+}
+
+// Each command that reads the journal. A yes that isn't asked for is just not understood.
+table Reading | lines: Str {
+  show        | "show A100"
+  summary     | "summary"
+  dne         | "dne A100 ACME 2030-01-18 150 call 4\ny"
+  exercise    | "exercise A100 ACME 2030-01-18 150 put 2\ny"
+  withdraw    | "withdraw A100 ACME 2030-01-18 150 call\ny"
+}
+
+// `seen` is the rows that the desk has read or called accepted.
+data WatchedDesk { process: HostProcess, seen: List<Text> }
+
+fn WatchedDesk.new(journal: EditedJournal) -> WatchedDesk {
+  process = start_command("day")
+  converse(process, "help", "leave the desk")
+  WatchedDesk { process, seen: journal.rows else [] }
+}
+
+fn WatchedDesk.check(edit self, reading: Reading, edit journal: EditedJournal) {
+  (start, before) = (@process.stdout().size, read_file("day/instructions.csv"))
+  converse(@process, "{reading.lines}\nhelp", "leave the desk")
+  answer = @process.stdout()[start..]
+  if journal.first_lost(@seen) is some(position) {
+    expect answer.starts_with(lost(position))
+    expect read_file("day/instructions.csv") == before
+    return
+  }
+
+  expect not answer.contains("Failed")
+  if reading is :dne | :exercise { expect answer.contains("Accepted") }
+  if answer.contains("Accepted") { journal.add(read_journal().lines().last() else "") }
+  @seen = journal.rows else []
+}
+
+data Turn { hand_edit: HandEdit?, at_second_desk: Bool, restarts: Bool, reading: Reading }
+
+test "a desk fails exactly while an entry that it has seen is out of place" (turns: List<Turn>)
+    with scenarios {
+  with_desk(() => {
+    var journal = EditedJournal {}
+    var desks = [WatchedDesk(journal), WatchedDesk(journal)]
+    desks[0].check(:dne, edit journal)
+    desks[1].check(:exercise, edit journal)
+
+    for turn in turns {
+      if turn.hand_edit is some(hand_edit) {
+        journal.apply(hand_edit)
+        match journal.text() {
+          some(text) => write_file("day/instructions.csv", text)
+          none => remove_file("day/instructions.csv")
+        }
+      }
+
+      edit desk = desks[if turn.at_second_desk { 1 } else { 0 }]
+      desk.check(turn.reading, edit journal)
+      if turn.restarts {
+        desk.process.close_input()
+        desk = WatchedDesk(journal)
+      }
+    }
+
+    for desk in desks { desk.process.close_input() }
   })
 }
 
