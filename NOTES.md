@@ -2,7 +2,6 @@
 
 ## Open questions about the spec
 - **Should a right with no strike before it, or a strike that's run into an underlying, be exact?** They match loosely, as the owner's rule for other words says. So Tab can complete `aapl p` to an AAPL call, and `bolt40` to a 42.00 call. If they were exact, `c` and `p` couldn't also search underlyings.
-- **Should an open desk notice that instructions.csv has gone?** A missing file counts as empty, so if it's deleted or moved, the summary says that there are no instructions, and the next entry starts a new file. The desk could refuse to go on instead, but then clearing a folder would mean closing every desk.
 
 ## Rules that must always hold
 1. No account's instructed contracts in a series ever exceed its long position in that series.
@@ -18,6 +17,7 @@
 11. The summary lists each standing instruction once, and its counts and totals never exceed the long positions.
 12. A summary that says the desk is closed has every entry that was accepted.
 13. Before the cutoff, only another clerk's save can keep an entry waiting.
+14. An open desk never shows, summarizes or adds to a record that has lost an entry which that desk has seen.
 
 ## Other rules
 - Intrinsic value is per share: the closing price less the strike for a call, the reverse for a put, and never below zero.
@@ -42,4 +42,6 @@
 - Saved entries for an expiry other than the day's are kept, but don't count.
 - instructions.csv may have its columns in any order, and others beside them, which a new row leaves empty.
 - A damaged instructions.csv stops the desk from opening, and is never written over. An account or an underlying there that isn't one ASCII word is damage.
+- A desk has seen the entries that instructions.csv held when it opened, and other expiries' entries count too. It takes in nothing from a file that has lost an entry, and an entry whose save failed counts only once it's read there.
+- If an entry is lost while `--summary` runs, it says so on standard error and exits with 2, as for a damaged file.
 - Only lines typed on a terminal go into the history, which the folder's clerks share. Trouble with that file is reported, and stops nothing.

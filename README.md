@@ -48,6 +48,10 @@ You supply three CSV files, like those in sample/. Amounts are dollars, in whole
 
 The desk writes `history`, and instructions.csv, which has every entry that was ever accepted, with its time. For what stands now, use the summary. Several clerks on one machine can share a folder.
 
+Whenever an open desk reads instructions.csv, the file must still begin with all the entries that this desk has read there or called accepted, in the same order. It compares their times, accounts, series, actions and contracts. So you can add notes in other columns, reorder the columns, or write `a100` for `A100` and `150` for `150.00`. If an entry is gone or changed, or the file is missing, `show`, `summary`, `dne`, `exercise` and `withdraw` fail, name the first such entry, and save nothing. The desk stays open, and works again once the entries are back.
+
+A desk knows only what it has seen. A newly started one takes the file as it is, and can't tell that an entry was lost.
+
 ## What's proved
 
 The rules:
@@ -63,6 +67,7 @@ Entering and saving:
 - What's entered has the account, series, advice and contracts of the line that was typed, and `show` and `summary` are about the account that was typed. Two lines are never run together, and an entry that isn't saved always fails. That a good line or file is understood at all is only tested.
 - Nothing is replaced or withdrawn without a yes to a question that gives the earlier instruction and any new one. In piped input, a yes is `y` or `yes`, in any case, read after the question. On a terminal it's the prompt library's yes, with no as the default. Which keys that takes is only tested.
 - An entry is decided by the day's files and the saved entries, as they're read after any wait for other clerks, and by a time that's read after that. `show` and the summary read them afresh too. The figures and entries are just those in the files' rows, and only a missing instructions.csv counts as empty.
+- An open desk shows, summarizes and adds to instructions.csv only if it still begins with every entry that the desk has seen. It has seen what it read on opening, what any later read that passed this check held, and what it saved, and it never forgets one. That the right entry is named, that notes and spellings make no difference, and that the desk works again afterwards are only tested.
 - An entry is saved only once the rules have passed, and is called accepted only once the save has succeeded. What's saved is all the text that instructions.csv held, and then one row for the new entry. Turning that row into CSV, in the file's own columns, and reading it back are only tested.
 
 What the clerk reads:
@@ -90,4 +95,4 @@ No figure overflows and no index is out of range in the desk's own code, which i
 - What the line editor does with Tab's offers, completing commands and accounts, and history.
 - That the folder stays locked until a save ends, and that no accepted instruction is lost in a crash, a power cut or a failing disk, or when clerks work at once.
 
-The whole desk is also compared with a plain model on generated days, and run on 200,000 positions.
+The whole desk is also compared with plain models, on generated days and on hand edits of instructions.csv, and run on 200,000 positions.

@@ -5,8 +5,16 @@ import ./day { Day, DayFiles, Position, positions_file, prices_file, terms_file 
 import ./journal { journal_file }
 
 // `day` is what `files` held at the last look, so that unchanged files aren't parsed again.
-pub type Folder { pub readonly path: Path, files: DayFiles, pub readonly day: Frozen<Day> }
+// `seen` is the entries that this desk has read in the journal or saved there, oldest first.
+pub type Folder {
+  pub readonly path: Path,
+  files: DayFiles,
+  pub readonly day: Frozen<Day>,
+  seen: List<Entry>,
+}
   claim identical(@day.value, @files.parse())
+  // The desk never forgets an entry, even when a command fails.
+  claim every method { @seen.starts_with(old @seen) }
 
 fn file_in(folder: Path, name: Str) -> Path { "{folder}/{name}" }
 
@@ -69,12 +77,13 @@ fn read_journal(path: Path) -> Journal {
 }
 
 pub fn Folder.open(path: Path) -> Folder {
-  claim if succeeds { result.path == path and read_journal(path) returned _ }
+  claim if succeeds {
+    result.path == path and last read_journal(path) returned saved and result.seen == saved.entries
+  }
 
   files = read_day_files(path)
   day = Frozen.of(files.parse())
-  _ = read_journal(path)  // The clerk should hear of a damaged journal at once.
-  Folder { path, files, day }
+  Folder { path, files, day, seen: read_journal(path).entries }
 }
 
 // Any of the files may have changed since the last command.
@@ -91,9 +100,38 @@ fn Folder.refresh(edit self) {
   }
 }
 
+// The journal no longer has an entry for this position where the desk saw it.
+pub data LostEntry { position: Position }
+
+pub LostEntry is Shown {
+  fn text(self) -> Text {
+    "{journal_file} has lost or changed an entry for {@position.name()}. "
+      + "Put it back, or restart the desk to go on without it"
+  }
+}
+
+// Moves on to the journal's latest entries, unless they've lost one that the desk has seen.
+fn Folder.catch_up(edit self, take entries: List<Entry>) {
+  claim succeeds == (old entries).starts_with(old @seen)
+  claim @seen == if succeeds { old entries } else { old @seen }
+
+  for at, entry in @seen {
+    if entries.get(at) != entry { fail LostEntry { position: entry.position } }
+  }
+
+  @seen = entries
+}
+
 // `now` is a time from before the call. If that's after the cutoff, the book is final.
 pub fn Folder.read_book(edit self, now: Moment) -> Book {
   claim if succeeds { is_up_to_date(result, old @path) }
+
+  // The journal had every entry that the desk had seen, and any later ones now count as seen too.
+  claim if succeeds {
+    last read_journal(old @path) returned saved
+      and saved.entries.starts_with(old @seen)
+      and @seen == saved.entries
+  }
 
   // While an entry could be accepted, a reader takes no lock that would keep it waiting.
   claim before io.lock(_, _, _) { is_past_cutoff(old @path, now) }
@@ -113,7 +151,8 @@ pub fn Folder.read_book(edit self, now: Moment) -> Book {
     none
   }
 
-  Book(@day, read_journal(@path).entries)
+  @catch_up(read_journal(@path).entries)
+  Book(@day, @seen)
 }
 
 // A save that fails late may still have replaced the journal.
@@ -155,10 +194,28 @@ pub fn Folder.enter(
       or io.read_text(saved) failed io.Error { reason: :missing, .. }
   }
 
+  // Nothing is added to a journal that has lost an entry, and an accepted entry counts as seen.
+  claim before io.save(_, _, _) {
+    last read_journal(old @path) returned earlier and earlier.entries.starts_with(old @seen)
+  }
+
+  claim if succeeds {
+    last read_journal(old @path) returned earlier
+      and last Book.enter(_, entered, _) returned _
+      and @seen == earlier.entries + [entered]
+  }
+
+  // So do the entries that were read, even if this one is refused or can't be saved.
+  claim if last read_journal(old @path) returned earlier
+      and earlier.entries.starts_with(old @seen) {
+    @seen.starts_with(earlier.entries)
+  }
+
   _lock = io.lock(lock_path(@path))
   @refresh()
   earlier = read_journal(@path)
-  var book = Book(copy @day, earlier.entries)
+  @catch_up(earlier.entries)
+  var book = Book(copy @day, @seen)
 
   // The clock is read last, since the cutoff may pass during any of the waits above.
   entry = Entry { at: Clock.now(), position, instruction }
@@ -166,4 +223,5 @@ pub fn Folder.enter(
 
   text = journal.with_entry(earlier.text, entry)
   io.save(file_in(@path, journal_file), text) catch cause { fail Unsaved { cause } }
+  @seen.push(entry)
 }

@@ -8,6 +8,7 @@ must only panic explicitly
 import cli
 import io
 import system
+import ./book { Book }
 import ./clerk
 import ./folder { Folder }
 import ./session
@@ -24,6 +25,9 @@ Options is cli.Cli { folder as "FOLDER" }
 claim never uses io.save except [Folder.enter]
 claim never uses Folder.enter except [session.Session.enter]
 claim never uses session.Session.enter except [session.Session.carry_out]
+
+// Every book comes from a journal that was compared with what the desk has seen.
+claim never uses Book.new except [Folder.read_book, Folder.enter]
 
 // Nothing else changes a file, apart from adding to the history.
 claim never uses files except [files.read, io.lock, Folder.enter, clerk.Clerk.remember]

@@ -415,6 +415,17 @@ test "a desk fails exactly while an entry that it has seen is out of place" (tur
   })
 }
 
+test "an entry that failed to save isn't missed afterwards" with scenarios {
+  with_desk(() => {
+    desk = start_command("day")
+    set_disk_fault(:full)
+    converse(desk, "dne {call} 4", "This may not be saved")
+    set_disk_fault(:ok)
+    converse(desk, "dne {call} 4", "Accepted")
+    desk.close_input()
+  })
+}
+
 test "an instruction that can't be saved isn't called accepted" with scenarios {
   with_desk(() => {
     set_disk_fault(:full)

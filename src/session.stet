@@ -4,7 +4,7 @@ import ./book { Entry, Instruction, Refusal }
 import ./clerk { Clerk, tell }
 import ./commands { Command, Mistyped, parse_command }
 import ./day { BadFile, Position }
-import ./folder { Folder, Unsaved }
+import ./folder { Folder, LostEntry, Unsaved }
 import ./reports
 import ./search { matching_series }
 import ./series { Capitals }
@@ -16,6 +16,8 @@ data Declined {}
 
 // Runs commands until the clerk leaves. Returns true if every one was carried out.
 pub fn run(take folder: Folder) -> Bool {
+  // Opening the folder again would forget the entries that the desk has seen.
+  claim never uses Folder.open
   claim before Session.carry_out(_, command) {
     last Clerk.next_line returned some(line)
       and last parse_command(line) returned parsed
@@ -38,6 +40,7 @@ pub fn run(take folder: Folder) -> Bool {
         Refusal(refusal) => "Refused: {reports.refusal_text(refusal)}."
         Declined(_) => "The earlier instruction stands."
         Unsaved(unsaved) => "Failed: {unsaved.cause}. This may not be saved, so enter it again."
+        LostEntry(lost) => "Failed: {lost}."
         BadFile(bad) => "Failed: {bad}."
         io.Error(failure) => "Failed: {failure}."
         else => fail e  // A signal has arrived, or the terminal has gone.

@@ -25,5 +25,8 @@ check 'dne A1 ACME 2999-01-18 150 c 4' 0 'Accepted: do not exercise 4.'
 check 'dne A1 ACME 2999-01-18 150 c 9\ny' 0 'Accepted: do not exercise 9.'
 check 'summary' 0 'Total: do not exercise 9, exercise anyway 0'
 
+# An entry's time comes from the real clock, and the desk has to know it again in the file.
+check 'dne A1 ACME 2999-01-18 150 c 8\ny\nsummary' 0 'Total: do not exercise 8, exercise anyway 0'
+
 printf 'expiry,cutoff,threshold\n2999-01-18,2001-01-18T17:30:00-05:00,0.01\n' > day/day.csv
 check 'dne A1 ACME 2999-01-18 150 c 4' 1 'Refused: the cutoff has passed.'
