@@ -52,6 +52,13 @@ test "a strike and a right need no space between them" {
   expect completed("dne A100 150c") == ["dne A100 ACME 2030-01-18 150.00 call "]
 }
 
+test "a loose word never changes the strike or the right" {
+  expect completed("exercise B200 " + each("coil c", "bolt40", "bolt42", "bolt40c")).is_empty()
+  expect completed("dne A100 T 150 p").is_empty()
+  expect completed("exercise B200 coil p") == ["exercise B200 COIL 2030-01-18 10.00 put "]
+  expect completed("exercise B200 bolt 42c") == ["exercise B200 BOLT 2030-01-18 42.00 call "]
+}
+
 test "nothing is offered where no account or series belongs" {
   expect completed(each("quit ", "what ", "summary A100 ", "dne Z9 ")).is_empty()
   expect completed("dne A100 ACME 2030-01-18 150 put " + each("", "1")).is_empty()

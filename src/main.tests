@@ -748,6 +748,15 @@ test "Tab leaves a series that isn't held as it was typed, so it's refused" with
   })
 }
 
+test "Tab completes an underlying and a right only if both are held" with scenarios {
+  with_desk(() => {
+    desk = open_on_terminal()
+    press(desk, "exercise B200 coil c\t!", "desk> exercise B200 coil c!")
+    press(desk, "\u{7f}\u{7f}p\t", "desk> exercise B200 COIL 2030-01-18 10.00 put")
+    desk.signal(:kill)
+  })
+}
+
 // If the editor put in the start that the two share, "GOOG", a second Tab could offer any strike.
 test "Tab keeps a typed strike and right while several series have them" with scenarios {
   with_desk(() => {

@@ -16,10 +16,11 @@ fn searched_day() -> Day {
   files.parse()
 }
 
-fn found(account: Str, typed: Str) -> List<Text> {
-  matching_series(searched_day(), account, typed)
-    .map(series => series.name().replace(" 2030-01-18", ""))
+fn found_on(day: Day, account: Str, typed: Str) -> List<Text> {
+  matching_series(day, account, typed).map(series => series.name().replace(" 2030-01-18", ""))
 }
+
+fn found(account: Str, typed: Str) -> List<Text> { found_on(searched_day(), account, typed) }
 
 test "with nothing typed, every series is listed in order" {
   expect found("A100", " ")
@@ -35,6 +36,33 @@ test "part of a strike or an underlying finds the series" {
 
 test "the closest match comes first" {
   expect found("A100", "15 ac c") == ["ACME 150.00 call", "ACME 155.00 call", "ACME 150.00 put"]
+}
+
+test "a right finds only series with that right" {
+  expect found("A100", each("acme c", "c")) == ["ACME 150.00 call", "ACME 155.00 call"]
+}
+
+test "a right may begin an underlying only as the first word, or in a whole series" {
+  var files = sample_files()
+  files.positions.add("""
+    C300,AAPL,2030-01-18,185,call,1
+    C300,CSCO,2030-01-18,53,put,1
+    C300,C,2030-01-18,53,call,1
+    C300,BOLT1,2030-01-18,40,put,1
+    """)
+  day = files.parse()
+
+  for typed in ["aapl p", "p aapl", "csco c"] { expect found_on(day, "C300", typed).is_empty() }
+  expect found_on(day, "C300", "c").sorted()
+    == ["AAPL 185.00 call", "C 53.00 call", "CSCO 53.00 put"]
+  for typed in ["c p", "c 53 p"] { expect found_on(day, "C300", typed) == ["CSCO 53.00 put"] }
+  expect found_on(day, "C300", "call C 2030-01-18 53 c") == ["C 53.00 call"]
+  expect found_on(day, "C300", "bolt1") == ["BOLT1 40.00 put"]
+}
+
+test "any other word is looked for in the underlying alone" {
+  expect found("A100", each("all", "cl")).is_empty()
+  expect found("A100", "2030-01 blt") == ["BOLT 42.50 put"]
 }
 
 test "a whole series finds itself or nothing" {
