@@ -106,6 +106,70 @@ test "any other number finds the strikes and underlyings that it begins" (stakes
   }
 }
 
+// Words that are neither numbers nor rights. Most have their letters in some strike or right.
+const loose_words: List<Text> = [
+  "cso", "SC", "oc", "cc", "ccc", "t", "ut", "all", "cl", "e2", "csco15", "csco15c", "put5", "o.",
+]
+
+// One thing that a clerk may ask of a series.
+type Term = right(Text) | loose(Text) | expiry_start | strike_and_right(Listed) | whole(Listed)
+
+fn every_term() -> List<Term> {
+  var terms: List<Term> = [:expiry_start]
+  for word in ["c", "CA", "cal", "call", "P", "pu", "put"] { terms.push(:right(copy word)) }
+  for word in loose_words { terms.push(:loose(word)) }
+  for series in every_series().filter(series => series.strike == "15.00") {
+    terms.push(
+      if series.underlying is "C" | "PUT" { :whole(series) } else { :strike_and_right(series) }
+    )
+  }
+
+  terms
+}
+
+fn Term.typed(self, spelling: Spelling) -> Text {
+  match self {
+    :right(word) | :loose(word) => word
+    :expiry_start => "2030-01"
+    :strike_and_right(series) => spelling.strike_and_right(series)
+    :whole(series) => "{series.underlying} {expiry} {spelling.strike_and_right(series)}"
+  }
+}
+
+fn can_spell(word: Str, name: Str) -> Bool {
+  word.is_empty()
+    or (not name.is_empty()
+      and can_spell(if word[0] == name[0] { word[1..] } else { word }, name[1..]))
+}
+
+fn Term.allows(self, series: Listed, is_first: Bool) -> Bool {
+  match self {
+    :right(word) => series.right.starts_with(word.lower_ascii())
+      or (is_first and series.underlying.starts_with(word.upper_ascii()))
+    :loose(word) => can_spell(word.upper_ascii(), series.underlying)
+    :expiry_start => true
+    :strike_and_right(typed) => (series.strike, series.right) == (typed.strike, typed.right)
+    :whole(typed) => series == typed
+  }
+}
+
+test "any mix of words finds just the series that each of them allows" (
+  stakes: Stakes,
+  spelling: Spelling,
+  picks: [u8; 2],
+) {
+  (account, terms) = (Account(stakes), every_term())
+  (one, two) = (terms[Int(picks[0]) % terms.size], terms[Int(picks[1]) % terms.size])
+  for term in terms {
+    searches: List<List<Term>> = [[term], [one, term], [term, one], [one, term, two]]
+    for search in searches {
+      account.expect_offers(search.map(part => part.typed(spelling)).join(" "), series => {
+        search[0].allows(series, true) and search[1..].all(part => part.allows(series, false))
+      })
+    }
+  }
+}
+
 type Printable = u8 where '!' <= it <= '~'
 type Name = List<Printable> where it.size > 0
 

@@ -46,6 +46,38 @@ spec fn agrees_with_word(series: Series, word: Str) -> Bool {
   }
 }
 
+// The right that ends a word such as "40c".
+spec fn joined_right(word: Str, right: Right) -> Bool {
+  any ending in ["c", "ca", "cal", "call", "p", "pu", "put"] {
+    word.lower_ascii().strip_suffix(ending) is some(number)
+      and is_number(number)
+      and right_begun(ending) == right
+  }
+}
+
+// An expiry, a strike and a right follow words[at], which makes it a whole series' underlying.
+spec fn begins_whole_series(words: [Str], at: Int) -> Bool {
+  0 <= at < words.size - 2
+    and time.Date.parse(words[at + 1]) is not none
+    and (joined_right(words[at + 2], :call)
+      or joined_right(words[at + 2], :put)
+      or (at < words.size - 3
+        and is_number(words[at + 2])
+        and right_begun(words[at + 3]) is not none))
+}
+
+// Every right that was typed is the series' own, unless the word could be its underlying: as the
+// first word, or in a whole series.
+spec fn keeps_rights(series: Series, words: [Str]) -> Bool {
+  every at, word in words {
+    if right_begun(word) is some(right) {
+      series.right == right
+        or (at == 0 and series.underlying.starts_with(word.upper_ascii()))
+        or (begins_whole_series(words, at) and series.underlying == word.upper_ascii())
+    }
+  }
+}
+
 // The words ask for the series, in one of the ways that leave nothing to a fuzzy match.
 spec fn asks_for(series: Series, words: [Str]) -> Bool {
   match words {
@@ -233,6 +265,7 @@ fn has_loose_word(words: [Str]) -> Bool {
 // Returns the account's expiring series that match what was typed, with the best first.
 pub fn matching_series(day: Day, account: Capitals, typed: Str) -> List<Series> {
   claim every series in result { agrees_with(series, typed.words().list()) }
+  claim every series in result { keeps_rights(series, typed.words().list()) }
   claim every series in result { holds_expiring(day, account, series) }
   claim every series: Series {
     if holds_expiring(day, account, series) and asks_for(series, typed.words().list()) {
