@@ -1,7 +1,7 @@
 # Notes
 
 ## Open questions about the spec
-- **Should a right with no strike before it, or a strike that's run into an underlying, be exact?** They match loosely, as the owner's rule for other words says. So Tab can complete `aapl p` to an AAPL call, and `bolt40` to a 42.00 call. If they were exact, `c` and `p` couldn't also search underlyings.
+None.
 
 ## Rules that must always hold
 1. No account's instructed contracts in a series ever exceed its long position in that series.
@@ -18,6 +18,7 @@
 12. A summary that says the desk is closed has every entry that was accepted.
 13. Before the cutoff, only another clerk's save can keep an entry waiting.
 14. An open desk never shows, summarizes or adds to a record that has lost an entry which that desk has seen.
+15. A right that's typed after a search's first word, other than as a whole series' underlying, is never contradicted.
 
 ## Other rules
 - Intrinsic value is per share: the closing price less the strike for a call, the reverse for a put, and never below zero.

@@ -32,7 +32,10 @@ Tab and `show` search the series that the account holds long and that expire on 
 - A whole series, with all four words, finds that series or nothing.
 - A number directly followed by `call` or `put`, or the beginning of either, is a whole strike and a right. `150 c` and `150c` find only 150.00 calls.
 - Any other number has to begin the printed strike or the underlying. `15` finds 150.00 and 155.00, but not 105.00.
-- The day's expiry may be typed, or its start, such as `2030-01`. Any other word needs its characters in order in the underlying, strike and right, so `blt` finds BOLT.
+- The day's expiry may be typed, or its start, such as `2030-01`.
+- `call` or `put`, or any beginning of either, finds only series with that right, so `aapl p` finds no call. As the search's first word, it also finds series whose underlying begins with it, so `c p` finds CSCO puts.
+- Any other word needs its characters in order in the underlying alone, so `blt` finds BOLT.
+- A strike needs a space before it. `bolt 42` finds the BOLT 42.00 series, but `bolt42` is only looked for in underlyings.
 
 Commands can also be piped in, with `y` on the line after a replacement. `tmp/main tmp/day --summary` prints the summary and exits. The exit code is 0 if every line was carried out, 1 if any wasn't, and 2 if the desk couldn't start or go on. It's 101 if the output couldn't be written, and 141 if its pipe was closed. Entries may still have been saved then, so check the summary.
 
@@ -80,6 +83,7 @@ What the clerk reads:
 Searching:
 
 - The search finds only series that the account holds long and that expire on the day. None contradicts a whole series that was typed, or a strike and the right after it, however much of the right is typed. A word such as `40c` finds only that strike and right, or an underlying that begins so.
+- Nor does any contradict a right that was typed as a word of its own, unless that word is the first and begins the underlying, or is a whole series' underlying.
 - It finds such a series by its own name, and then no other. It also finds it when all that's typed is the whole series in four words, its strike and right in two, a number that begins its strike, or nothing.
 - `show` lists just what the search finds. So does Tab after a command and an account, unless the series has been finished, when it offers nothing.
 
@@ -91,7 +95,7 @@ No figure overflows and no index is out of range in the desk's own code, which i
 
 - Reading and writing CSV, dates and amounts, which files are refused, and the exit codes.
 - The order and layout of what's printed, the closes and intrinsic values that are shown, the opening line, and the wording of other messages.
-- The rest of searching: loose words such as `blt`, that `40c` finds all it should and can end a whole series, other mixes of words, numbers that no strike could be, that a lone number finds nothing more, and the order of what's found.
+- The rest of searching: loose words such as `blt` and `bolt42`, that `40c` and a right with no strike find all they should, that `40c` can end a whole series, other mixes of words, numbers that no strike could be, that a lone number finds nothing more, and the order of what's found.
 - What the line editor does with Tab's offers, completing commands and accounts, and history.
 - That the folder stays locked until a save ends, and that no accepted instruction is lost in a crash, a power cut or a failing disk, or when clerks work at once.
 

@@ -46,8 +46,8 @@ spec fn agrees_with_word(series: Series, word: Str) -> Bool {
   }
 }
 
-// The right that ends a word such as "40c".
-spec fn joined_right(word: Str, right: Right) -> Bool {
+// The word is a number and then this right, or its beginning, as "40c" is.
+spec fn joins_right(word: Str, right: Right) -> Bool {
   any ending in ["c", "ca", "cal", "call", "p", "pu", "put"] {
     word.lower_ascii().strip_suffix(ending) is some(number)
       and is_number(number)
@@ -56,14 +56,13 @@ spec fn joined_right(word: Str, right: Right) -> Bool {
 }
 
 // An expiry, a strike and a right follow words[at], which makes it a whole series' underlying.
-spec fn begins_whole_series(words: [Str], at: Int) -> Bool {
-  0 <= at < words.size - 2
-    and time.Date.parse(words[at + 1]) is not none
-    and (joined_right(words[at + 2], :call)
-      or joined_right(words[at + 2], :put)
-      or (at < words.size - 3
-        and is_number(words[at + 2])
-        and right_begun(words[at + 3]) is not none))
+spec fn begins_whole_series(words: [Str], at: Size) -> Bool {
+  if at >= words.size - 2 or time.Date.parse(words[at + 1]) is none { return false }
+
+  strike = words[at + 2]
+  joins_right(strike, :call)
+    or joins_right(strike, :put)
+    or (is_number(strike) and words.get(at + 3) is some(right) and right_begun(right) is not none)
 }
 
 // Every right that was typed is the series' own, unless the word could be its underlying: as the
@@ -92,14 +91,29 @@ spec fn asks_for(series: Series, words: [Str]) -> Bool {
   }
 }
 
-// What a word says exactly, where a fuzzy match would let in other series with the same characters.
+// What one word of a search asks of a series.
 type Condition =
   | underlying_and_expiry(Text, time.Date)  // These begin a whole series.
   | strike_and_right(Usd?, Right)           // The strike is none if no series could have it.
   | joined(Text, Usd?, Right)               // Both in one word, which may begin an underlying too.
+  | right(Right)
+  | right_or_underlying(Right, Text)  // A first word may be the start of either.
   | begins_with(Text)
   | already_said  // The word before's condition covers this one.
-  | loose         // It's left to the fuzzy match.
+  | loose(Text)   // The start of the expiry, or some of the underlying's characters.
+
+fn begins_expiry(word: Str, expiry: time.Date) -> Bool {
+  word.has('-') and "{expiry}".starts_with(word)
+}
+
+fn has_in_order(underlying: Str, characters: Str) -> Bool {
+  var matched = 0
+  for byte in underlying.bytes {
+    if characters.get(matched) == byte { matched += 1 }
+  }
+
+  matched == characters.size
+}
 
 fn Condition.is_met_by(self, series: Series) -> Bool {
   match self {
@@ -108,9 +122,13 @@ fn Condition.is_met_by(self, series: Series) -> Bool {
     :strike_and_right(strike, right) => strike == series.strike and right == series.right
     :joined(word, strike, right) =>
       (strike == series.strike and right == series.right) or series.underlying.starts_with(word)
+    :right(right) => right == series.right
+    :right_or_underlying(right, word) =>
+      right == series.right or series.underlying.starts_with(word)
     :begins_with(number) =>
       "{series.strike}".starts_with(number) or series.underlying.starts_with(number)
-    :already_said | :loose => true
+    :already_said => true
+    :loose(word) => begins_expiry(word, series.expiry) or has_in_order(series.underlying, word)
   }
 }
 
@@ -119,8 +137,9 @@ fn is_number(word: Str) -> Bool { Usd.read(word) is not none or word.to_float() 
 
 fn right_starting(word: Str) -> Right? {
   claim if parse_right(word) is some(right) { result == right }
-  claim if not word.is_empty() { result == right_begun(word) }
+  claim result == right_begun(word)
 
+  if word.is_empty() { return none }
   Right.all.first_where(right => right.name.starts_with(word.lower_ascii()))
 }
 
@@ -142,6 +161,7 @@ fn joined_strike_and_right(word: Str) -> (Usd?, Right)? {
     }
   }
 
+  claim if result is some((_, right)) { joins_right(word, right) }
   claim if Usd.read(word) is not none { result is none }
   claim if time.Date.parse(word) is not none { result is none }
   claim if right_begun(word) is not none { result is none }
@@ -188,6 +208,10 @@ fn condition_at(words: [Str], at: Size) -> Condition {
     return :underlying_and_expiry(word.upper_ascii(), expiry)
   }
 
+  if right_starting(word) is some(right) {
+    return if at == 0 { :right_or_underlying(right, word.upper_ascii()) } else { :right(right) }
+  }
+
   if joined_strike_and_right(word) is some((strike, right)) {
     return :joined(word.upper_ascii(), strike, right)
   }
@@ -196,23 +220,18 @@ fn condition_at(words: [Str], at: Size) -> Condition {
     return :strike_and_right(Usd.read(word), right)
   }
 
-  if at > 0
-      and (expiry_after_underlying(words, at - 1) is not none
-        or right_after_number(words, at - 1) is not none) {
-    return :already_said
-  }
+  if at > 0 and expiry_after_underlying(words, at - 1) is not none { return :already_said }
 
-  if is_number(word) { :begins_with(word.upper_ascii()) } else { :loose }
+  if is_number(word) { :begins_with(word.upper_ascii()) } else { :loose(word.upper_ascii()) }
 }
 
 // Returns the indexes of the series that match the words fuzzily, with the best first.
-fn fuzzy_matches(held: [Series], words: [Str], expiry: Str) -> List<Size> {
+fn fuzzy_matches(held: [Series], words: [Str], expiry: time.Date) -> List<Size> {
   // They all have the same expiry, and its digits would match almost any strike, so it's left out
   // of both sides. A whole strike is left out too, since it needn't be spelled as it's printed.
   var terms = List<Str>()
   for at, word in words {
-    is_expiry = word.has('-') and expiry.starts_with(word)
-    if not is_expiry and not is_whole_strike(words, at) { terms.push(word) }
+    if not begins_expiry(word, expiry) and not is_whole_strike(words, at) { terms.push(word) }
   }
 
   names = held.map(series => "{series.underlying} {series.strike} {series.right.name}")
@@ -222,12 +241,10 @@ fn fuzzy_matches(held: [Series], words: [Str], expiry: Str) -> List<Size> {
   query.best_match_indexes(names, names.size)
 }
 
-// Puts the series in the order of their fuzzy matches. Only a loose word can rule one out here.
-fn ranked(held: [Series], matches: [Size], drops_unmatched: Bool) -> List<Series> {
+// Puts the series in the order of their fuzzy matches, which never decide what's found.
+fn ranked(held: [Series], matches: [Size]) -> List<Series> {
   claim every series in result { held.has(series) }
-  claim if not drops_unmatched {
-    every series in held { result.has(series) }
-  }
+  claim every series in held { result.has(series) }
 
   var places = held.map(series => (Int.max_value(), series))
   for place, index in matches {
@@ -235,31 +252,19 @@ fn ranked(held: [Series], matches: [Size], drops_unmatched: Bool) -> List<Series
     matched.0 = place
   }
 
-  if drops_unmatched { places.retain(((place, _)) => place < matches.size) }
   places.sort_by_int(((place, _)) => place)
   places.map(((_, series)) => series)
 }
 
-fn conditions_of(words: [Str]) -> List<Condition> {
-  List.filled_by(words.size, at => condition_at(words, at))
-}
-
 fn meeting_conditions(held: [Series], words: [Str]) -> List<Series> {
   claim every series in result { held.has(series) and agrees_with(series, words) }
+  claim every series in result { keeps_rights(series, words) }
   claim every series in held {
     if asks_for(series, words) { result.has(series) }
   }
 
-  conditions = conditions_of(words)
+  conditions = List.filled_by(words.size, at => condition_at(words, at))
   held.filter(series => conditions.all(condition => condition.is_met_by(series)))
-}
-
-fn has_loose_word(words: [Str]) -> Bool {
-  claim every series: Series {
-    if asks_for(series, words) { not result }
-  }
-
-  conditions_of(words).any(condition => condition is :loose)
 }
 
 // Returns the account's expiring series that match what was typed, with the best first.
@@ -275,7 +280,7 @@ pub fn matching_series(day: Day, account: Capitals, typed: Str) -> List<Series> 
 
   words = typed.words().list()
   held = meeting_conditions(day.expiring_series(account), words)
-  ranked(held, fuzzy_matches(held, words, "{day.terms.expiry}"), has_loose_word(words))
+  ranked(held, fuzzy_matches(held, words, day.terms.expiry))
 }
 
 spec fn is_word(text: [u8]) -> Bool {

@@ -12,6 +12,8 @@ fn searched_day() -> Day {
     E500,3P,2030-01-18,1,call,1
     E500,X,2030-01-18,3,put,1
     E500,X,2030-01-18,30,put,1
+    F600,WAXXXB,2030-01-18,1,call,1
+    F600,XXXXXAB,2030-01-18,1,call,1
     """)
   files.parse()
 }
@@ -35,7 +37,8 @@ test "part of a strike or an underlying finds the series" {
 }
 
 test "the closest match comes first" {
-  expect found("A100", "15 ac c") == ["ACME 150.00 call", "ACME 155.00 call", "ACME 150.00 put"]
+  expect found("A100", "15 ac c") == ["ACME 150.00 call", "ACME 155.00 call"]
+  expect found("F600", "ab") == ["XXXXXAB 1.00 call", "WAXXXB 1.00 call"]
 }
 
 test "a right finds only series with that right" {
