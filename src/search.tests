@@ -14,6 +14,7 @@ fn searched_day() -> Day {
     E500,X,2030-01-18,30,put,1
     F600,WAXXXB,2030-01-18,1,call,1
     F600,XXXXXAB,2030-01-18,1,call,1
+    G700,3PL,2030-01-18,1,put,1
     """)
   files.parse()
 }
@@ -88,6 +89,12 @@ test "a strike and a right in one word may also begin an underlying" {
   expect found("E500", "x 3P") == ["X 3.00 put"]
   expect found("E500", "3p 2030-01-18 " + each("1c", "1 c")) == ["3P 1.00 call"]
   expect found("E500", each("3c", "3.005p")).is_empty()
+}
+
+test "an underlying that begins like a strike and a right doesn't undo them" {
+  expect found("E500", each("3pl 3p", "3PL 2030-01-18 3p")).is_empty()
+  expect found("G700", "3PL 2030-01-18 3p").is_empty()
+  expect found("G700", "put 3p") == ["3PL 1.00 put"]
 }
 
 test "any other number begins the strike or the underlying" {
