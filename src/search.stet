@@ -31,17 +31,24 @@ spec fn agrees_with(series: Series, words: [Str]) -> Bool {
     and (every at in 0..words.size - 3 {
       if parse_series(words[at..at + 4]) is some(named) { series == named }
     })
-    and every word in words { agrees_with_word(series, word) }
+    and every at in 0..words.size { agrees_with_word(series, words, at) }
 }
 
-// A word such as "40c" is the series' strike and right, unless it begins the underlying.
-spec fn agrees_with_word(series: Series, word: Str) -> Bool {
+// A word such as "40c" is the series' strike and right, unless it begins the underlying. It can't
+// do that at the end of a whole series, and after the first word it still gives the right.
+spec fn agrees_with_word(series: Series, words: [Str], at: Size) -> Bool {
+  require at < words.size
+
+  word = words[at]
+  ends_whole_series = at >= 2 and time.Date.parse(words[at - 1]) is not none
   if Usd.read(word) is not none { return true }  // It's a strike alone.
   every ending in ["c", "ca", "cal", "call", "p", "pu", "put"] {
     if word.lower_ascii().strip_suffix(ending) is some(number)
         and Usd.read(number) is some(strike) {
-      (series.strike == strike and series.right == right_begun(ending))
-        or series.underlying.starts_with(word.upper_ascii())
+      has_right = series.right == right_begun(ending)
+      (series.strike == strike and has_right)
+        or (series.underlying.starts_with(word.upper_ascii())
+          and (at == 0 or begins_whole_series(words, at) or (has_right and not ends_whole_series)))
     }
   }
 }
@@ -153,11 +160,11 @@ fn right_after_number(words: [Str], at: Size) -> Right? {
 
 // Reads a number and the start of a right that have no space between them, as in "40c".
 fn joined_strike_and_right(word: Str) -> (Usd?, Right)? {
-  claim every series: Series {
-    if result is some((strike, right)) {
-      if strike == series.strike and right == series.right { agrees_with_word(series, word) }
-    } else {
-      agrees_with_word(series, word)
+  claim Usd.read(word) is not none or every ending in ["c", "ca", "cal", "call", "p", "pu", "put"] {
+    if word.lower_ascii().strip_suffix(ending) is some(number) and Usd.read(number) is not none {
+      result is some((strike, right))
+        and strike == Usd.read(number)
+        and right == right_begun(ending)
     }
   }
 
@@ -199,6 +206,10 @@ fn condition_at(words: [Str], at: Size) -> Condition {
   require at < words.size
   claim every series: Series {
     if asks_for(series, words) { result.is_met_by(series) }
+  }
+
+  claim every series: Series {
+    if result.is_met_by(series) { agrees_with_word(series, words, at) }
   }
 
   proof if words is [_, _, strike, _] { right_is_no_strike(strike) }
