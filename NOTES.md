@@ -1,7 +1,7 @@
 # Notes
 
 ## Open questions about the spec
-None.
+- **After a search's first word, should `3p` find a 3PL call?** Strikes with a right keep their rules, by which `3p` also finds an underlying that begins so. But a right after the first word must never be contradicted. Where the two clash the second wins, so `3pl 3p` and `call 3p` find no call, while `3p` and `call 3pl` do.
 
 ## Rules that must always hold
 1. No account's instructed contracts in a series ever exceed its long position in that series.
@@ -36,7 +36,7 @@ None.
 - A paste of several lines isn't understood, and none of it is carried out. A list of commands has to be piped in.
 - In a search, a whole series has its expiry in full, and may end in any beginning of its right, such as `pu`. Any words around it have to match that series too.
 - A whole strike is compared by its value, so `150`, `150.0` and `0150` are the same. One that no series could have, such as `150.005`, finds nothing.
-- A strike and a right may be one word, such as `40c`. That also finds an underlying that begins so, as `3p` does 3PL.
+- A strike and a right may be one word, such as `40c`. That also finds an underlying that begins so, as `3p` does 3PL, unless it ends a whole series. After the first word, it finds only that right either way.
 - Tab searches the positions as the desk last read them, when it opened or for a command.
 - Anything but a yes keeps the earlier instruction. In piped input, a line that's neither yes nor no is then run as the next command.
 - A yes is refused if another clerk has changed the instruction since the question was asked.

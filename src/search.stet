@@ -84,7 +84,7 @@ spec fn keeps_rights(series: Series, words: [Str]) -> Bool {
   }
 }
 
-// The words ask for the series, in one of the ways that leave nothing to a fuzzy match.
+// The words ask for the series in full, by its strike with or without its right, or by being empty.
 spec fn asks_for(series: Series, words: [Str]) -> Bool {
   match words {
     [] => true
@@ -101,8 +101,9 @@ spec fn asks_for(series: Series, words: [Str]) -> Bool {
 // What one word of a search asks of a series.
 type Condition =
   | underlying_and_expiry(Text, time.Date)  // These begin a whole series.
-  | strike_and_right(Usd?, Right)           // The strike is none if no series could have it.
-  | joined(Text, Usd?, Right)               // Both in one word, which may begin an underlying too.
+  | strike_and_right(Usd?, Right)  // The strike is none if no series could have it.
+  | joined(Text, Usd?, Right)  // Both in a first word, which may begin an underlying instead.
+  | joined_later(Text, Usd?, Right)  // The same in a later word, whose right holds either way.
   | right(Right)
   | right_or_underlying(Right, Text)  // A first word may be the start of either.
   | begins_with(Text)
@@ -129,6 +130,8 @@ fn Condition.is_met_by(self, series: Series) -> Bool {
     :strike_and_right(strike, right) => strike == series.strike and right == series.right
     :joined(word, strike, right) =>
       (strike == series.strike and right == series.right) or series.underlying.starts_with(word)
+    :joined_later(word, strike, right) =>
+      right == series.right and (strike == series.strike or series.underlying.starts_with(word))
     :right(right) => right == series.right
     :right_or_underlying(right, word) =>
       right == series.right or series.underlying.starts_with(word)
@@ -212,6 +215,12 @@ fn condition_at(words: [Str], at: Size) -> Condition {
     if result.is_met_by(series) { agrees_with_word(series, words, at) }
   }
 
+  claim if Usd.read(words[at]) is some(strike)
+      and words.get(at + 1) is some(next)
+      and right_begun(next) is some(right) {
+    result == :strike_and_right(strike, right)
+  }
+
   proof if words is [_, _, strike, _] { right_is_no_strike(strike) }
 
   word = words[at]
@@ -224,7 +233,12 @@ fn condition_at(words: [Str], at: Size) -> Condition {
   }
 
   if joined_strike_and_right(word) is some((strike, right)) {
-    return :joined(word.upper_ascii(), strike, right)
+    if at == 0 { return :joined(word.upper_ascii(), strike, right) }
+    if at >= 2 and expiry_after_underlying(words, at - 2) is not none {
+      return :strike_and_right(strike, right)
+    }
+
+    return :joined_later(word.upper_ascii(), strike, right)
   }
 
   if right_after_number(words, at) is some(right) {
