@@ -49,7 +49,9 @@ You supply three CSV files, like those in sample/. Amounts are dollars, in whole
 | prices.csv | `underlying` and `close` |
 | positions.csv | `account`, `underlying`, `expiry`, `strike`, `right` and `long` |
 
-The desk writes `history`, and instructions.csv, which has every entry that was ever accepted, with its time. For what stands now, use the summary. Several clerks on one machine can share a folder.
+The desk writes `history`, and instructions.csv, which has every entry that was ever accepted, with its time. For what stands now, use the summary.
+
+Several clerks on one machine can share a folder. They all need to be able to read and write the folder and its files. A desk that's suspended during its own save holds up other entries until it resumes or ends.
 
 Whenever an open desk reads instructions.csv, the file must still begin with all the entries that this desk has read there or called accepted, in the same order. It compares their times, accounts, series, actions and contracts. So you can add notes in other columns, reorder the columns, or write `a100` for `A100` and `150` for `150.00`. If an entry is gone or changed, or the file is missing, `show`, `summary`, `dne`, `exercise` and `withdraw` fail, name the first such entry, and save nothing. The desk stays open, and works again once the entries are back.
 
