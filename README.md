@@ -84,7 +84,7 @@ What the clerk reads:
 
 Searching:
 
-- The search finds only series that the account holds long and that expire on the day. None contradicts a whole series that was typed, or a strike and the right after it, however much of the right is typed. A word such as `40c` finds only that strike and right, or an underlying that begins so. At the end of a whole series it's always the strike and right. Anywhere else after the first word it keeps its right, unless it's a whole series' underlying.
+- The search finds only series that the account holds long and that expire on the day. None contradicts a whole series that was typed, or a strike and the right after it, however much of the right is typed. A word such as `40c` finds only that strike and right, or an underlying that begins so. Unless it's the first word or a whole series' underlying, its right is kept either way, and at the end of a whole series so is its strike.
 - Nothing that it finds contradicts a right that was typed as a word of its own, unless that word is the first and begins the underlying, or is a whole series' underlying.
 - It finds such a series by its own name, and then no other. It also finds it when all that's typed is the whole series in four words, its strike and right in two, a number that begins its strike, or nothing.
 - `show` lists just what the search finds. So does Tab after a command and an account, unless the series has been finished, when it offers nothing.

@@ -770,6 +770,16 @@ test "Tab keeps a typed strike and right while several series have them" with sc
   })
 }
 
+test "Tab keeps a typed right while several strikes have it" with scenarios {
+  with_desk(() => {
+    desk = open_on_terminal()
+    desk.type_text("dne A100 acme c\t")
+    expect becomes_true(1s, () => screen(desk).contains("ACME 2030-01-18 155.00 call"))
+    expect screen(desk).contains("desk> dne A100 acme c\n") and not screen(desk).contains("put")
+    desk.signal(:kill)
+  })
+}
+
 test "Up recalls a line of an earlier session" with scenarios {
   with_desk(() => {
     first = open_on_terminal()
