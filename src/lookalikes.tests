@@ -43,12 +43,19 @@ fn Account.new(stakes: Stakes) -> Account {
   Account { day: files.parse(), held }
 }
 
-// Expects the search and Tab to offer all the held series that are wanted, and no others.
+// Expects the search and Tab to offer all the held series that are wanted, and no others. But
+// once a series is finished, what follows is the contracts, and Tab offers nothing.
 fn Account.expect_offers(self, typed: Str, is_wanted: fn(Listed) -> Bool) {
   wanted = @held.filter(series => is_wanted(series)).map(series => series.name()).sorted()
   found = matching_series(@day, "Z9", typed).map(series => series.name())
   expect (typed, found.sorted()) == (typed, wanted)
-  expect complete(@day, "dne Z9 {typed}").candidates == found.map(name => "{name} ")
+
+  is_finished = typed.words().list() is [_, date, strike, right, _, ..]
+    and date == expiry
+    and strike.to_float() is not none
+    and right.lower_ascii() is "c" | "call" | "p" | "put"
+  offered = complete(@day, "dne Z9 {typed}").candidates
+  expect offered == if is_finished { [] } else { found.map(name => "{name} ") }
 }
 
 // How the clerk types a strike and a right.
