@@ -1,7 +1,7 @@
 # Notes
 
 ## Open questions about the spec
-- **After a search's first word, should `3p` find a 3PL call?** Strikes with a right keep their rules, by which `3p` also finds an underlying that begins so. But a right after the first word must never be contradicted. Where the two clash the second wins, so `3pl 3p` and `call 3p` find no call, while `3p` and `call 3pl` do.
+None.
 
 ## Rules that must always hold
 1. No account's instructed contracts in a series ever exceed its long position in that series.
@@ -19,6 +19,11 @@
 13. Before the cutoff, only another clerk's save can keep an entry waiting.
 14. An open desk never shows, summarizes or adds to a record that has lost an entry which that desk has seen.
 15. A right that's typed after a search's first word, other than as a whole series' underlying, is never contradicted.
+16. A position's exercised, lapsed and undecided contracts add up to its long position, and no contract that an instruction covers goes against it.
+17. When clearing.csv is called written or up to date, the cutoff has passed, and each series has its total from `outcome`, with every accepted instruction counted.
+18. clearing.csv is never replaced without a yes to those very changes.
+19. clearing.csv is written whole or not at all, and is called written only once it's on disk.
+20. Shares, cash and totals are exact. A command that can't give one exactly fails.
 
 ## Other rules
 - Intrinsic value is per share: the closing price less the strike for a call, the reverse for a put, and never below zero.
@@ -46,3 +51,10 @@
 - A desk has seen the entries that instructions.csv held when it opened, and other expiries' entries count too. It takes in nothing from a file that has lost an entry, and an entry whose save failed counts only once it's read there.
 - If an entry is lost while `--summary` runs, it says so on standard error and exits with 2, as for a damaged file.
 - Only lines typed on a terminal go into the history, which the folder's clerks share. Trouble with that file is reported, and stops nothing.
+- A multiplier belongs to its row, so two accounts may have different ones in a series. clearing.csv counts contracts, whatever their multipliers.
+- `outcome` fails, and prints no figures, if a row's shares or cents, or an account's net cents, don't fit in 64 bits. That doesn't stop `clearing`, whose totals are never too large.
+- A series with no closing price stops `clearing` even if instructions cover all of its contracts.
+- `clearing` reports a bad file or a lost entry before it refuses anything, and after a yes its other refusals come before the one for a change.
+- clearing.csv is compared byte for byte. A line that has only moved, or has another line ending, is shown as going and coming.
+- A yes is refused if clearing.csv has changed, even if another clerk has written the very text that was agreed to.
+- A clearing.csv that can't be read is never written over.
