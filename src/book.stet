@@ -34,7 +34,7 @@ pub type Book { pub readonly day: Frozen<Day>, pub readonly standing: Map<Positi
     held.contracts == min(held.asked.contracts, long_in(@day.value, position))
   }
 
-pub spec fn long_in(day: Day, position: Position) -> Int { day.longs.get(position) else 0 }
+pub spec fn long_in(day: Day, position: Position) -> Int { day.holdings.get(position)?.long else 0 }
 
 // The terms on which an entry is accepted, worked out from the day's figures.
 spec fn is_allowed(book: Book, entry: Entry) -> Bool {

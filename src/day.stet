@@ -10,13 +10,19 @@ pub const positions_file = "positions.csv"
 pub type Held = Int where it >= 0, "can't be negative"
 pub data Position { account: Capitals, series: Series }
 
+// How many shares one contract is for.
+pub type Multiplier = Int where it >= 1, "must be 1 or more"
+const usual_multiplier = 100
+
+pub data Holding { long: Held, multiplier: Multiplier }
+
 // `cutoff_text` is the cutoff as the file gives it, in the desk's own time zone.
 pub data Terms { expiry: time.Date, cutoff: Moment, cutoff_text: Text, threshold: Threshold }
-pub data Day { terms: Terms, closes: Map<Capitals, Price>, longs: Map<Position, Held> }
+pub data Day { terms: Terms, closes: Map<Capitals, Price>, holdings: Map<Position, Holding> }
 
 pub fn Position.name(self) -> Text { "{@account} {@series.name()}" }
 
-pub fn Day.long(self, position: Position) -> Held { @longs.get(position) else 0 }
+pub fn Day.long(self, position: Position) -> Held { @holdings.get(position)?.long else 0 }
 
 // Returns none if the underlying has no closing price.
 pub fn Day.is_in_the_money(self, series: Series) -> Bool? {
@@ -29,15 +35,15 @@ pub fn listing_order(series: Series) -> (Str, Int, Int) {
   (series.underlying[..], series.strike.units, Int(series.right))
 }
 
-fn Day.is_expiring(self, position: Position, long: Held) -> Bool {
-  long > 0 and position.series.expiry == @terms.expiry
+fn Day.is_expiring(self, position: Position, holding: Holding) -> Bool {
+  holding.long > 0 and position.series.expiry == @terms.expiry
 }
 
 // Returns the accounts that are long in a series that expires on the day, in order.
 pub fn Day.expiring_accounts(self) -> List<Text> {
   var accounts = Set<Text>()
-  for position, long in @longs {
-    if @is_expiring(position, long) { accounts.add(position.account) }
+  for position, holding in @holdings {
+    if @is_expiring(position, holding) { accounts.add(position.account) }
   }
 
   accounts.keys().sorted()
@@ -45,7 +51,8 @@ pub fn Day.expiring_accounts(self) -> List<Text> {
 
 // The account is long in the series, and it expires on the day.
 pub spec fn holds_expiring(day: Day, account: Capitals, series: Series) -> Bool {
-  (day.longs.get(Position { account, series }) else 0) > 0 and series.expiry == day.terms.expiry
+  (day.holdings.get(Position { account, series })?.long else 0) > 0
+    and series.expiry == day.terms.expiry
 }
 
 // Returns the series that expire on the day and that the account holds long, in listing order.
@@ -53,13 +60,15 @@ pub fn Day.expiring_series(self, account: Capitals) -> List<Series> {
   claim every series: Series { result.has(series) == holds_expiring(self, account, series) }
 
   var found = List<Series>()
-  for position, long in @longs {
+  for position, holding in @holdings {
     invariant every series: Series {
       found.has(series)
         == (holds_expiring(self, account, series) and not _rest.has(Position { account, series }))
     }
 
-    if position.account == account and @is_expiring(position, long) { found.push(position.series) }
+    if position.account == account and @is_expiring(position, holding) {
+      found.push(position.series)
+    }
   }
 
   found.sort_by(series => listing_order(series))
@@ -84,14 +93,15 @@ data PositionRow {
   strike: Price,
   right: Text,
   long: Held,
+  multiplier: Multiplier?,
 }
 
 TermsRow is csv.Csv
 PriceRow is csv.Csv
 PositionRow is csv.Csv
 
-pub fn decode_rows<T: csv.Csv + Owned>(name: Str, text: Str) -> List<T> {
-  csv.decode<T>(text, ',', csv.RecordOptions { trim_cells: true }) catch e {
+pub fn decode_rows<T: csv.Csv + Owned>(name: Str, text: Str, allow_missing: [Str] = []) -> List<T> {
+  csv.decode<T>(text, ',', csv.RecordOptions { trim_cells: true, allow_missing }) catch e {
     fail BadFile { name, reason: "{e}" }
   }
 }
@@ -136,6 +146,10 @@ fn parse_closes(text: Str) -> Map<Capitals, Price> {
   closes
 }
 
+fn position_rows(text: Str) -> List<PositionRow> {
+  decode_rows<PositionRow>(positions_file, text, allow_missing: ["multiplier"])
+}
+
 spec fn is_listed_in(position: Position, row: PositionRow) -> Bool {
   series = position.series
   is_in_capitals(row.account, position.account)
@@ -144,17 +158,19 @@ spec fn is_listed_in(position: Position, row: PositionRow) -> Bool {
     and parse_right(row.right) == series.right
 }
 
-fn parse_longs(text: Str) -> Map<Position, Held> {
-  // There's one position for each row, and it's long just what that row says.
+fn parse_holdings(text: Str) -> Map<Position, Holding> {
+  // There's one position for each row, with just that row's long position and multiplier.
   claim if succeeds {
-    rows = decode_rows<PositionRow>(positions_file, text)
+    rows = position_rows(text)
     result.size == rows.size and every at, held in result.entry_list() {
-      is_listed_in(held.key, rows[at]) and held.value == rows[at].long
+      is_listed_in(held.key, rows[at])
+        and held.value.long == rows[at].long
+        and held.value.multiplier == (rows[at].multiplier else 100)
     }
   }
 
-  var longs = Map<Position, Held>()
-  for row in decode_rows<PositionRow>(positions_file, text) {
+  var holdings = Map<Position, Holding>()
+  for row in position_rows(text) {
     account = row.account.upper_ascii()
     underlying = row.underlying.upper_ascii()
     right = parse_right(row.right) else fail BadFile {
@@ -166,14 +182,17 @@ fn parse_longs(text: Str) -> Map<Position, Held> {
     position = Position { account, series }
 
     // Adding up a repeated row could let the account instruct contracts that it doesn't hold.
-    if longs.has(position) {
+    if holdings.has(position) {
       fail BadFile { name: positions_file, reason: "{position.name()} is listed twice" }
     }
 
-    longs[position] = row.long
+    holdings[position] = Holding {
+      long: row.long,
+      multiplier: row.multiplier else usual_multiplier,
+    }
   }
 
-  longs
+  holdings
 }
 
 // The contents of a day's files.
@@ -183,8 +202,12 @@ pub fn DayFiles.parse(self) -> Day {
   claim if succeeds {
     result.terms == parse_terms(@terms)
       and identical(result.closes, parse_closes(@prices))
-      and identical(result.longs, parse_longs(@positions))
+      and identical(result.holdings, parse_holdings(@positions))
   }
 
-  Day { terms: parse_terms(@terms), closes: parse_closes(@prices), longs: parse_longs(@positions) }
+  Day {
+    terms: parse_terms(@terms),
+    closes: parse_closes(@prices),
+    holdings: parse_holdings(@positions),
+  }
 }

@@ -1,4 +1,4 @@
-import ./fixtures { position_named, sample_files }
+import ./fixtures { position_named, positions_with_multiplier, sample_files }
 
 fn problem(files: DayFiles) -> Text {
   _ = files.parse() catch e { return "{e}" }
@@ -71,6 +71,31 @@ test "bad positions are refused" {
     == "positions.csv: long: can't be negative, on line 11"
   expect problem(with_position("C 3,ACME,2030-01-18,150,call,1"))
     == "positions.csv: account: must be one word in ASCII, on line 11"
+}
+
+fn with_multiplier(cell: Str) -> DayFiles {
+  DayFiles { ..sample_files(), positions: positions_with_multiplier(cell) }
+}
+
+fn multiplier_of(files: DayFiles, name: Str) -> Int? {
+  files.parse().holdings.get(position_named(name))?.multiplier
+}
+
+test "a contract is for 100 shares, unless its row has a multiplier" {
+  bolt = "A100 BOLT 2030-01-18 42.50 put"
+  expect multiplier_of(sample_files(), bolt) == 100
+  expect multiplier_of(with_multiplier(each("", "  ")), bolt) == 100
+  expect multiplier_of(with_multiplier("1"), bolt) == 1
+  expect multiplier_of(with_multiplier(" 10 "), bolt) == 10
+  expect multiplier_of(with_multiplier("10"), "B200 BOLT 2030-01-18 42 call") == 100
+}
+
+test "a multiplier has to be a whole number, 1 or more" {
+  expect problem(with_multiplier(each("0", "-1")))
+    == "positions.csv: multiplier: must be 1 or more, on line 5"
+
+  cell = each("1.5", "0.5", "ten", "-", "null", "NaN", "true", "\"1,000\"", "9223372036854775808")
+  expect problem(with_multiplier(cell)).starts_with("positions.csv: multiplier: ")
 }
 
 test "a damaged file is read or refused, and never panics" (at: u16, byte: u8) {

@@ -19,3 +19,11 @@ pub fn position_named(name: Str) -> Position {
   words = name.words().list()
   Position { account: words[0], series: parse_series(words[1..]) else panic("that's a series") }
 }
+
+// The sample positions with a `multiplier` column, which is empty except for A100's BOLT put.
+pub fn positions_with_multiplier(cell: Str) -> Text {
+  sample_files().positions
+    .replace("\n", ",\n")
+    .replace("long,", "long,multiplier")
+    .replace("put,20,", "put,20,{cell}")
+}

@@ -1,6 +1,6 @@
 // Tries Tab and the search on drawn accounts, whose series are easily taken for one another.
 import ./completion { complete }
-import ./day { Day, Position }
+import ./day { Day, Holding, Position }
 import ./fixtures { sample_files }
 import ./search { matching_series }
 import ./series { Price, Right, Series }
@@ -184,7 +184,7 @@ test "any held series is found by its own name" (name: Name, strike: Price, righ
   var day = sample_files().parse()
   underlying = name.map(byte => "{Char(byte)}").join("").upper_ascii()
   series = Series { underlying, expiry: day.terms.expiry, strike, right }
-  day.longs[Position { account: "A100", series }] = 1
+  day.holdings[Position { account: "A100", series }] = Holding { long: 1, multiplier: 100 }
   expect matching_series(day, "A100", series.name()) == [series]
   expect complete(day, "dne A100 {series.name()}").candidates == ["{series.name()} "]
 }
