@@ -49,6 +49,16 @@ pub fn Day.expiring_accounts(self) -> List<Text> {
   accounts.keys().sorted()
 }
 
+// Returns the positions that are held long and expire on the day, in the file's order.
+pub fn Day.expiring_positions(self) -> List<Position> {
+  var found = List<Position>()
+  for position, holding in @holdings {
+    if @is_expiring(position, holding) { found.push(position) }
+  }
+
+  found
+}
+
 // The account is long in the series, and it expires on the day.
 pub spec fn holds_expiring(day: Day, account: Capitals, series: Series) -> Bool {
   (day.holdings.get(Position { account, series })?.long else 0) > 0
