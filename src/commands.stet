@@ -9,6 +9,7 @@ pub type Command =
   | instruct(Position, Instruction)
   | withdraw(Position)
   | summary(account: Capitals?)
+  | outcome(account: Capitals?)
   | help
   | quit
 
@@ -21,6 +22,7 @@ pub const help = """
   exercise ACCOUNT SERIES CONTRACTS  exercise contracts that aren't
   withdraw ACCOUNT SERIES            take an instruction back
   summary [ACCOUNT]                  print each account's instructions, or one's
+  outcome [ACCOUNT]                  say what will be exercised, and the shares and cash
   help                               print this list
   quit                               leave the desk
   A SERIES is an underlying, expiry, strike and call or put: ACME 2030-01-18 150 call
@@ -28,6 +30,12 @@ pub const help = """
 
 fn parse_account(word: Str) -> Capitals {
   parse_name(word) else fail Mistyped { hint: "an account must be one word in ASCII" }
+}
+
+// Returns none for a command that's about every account.
+fn parse_only_account(verb: Str, words: [Str]) -> Capitals? {
+  if words.size > 1 { fail Mistyped { hint: "type {verb}, or {verb} ACCOUNT" } }
+  parse_account(try words.first())
 }
 
 fn parse_position(account: Str, words: [Str]) -> Position {
@@ -74,7 +82,7 @@ pub fn parse_command(line: Str) -> Command {
   }
 
   // A question is about the account that was typed, and about every account only if none was.
-  claim if succeeds and result is :summary(only_account) {
+  claim if succeeds and result is :summary(only_account) | :outcome(only_account) {
     typed = line.words().list()
     match only_account {
       some(account) => typed.size == 2 and is_in_capitals(typed[1], account)
@@ -115,11 +123,8 @@ pub fn parse_command(line: Str) -> Command {
 
       :withdraw(parse_position(account, rest[1..]))
     }
-    "summary" => {
-      if rest.size > 1 { fail Mistyped { hint: "type summary, or summary ACCOUNT" } }
-      account = rest.first() else return :summary(none)
-      :summary(parse_account(account))
-    }
+    "summary" => :summary(parse_only_account("summary", rest))
+    "outcome" => :outcome(parse_only_account("outcome", rest))
     "help" if rest.is_empty() => :help
     "quit" if rest.is_empty() => :quit
     else => fail Mistyped { hint: "that isn't a command, so type help for a list" }

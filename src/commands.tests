@@ -3,12 +3,15 @@ import ./fixtures { position_named }
 test "commands and accounts may be typed in any case" {
   expect parse_command("  SHOW  a100 ") == :show("A100", "")
   expect parse_command("show a100 acme  15") == :show("A100", "acme 15")
+  expect parse_command("Outcome a100") == :outcome("A100")
   expect parse_command("Quit") == :quit
   expect parse_command(" \t") == :blank
 }
 
 test "other lines are mistyped" {
-  expect parse_command(each("show", "summary a b", "quit now", "A100")) fails Mistyped { .. }
+  expect parse_command(
+    each("show", "summary a b", "outcome a b", "quit now", "A100")
+  ) fails Mistyped { .. }
 }
 
 test "a command is one line, though it may have blank ones around it" {

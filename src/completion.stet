@@ -10,6 +10,7 @@ table Verb | takes_account: Bool | takes_series: Bool {
   exercise | true                | true
   withdraw | true                | true
   summary  | true                | false
+  outcome  | true                | false
   help     | false               | false
   quit     | false               | false
 }

@@ -10,6 +10,7 @@ fn completed(line: Str) -> List<Text> {
 test "the first word completes to a command" {
   expect completed(" S") == [" show ", " summary "]
   expect completed("ex") == ["exercise "]
+  expect completed("outc") == ["outcome "]
 }
 
 test "the help has the commands that Tab offers" {
@@ -20,6 +21,7 @@ test "the help has the commands that Tab offers" {
 test "the second word completes to an account" {
   expect completed("dne ") == ["dne A100 ", "dne B200 "]
   expect completed("summary  b") == ["summary  B200 "]
+  expect completed("outcome B") == ["outcome B200 "]
 }
 
 test "the rest completes to one of that account's series" {
@@ -60,7 +62,7 @@ test "a loose word never changes the strike or the right" {
 }
 
 test "nothing is offered where no account or series belongs" {
-  expect completed(each("quit ", "what ", "summary A100 ", "dne Z9 ")).is_empty()
+  expect completed(each("quit ", "what ", "summary A100 ", "outcome A100 ", "dne Z9 ")).is_empty()
   expect completed("dne A100 ACME 2030-01-18 150 put " + each("", "1")).is_empty()
 }
 

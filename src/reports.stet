@@ -2,6 +2,7 @@
 import unicode
 import ./book { Advice, Book, Instruction, Refusal, Standing, contrary_advice, long_in }
 import ./day { Day, Position, Terms, listing_order }
+import ./outcomes { Net, Outcome, net_of, outcome_of }
 import ./series { Capitals, Series, gain_in_cents }
 
 fn cutoff_status(terms: Terms, now: Moment) -> Text {
@@ -103,6 +104,11 @@ fn standing_text(day: Day, series: Series, standing: Standing) -> Text {
   text
 }
 
+fn instruction_cell(book: Book, position: Position) -> Text {
+  standing = book.standing.get(position) else return "-"
+  standing_text(book.day.value, position.series, standing)
+}
+
 pub fn refusal_text(refusal: Refusal) -> Text {
   match refusal {
     :after_cutoff => "the cutoff has passed"
@@ -137,7 +143,7 @@ fn position_row(book: Book, position: Position) -> List<Text> {
     close.map(price => "{price}") else "-",
     close.map(price => "{series.intrinsic_value(price)}") else "-",
     money_status(day, series),
-    book.standing.get(position).map(standing => standing_text(day, series, standing)) else "-",
+    instruction_cell(book, position),
   ]
 }
 
@@ -231,6 +237,10 @@ spec fn is_summarized(book: Book, only_account: Str?, position: Position) -> Boo
   book.standing.has(position) and (only_account is none or only_account == position.account)
 }
 
+fn account_order(position: Position) -> (Str, (Str, Int, Int)) {
+  (position.account[..], listing_order(position.series))
+}
+
 // Returns the instructed positions of one account or of all, in order.
 fn instructed_positions(book: Book, only_account: Str?) -> List<Position> {
   claim every position: Position {
@@ -244,7 +254,7 @@ fn instructed_positions(book: Book, only_account: Str?) -> List<Position> {
 
   if only_account is some(account) { positions.retain(position => position.account == account) }
 
-  positions.sort_by(position => (position.account[..], listing_order(position.series)))
+  positions.sort_by(position => account_order(position))
   positions
 }
 
@@ -267,12 +277,17 @@ fn by_account(book: Book, only_account: Str?) -> Map<Capitals, List<Position>> {
 }
 
 // The desk is open for just as long as it would accept an entry.
-spec fn true_title(terms: Terms, now: Moment) -> Text {
+spec fn true_title(subject: Str, terms: Terms, now: Moment) -> Text {
   if now <= terms.cutoff {
-    "Instructions for {terms.expiry}, open until {terms.cutoff_text}"
+    "{subject} for {terms.expiry}, open until {terms.cutoff_text}"
   } else {
-    "Instructions for {terms.expiry}, closed at {terms.cutoff_text}"
+    "{subject} for {terms.expiry}, closed at {terms.cutoff_text}"
   }
+}
+
+fn title_for(subject: Str, terms: Terms, now: Moment) -> Text {
+  state = if now > terms.cutoff { "closed at" } else { "open until" }
+  "{subject} for {terms.expiry}, {state} {terms.cutoff_text}"
 }
 
 // Lists the instructions of one account, or of every account that has any.
@@ -280,7 +295,7 @@ pub fn summary(book: Book, only_account: Str?, now: Moment) -> Text {
   // It has a title, and then every account's section, whole and once, and nothing else.
   claim last by_account(book, only_account) returned accounts
     and result
-      == true_title(book.day.terms, now)
+      == true_title("Instructions", book.day.terms, now)
         + "\n\n"
         + if accounts.is_empty() {
           "{only_account else "The desk"} has no instructions."
@@ -290,15 +305,69 @@ pub fn summary(book: Book, only_account: Str?, now: Moment) -> Text {
             .join("\n\n")
         }
 
-  terms = book.day.terms
-  state = if now > terms.cutoff { "closed at" } else { "open until" }
-  title = "Instructions for {terms.expiry}, {state} {terms.cutoff_text}"
-
+  title = title_for("Instructions", book.day.terms, now)
   accounts = by_account(book, only_account)
   if accounts.is_empty() {
     return "{title}\n\n{only_account else "The desk"} has no instructions."
   }
 
   sections = accounts.map((account, positions) => account_summary(book, account, positions))
+  "{title}\n\n{sections.join("\n\n")}"
+}
+
+fn outcome_row(book: Book, outcome: Outcome) -> List<Text> {
+  [
+    outcome.position.series.name(),
+    "{book.day.long(outcome.position)}",
+    "{outcome.split.exercised}",
+    "{outcome.split.lapsed}",
+    "{outcome.split.undecided}",
+    "{outcome.shares}",
+    "{outcome.cash}",
+    instruction_cell(book, outcome.position),
+  ]
+}
+
+fn net_line(net: Net) -> Text {
+  var line = "Net: "
+  for underlying, shares in net.shares {
+    if shares != 0 { line.add("{underlying} {shares}, ") }
+  }
+
+  line.add("cash {net.cash}")
+  if net.undecided > 0 { line.add(", undecided {net.undecided}") }
+  line
+}
+
+fn account_outcome(book: Book, account: Str, positions: [Position]) -> Text {
+  listed = positions.map(position => outcome_of(book, position))
+  var rows: List<List<Text>> = [
+    ["Series", "Long", "Exercised", "Lapsed", "Undecided", "Shares", "Cash", "Instruction"],
+  ]
+  for each in listed { rows.push(outcome_row(book, each)) }
+
+  laid_out = unicode.format_table(rows, [:left, :right, :right, :right, :right, :right, :right])
+  "Account {account}\n{laid_out}{net_line(net_of(account, listed))}"
+}
+
+fn expiring_by_account(day: Day, only_account: Str?) -> Map<Capitals, List<Position>> {
+  var positions = day.expiring_positions()
+  if only_account is some(account) { positions.retain(position => position.account == account) }
+
+  positions.sort_by(position => account_order(position))
+  positions.group_by(position => position.account)
+}
+
+// Lists what becomes of the expiring positions of one account, or of every account that has any.
+pub fn outcome(book: Book, only_account: Str?, now: Moment) -> Text {
+  terms = book.day.terms
+  title = title_for("Outcome", terms, now)
+  accounts = expiring_by_account(book.day.value, only_account)
+  if accounts.is_empty() {
+    holder = only_account else "The desk"
+    return "{title}\n\n{holder} holds nothing long that expires on {terms.expiry}."
+  }
+
+  sections = accounts.map((account, positions) => account_outcome(book, account, positions))
   "{title}\n\n{sections.join("\n\n")}"
 }

@@ -5,6 +5,7 @@ import ./clerk { Clerk, tell }
 import ./commands { Command, Mistyped, parse_command }
 import ./day { BadFile, Position }
 import ./folder { Folder, LostEntry, Unsaved }
+import ./outcomes { TooLarge }
 import ./reports
 import ./search { matching_series }
 import ./series { Capitals }
@@ -41,6 +42,7 @@ pub fn run(take folder: Folder) -> Bool {
         Declined(_) => "The earlier instruction stands."
         Unsaved(unsaved) => "Failed: {unsaved.cause}. This may not be saved, so enter it again."
         LostEntry(lost) => "Failed: {lost}."
+        TooLarge(large) => "Failed: {large}."
         BadFile(bad) => "Failed: {bad}."
         io.Error(failure) => "Failed: {failure}."
         else => fail e  // A signal has arrived, or the terminal has gone.
@@ -66,6 +68,7 @@ fn Session.carry_out(edit self, command: Command) {
       :show(account, search) => Session.show(_, account, search) returned _
       :instruct(_, _) | :withdraw(_) => Session.enter returned _
       :summary(account) => last print_summary(_, summarized) returned _ and summarized == account
+      :outcome(account) => last Session.print_outcome(_, listed) returned _ and listed == account
       :help | :blank | :quit => true
     }
   }
@@ -75,6 +78,7 @@ fn Session.carry_out(edit self, command: Command) {
     :instruct(position, instruction) => @enter(position, instruction)
     :withdraw(position) => @enter(position, none)
     :summary(account) => print_summary(edit @folder, account)
+    :outcome(account) => @print_outcome(account)
     :help => tell(commands.help)
     :blank | :quit => {}
   }
@@ -95,6 +99,12 @@ pub fn print_summary(edit folder: Folder, account: Str?) {
   // A summary that says "closed" has to have been read after the cutoff, so the clock comes first.
   now = Clock.now()
   tell(reports.summary(folder.read_book(now), account, now))
+}
+
+fn Session.print_outcome(edit self, account: Str?) {
+  // As for a summary, the clock comes first.
+  now = Clock.now()
+  tell(reports.outcome(@folder.read_book(now), account, now))
 }
 
 fn Session.show(edit self, account: Capitals, search: Str) {
