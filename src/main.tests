@@ -821,9 +821,13 @@ fn check_step(edit model: Model, step: Step) {
 
   output = answers("{step.typing()}\nsummary")
   expect output.contains("Accepted") == is_accepted
+  expect modeled_lines(output) == model.summary()
+  expect modeled_lines(answers("outcome")) == model.outcome()
+}
 
-  lines = output.lines().filter(line => line.cut(' ').0 is "Account" | "X" | "Total:")
-  expect lines.map(line => line.words().list().join(" ")) == model.summary()
+fn modeled_lines(output: Str) -> List<Text> {
+  lines = output.lines().filter(line => line.cut(' ').0 is "Account" | "X" | "Total:" | "Net:")
+  lines.map(line => line.words().list().join(" "))
 }
 
 fn screen(desk: HostProcess) -> Text {

@@ -18,13 +18,16 @@ pub type Step =
   | withdraw(Account, Contract, agrees: Bool)
   | hold(Account, Contract, Few)
   | move_price(Few)
+  | remove_price
+  | set_multiplier(Account, Contract, Few)
 
 const threshold_cents = 2
 
 pub data Model {
-  close_cents: Int = 102,
+  close_cents: Int? = 102,
   is_late: Bool = false,
   held: Map<(Account, Contract), Int> = Map(),
+  multipliers: Map<(Account, Contract), Int> = Map(),
   given: Map<(Account, Contract), (Bool, Int)> = Map(),
 }
 
@@ -32,8 +35,9 @@ fn Model.long(self, account: Account, contract: Contract) -> Int {
   @held.get((account, contract)) else 4
 }
 
-fn Model.is_automatic(self, contract: Contract) -> Bool {
-  above = @close_cents - contract.strike_cents
+// Returns none if there's no closing price.
+fn Model.is_automatic(self, contract: Contract) -> Bool? {
+  above = (try @close_cents) - contract.strike_cents
   max(if contract.is_call { above } else { -above }, 0) >= threshold_cents
 }
 
@@ -42,7 +46,7 @@ pub fn Model.apply(edit self, step: Step) -> Bool {
   match step {
     :instruct(account, contract, is_exercise, count, agrees) => {
       if @is_late or count < 1 or count > @long(account, contract) { return false }
-      if is_exercise == @is_automatic(contract) { return false }
+      if @close_cents is none or is_exercise == @is_automatic(contract) { return false }
       if @given.has((account, contract)) and not agrees { return false }
       @given[(account, contract)] = (is_exercise, count)
       return true
@@ -52,6 +56,8 @@ pub fn Model.apply(edit self, step: Step) -> Bool {
     }
     :hold(account, contract, count) => @held[(account, contract)] = count
     :move_price(cents) => @close_cents = 100 + cents
+    :remove_price => @close_cents = none
+    :set_multiplier(account, contract, few) => @multipliers[(account, contract)] = few + 1
   }
 
   false
@@ -70,22 +76,36 @@ pub fn Step.typing(self) -> Text {
   }
 }
 
+fn dollars(cents: Int) -> Text {
+  "{if cents < 0 { "-" } else { "" }}{cents.abs() / 100}.{(cents.abs() % 100).zero_pad(2)}"
+}
+
 // The name and contents of each of the day's files.
 pub fn Model.files(self) -> List<(Text, Text)> {
-  var positions = "account,underlying,expiry,strike,right,long\n"
+  var positions = "account,underlying,expiry,strike,right,long,multiplier\n"
   for account in Account.all {
     for contract in Contract.all {
-      positions.add(
-        "{account.name_typed},{contract.typed.replace(" ", ",")},{@long(account, contract)}\n"
-      )
+      series = contract.typed.replace(" ", ",")
+      multiplier = @multipliers.get((account, contract)).map(shares => "{shares}") else ""
+      positions.add("{account.name_typed},{series},{@long(account, contract)},{multiplier}\n")
     }
   }
 
+  price = @close_cents.map(cents => "X,{dollars(cents)}\n") else ""
   [
     ("day.csv", "expiry,cutoff,threshold\n2030-01-18,2030-01-18T22:30:00Z,0.0{threshold_cents}\n"),
-    ("prices.csv", "underlying,close\nX,1.0{@close_cents - 100}\n"),
+    ("prices.csv", "underlying,close\n{price}"),
     ("positions.csv", positions),
   ]
+}
+
+fn Model.instruction(self, account: Account, contract: Contract) -> Text {
+  (is_exercise, count) = @given.get((account, contract)) else return "-"
+  long = @long(account, contract)
+  var text = "{if is_exercise { "exercise anyway" } else { "do not exercise" }} {min(count, long)}"
+  if count > long { text.add(" (reduced from {count})") }
+  if is_exercise == @is_automatic(contract) { text.add(" (no longer contrary)") }
+  text
 }
 
 // The summary's lines about accounts, series and totals, with one space between words.
@@ -99,16 +119,61 @@ pub fn Model.summary(self) -> List<Text> {
     for contract in Contract.all {
       (is_exercise, count) = @given.get((account, contract)) else continue
       long = @long(account, contract)
-      status = if @is_automatic(contract) { "in the money" } else { "not in the money" }
-      advice = if is_exercise { "exercise anyway" } else { "do not exercise" }
-      var line = "{contract.typed} {long} {status} {advice} {min(count, long)}"
-      if count > long { line.add(" (reduced from {count})") }
-      if is_exercise == @is_automatic(contract) { line.add(" (no longer contrary)") }
-      lines.push(line)
+      status = match @is_automatic(contract) {
+        some(true) => "in the money"
+        some(false) => "not in the money"
+        none => "no price"
+      }
+
+      lines.push("{contract.typed} {long} {status} {@instruction(account, contract)}")
       if is_exercise { exercised += min(count, long) } else { not_exercised += min(count, long) }
     }
 
     lines.push("Total: do not exercise {not_exercised}, exercise anyway {exercised}")
+  }
+
+  lines
+}
+
+// Decides each contract by itself: true if it's exercised, false if it lapses, or else none.
+fn Model.fates(self, account: Account, contract: Contract) -> List<Bool?> {
+  (is_exercise, count) = @given.get((account, contract)) else (false, 0)
+  var fates = List<Bool?>()
+  for number in 0..@long(account, contract) {
+    fates.push(if number < count { is_exercise } else { @is_automatic(contract) })
+  }
+
+  fates
+}
+
+// The outcome's lines about accounts, series and nets, with one space between words.
+pub fn Model.outcome(self) -> List<Text> {
+  var lines = List<Text>()
+  for account in Account.all {
+    held = Contract.all.filter(contract => @long(account, contract) > 0)
+    if held.is_empty() { continue }
+
+    lines.push("Account {account.name_typed}")
+    var net_shares = 0, net_cents = 0, all_undecided = 0
+    for contract in held {
+      fates = @fates(account, contract)
+      exercised = fates.count(fate => fate == true)
+      undecided = fates.count(fate => fate is none)
+      counts = "{fates.size} {exercised} {fates.count(fate => fate == false)} {undecided}"
+
+      traded = exercised * (@multipliers.get((account, contract)) else 100)
+      price = traded * contract.strike_cents
+      (shares, cents) = if contract.is_call { (traded, -price) } else { (-traded, price) }
+      instruction = @instruction(account, contract)
+      lines.push("{contract.typed} {counts} {shares} {dollars(cents)} {instruction}")
+      net_shares += shares
+      net_cents += cents
+      all_undecided += undecided
+    }
+
+    shares = if net_shares == 0 { "" } else { "X {net_shares}, " }
+    undecided = if all_undecided == 0 { "" } else { ", undecided {all_undecided}" }
+    lines.push("Net: {shares}cash {dollars(net_cents)}{undecided}")
   }
 
   lines
