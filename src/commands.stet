@@ -10,6 +10,7 @@ pub type Command =
   | withdraw(Position)
   | summary(account: Capitals?)
   | outcome(account: Capitals?)
+  | clearing
   | help
   | quit
 
@@ -23,6 +24,7 @@ pub const help = """
   withdraw ACCOUNT SERIES            take an instruction back
   summary [ACCOUNT]                  print each account's instructions, or one's
   outcome [ACCOUNT]                  say what will be exercised, and the shares and cash
+  clearing                           write clearing.csv, once the cutoff has passed
   help                               print this list
   quit                               leave the desk
   A SERIES is an underlying, expiry, strike and call or put: ACME 2030-01-18 150 call
@@ -125,6 +127,7 @@ pub fn parse_command(line: Str) -> Command {
     }
     "summary" => :summary(parse_only_account("summary", rest))
     "outcome" => :outcome(parse_only_account("outcome", rest))
+    "clearing" if rest.is_empty() => :clearing
     "help" if rest.is_empty() => :help
     "quit" if rest.is_empty() => :quit
     else => fail Mistyped { hint: "that isn't a command, so type help for a list" }

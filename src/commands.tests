@@ -10,7 +10,7 @@ test "commands and accounts may be typed in any case" {
 
 test "other lines are mistyped" {
   expect parse_command(
-    each("show", "summary a b", "outcome a b", "quit now", "A100")
+    each("show", "summary a b", "outcome a b", "clearing A100", "quit now", "A100")
   ) fails Mistyped { .. }
 }
 

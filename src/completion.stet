@@ -11,6 +11,7 @@ table Verb | takes_account: Bool | takes_series: Bool {
   withdraw | true                | true
   summary  | true                | false
   outcome  | true                | false
+  clearing | false               | false
   help     | false               | false
   quit     | false               | false
 }

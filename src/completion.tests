@@ -11,6 +11,7 @@ test "the first word completes to a command" {
   expect completed(" S") == [" show ", " summary "]
   expect completed("ex") == ["exercise "]
   expect completed("outc") == ["outcome "]
+  expect completed("clea") == ["clearing "]
 }
 
 test "the help has the commands that Tab offers" {
@@ -62,7 +63,8 @@ test "a loose word never changes the strike or the right" {
 }
 
 test "nothing is offered where no account or series belongs" {
-  expect completed(each("quit ", "what ", "summary A100 ", "outcome A100 ", "dne Z9 ")).is_empty()
+  expect completed(each("quit ", "clearing ", "what ", "summary A100 ", "outcome A100 ", "dne Z9 "))
+    .is_empty()
   expect completed("dne A100 ACME 2030-01-18 150 put " + each("", "1")).is_empty()
 }
 

@@ -1,6 +1,8 @@
 // The folder that holds a day's files.
+import file_changes
 import io
 import ./book { Book, Entry, Instruction, follows }
+import ./clearing { Clearing, ClearingRefusal, clearing_file }
 import ./day { Day, DayFiles, Position, positions_file, prices_file, terms_file }
 import ./journal { journal_file }
 
@@ -155,7 +157,7 @@ pub fn Folder.read_book(edit self, now: Moment) -> Book {
   Book(@day, @seen)
 }
 
-// A save that fails late may still have replaced the journal.
+// A save that fails late may still have replaced the file.
 pub data Unsaved { cause: io.Error }
 
 // Decides on an entry and saves it, while other clerks wait. It returns once the entry is on disk.
@@ -224,4 +226,36 @@ pub fn Folder.enter(
   text = journal.with_entry(earlier.text, entry)
   io.save(file_in(@path, journal_file), text) catch cause { fail Unsaved { cause } }
   @seen.push(entry)
+}
+
+// Works out the clearing file. Other clerks wait for as long as the caller keeps the lock.
+fn Folder.lock_for_clearing(edit self) -> (io.Lock, Clearing) {
+  // Before the cutoff, taking the lock could keep an entry waiting.
+  asked_at = Clock.now()
+  if asked_at <= @read_book(asked_at).day.terms.cutoff { fail ClearingRefusal.before_cutoff }
+
+  // Any of the files may change during the wait, so they're read again.
+  lock = io.lock(lock_path(@path))
+  @refresh()
+  @catch_up(read_journal(@path).entries)
+  (lock, Clearing(Book(@day, @seen), Clock.now()))
+}
+
+pub type ClearingSave = written(Clearing) | up_to_date | differs
+
+// Writes the clearing file if there is none. It never replaces one.
+pub fn Folder.write_clearing(edit self) -> ClearingSave {
+  (_lock, clearing) = @lock_for_clearing()
+  file = file_in(@path, clearing_file)
+  earlier = file_changes.snapshot(file).bytes else {
+    io.save_new(file, clearing.text) catch cause { fail Unsaved { cause } }
+    return :written(clearing)
+  }
+
+  if earlier != clearing.text.bytes { return :differs }
+
+  // Whoever wrote it may have been stopped before it was on disk.
+  io.sync(file)
+  io.sync_parent(file)
+  :up_to_date
 }

@@ -27,10 +27,16 @@ claim never uses Folder.enter except [session.Session.enter]
 claim never uses session.Session.enter except [session.Session.carry_out]
 
 // Every book comes from a journal that was compared with what the desk has seen.
-claim never uses Book.new except [Folder.read_book, Folder.enter]
+claim never uses Book.new except [Folder.read_book, Folder.enter, Folder.lock_for_clearing]
 
-// Nothing else changes a file, apart from adding to the history.
-claim never uses files except [files.read, io.lock, Folder.enter, clerk.Clerk.remember]
+// Nothing else changes a file, apart from writing the clearing file and adding to the history.
+claim never uses files except [
+  files.read,
+  io.lock,
+  Folder.enter,
+  Folder.write_clearing,
+  clerk.Clerk.remember,
+]
 
 // Returns true if everything that was asked for was done.
 fn run(options: Options) -> Bool {

@@ -356,6 +356,7 @@ table Reading | lines: Str {
   show        | "show A100"
   summary     | "summary"
   outcome     | "outcome"
+  clearing    | "clearing"
   dne         | "dne A100 ACME 2030-01-18 150 call 4\ny"
   exercise    | "exercise A100 ACME 2030-01-18 150 put 2\ny"
   withdraw    | "withdraw A100 ACME 2030-01-18 150 call\ny"
@@ -719,6 +720,107 @@ test "outcome uses a row's multiplier, and is exact or fails" with scenarios {
   })
 }
 
+fn price_coil(close: Str) {
+  write_file("day/prices.csv", "{sample_files().prices}COIL,{close}\n")
+}
+
+fn read_clearing() -> Text? { read_file("day/clearing.csv") }
+
+// Pipes the lines to a new desk, and returns what it answers and its exit code.
+fn verdict(lines: Str) -> (Text, Int) {
+  ran = run_command("day", input: lines)
+  (after_heading(ran.stdout), ran.exit_code)
+}
+
+test "clearing is refused until the cutoff has passed, and then without every price"
+    with scenarios {
+  with_desk(() => {
+    expect verdict("clearing") == ("Refused: the cutoff hasn't passed.", 1)
+    close_day()
+    expect verdict("clearing") == ("Refused: there is no closing price for COIL.", 1)
+    write_file("day/prices.csv", "underlying,close\nACME,150.01\n")
+    expect verdict("clearing") == ("Refused: there is no closing price for BOLT, COIL.", 1)
+    expect read_clearing() is none
+  })
+}
+
+const cleared = """
+  underlying,expiry,strike,right,long,automatic,exercised
+  ACME,2030-01-18,150.00,call,12,12,6
+  ACME,2030-01-18,150.00,put,5,0,2
+  ACME,2030-01-18,155.00,call,3,0,0
+  BOLT,2030-01-18,42.00,call,8,0,5
+  BOLT,2030-01-18,42.50,put,20,20,20
+  COIL,2030-01-18,10.00,put,1,1,1
+
+  """
+
+// Runs a scene on a closed day whose clearing file would be `cleared`.
+fn with_closed_desk(scene: fn()) {
+  with_desk(() => {
+    _ = answers("""
+      dne {call} 4
+      exercise {put} 2
+      dne {other_call} 2
+      exercise B200 BOLT 2030-01-18 42 call 5
+      """)
+    price_coil("9.50")
+    close_day()
+    scene()
+  })
+}
+
+test "clearing writes each series' totals, and then says that they're up to date" with scenarios {
+  with_closed_desk(() => {
+    journal = read_journal()
+    expect verdict("clearing") == ("Wrote clearing.csv: series 6, exercised 34.", 0)
+    scenarios.power_loss()
+    expect read_clearing() == cleared
+
+    expect verdict("clearing") == ("clearing.csv is up to date.", 0)
+    expect read_clearing() == cleared
+    expect read_journal() == journal
+  })
+}
+
+test "outcome and clearing fail while an entry is lost or a file is bad" with scenarios {
+  with_desk(() => {
+    desk = start_command("day")
+    converse(desk, "dne {call} 4", "Accepted")
+    price_coil("9.50")
+    close_day()
+    journal = read_journal()
+    remove_file("day/instructions.csv")
+    for line in ["outcome", "clearing"] { expect_loss(desk, line, call) }
+
+    write_file("day/instructions.csv", journal)
+    price_coil("-1")
+    for line in ["outcome", "clearing"] { converse(desk, line, "Failed: prices.csv: close: ") }
+    expect read_clearing() is none
+
+    price_coil("9.50")
+    converse(desk, "clearing", "Wrote clearing.csv: series 6, exercised 29.\n")
+    desk.close_input()
+  })
+}
+
+test "a clearing file that can't be saved isn't called written" with scenarios {
+  with_closed_desk(() => {
+    set_disk_fault(:full)
+    (answer, exit_code) = verdict("clearing")
+    expect answer.starts_with("Failed: ") and exit_code == 1
+    expect read_clearing() is none
+  })
+}
+
+test "a clearing file that can't be read is left alone" with scenarios {
+  with_closed_desk(() => {
+    write_file("day/clearing.csv/in-the-way", "kept")
+    expect answers("clearing\ny").starts_with("Failed: \"day/clearing.csv\": ")
+    expect read_file("day/clearing.csv/in-the-way") == "kept"
+  })
+}
+
 // What a clerk may type while the call already has an instruction.
 table Typing  | lines: Str {
   new_one     | "exercise A100 ACME 2030-01-18 150 put 2"
@@ -761,6 +863,7 @@ table Looking | arguments: Str  | lines: Str {
   show        | "day"           | "show a100"
   summary     | "day"           | "summary"
   outcome     | "day"           | "outcome"
+  clearing    | "day"           | "clearing"
   report      | "day --summary" | ""
   refused     | "day"           | "dne A100 ACME 2030-01-18 150 call 11"
   declined    | "day"           | "withdraw A100 ACME 2030-01-18 150 call\nn"

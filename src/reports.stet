@@ -1,6 +1,7 @@
 // The words and tables that the desk prints.
 import unicode
 import ./book { Advice, Book, Instruction, Refusal, Standing, contrary_advice, long_in }
+import ./clearing { Clearing, ClearingRefusal, clearing_file }
 import ./day { Day, Position, Terms, listing_order }
 import ./outcomes { Net, Outcome, net_of, outcome_of }
 import ./series { Capitals, Series, gain_in_cents }
@@ -370,4 +371,15 @@ pub fn outcome(book: Book, only_account: Str?, now: Moment) -> Text {
 
   sections = accounts.map((account, positions) => account_outcome(book, account, positions))
   "{title}\n\n{sections.join("\n\n")}"
+}
+
+pub fn clearing_refusal_text(refusal: ClearingRefusal) -> Text {
+  match refusal {
+    :before_cutoff => "the cutoff hasn't passed"
+    :no_price(underlyings) => "there is no closing price for {underlyings.join(", ")}"
+  }
+}
+
+pub fn written(clearing: Clearing) -> Text {
+  "Wrote {clearing_file}: series {clearing.series}, exercised {clearing.exercised}."
 }

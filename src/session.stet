@@ -1,6 +1,7 @@
 // A clerk's session: reads each command, carries it out and says what happened.
 import io
 import ./book { Entry, Instruction, Refusal }
+import ./clearing { ClearingRefusal, clearing_file }
 import ./clerk { Clerk, tell }
 import ./commands { Command, Mistyped, parse_command }
 import ./day { BadFile, Position }
@@ -12,8 +13,8 @@ import ./series { Capitals }
 
 type Session { folder: Folder, clerk: Clerk }
 
-// The clerk didn't agree to replace or withdraw an instruction.
-data Declined {}
+// The clerk didn't agree to replace or withdraw something, so it's kept.
+data Declined { kept: Text }
 
 // Runs commands until the clerk leaves. Returns true if every one was carried out.
 pub fn run(take folder: Folder) -> Bool {
@@ -39,7 +40,8 @@ pub fn run(take folder: Folder) -> Bool {
       tell(match e {
         Mistyped(mistyped) => "Not understood: {mistyped.hint}."
         Refusal(refusal) => "Refused: {reports.refusal_text(refusal)}."
-        Declined(_) => "The earlier instruction stands."
+        ClearingRefusal(refusal) => "Refused: {reports.clearing_refusal_text(refusal)}."
+        Declined(declined) => "The earlier {declined.kept} stands."
         Unsaved(unsaved) => "Failed: {unsaved.cause}. This may not be saved, so enter it again."
         LostEntry(lost) => "Failed: {lost}."
         TooLarge(large) => "Failed: {large}."
@@ -69,6 +71,7 @@ fn Session.carry_out(edit self, command: Command) {
       :instruct(_, _) | :withdraw(_) => Session.enter returned _
       :summary(account) => last print_summary(_, summarized) returned _ and summarized == account
       :outcome(account) => last Session.print_outcome(_, listed) returned _ and listed == account
+      :clearing => Session.save_clearing returned _
       :help | :blank | :quit => true
     }
   }
@@ -79,6 +82,7 @@ fn Session.carry_out(edit self, command: Command) {
     :withdraw(position) => @enter(position, none)
     :summary(account) => print_summary(edit @folder, account)
     :outcome(account) => @print_outcome(account)
+    :clearing => @save_clearing()
     :help => tell(commands.help)
     :blank | :quit => {}
   }
@@ -161,9 +165,19 @@ fn Session.enter(edit self, position: Position, instruction: Instruction?) {
 
   replacing = book.instruction(position)
   if replacing is some(earlier) {
-    if not @clerk.confirm(reports.replacement_question(earlier, instruction)) { fail Declined {} }
+    if not @clerk.confirm(reports.replacement_question(earlier, instruction)) {
+      fail Declined { kept: "instruction" }
+    }
   }
 
   @folder.enter(position, instruction, replacing)
   tell(reports.acceptance(instruction))
+}
+
+fn Session.save_clearing(edit self) {
+  match @folder.write_clearing() {
+    :written(clearing) => tell(reports.written(clearing))
+    :up_to_date => tell("{clearing_file} is up to date.")
+    :differs => fail Declined { kept: clearing_file }
+  }
 }
