@@ -8,7 +8,7 @@ import ./series { Price, Right, Series }
 
 pub const clearing_file = "clearing.csv"
 
-pub type ClearingRefusal = before_cutoff | no_price(underlyings: List<Text>)
+pub type ClearingRefusal = before_cutoff | no_price(underlyings: List<Text>) | changed
 
 // The totals are wide enough for any number of accounts.
 data Row {
@@ -25,6 +25,9 @@ Row is csv.Csv
 
 // The file's text, with the number of its series and of the contracts that are exercised.
 pub data Clearing { text: Text, series: Int, exercised: i128 }
+
+// What the clerk is asked about: the bytes that the file holds, and the text to take their place.
+pub data Replacement { earlier: List<u8>, text: Text }
 
 fn unpriced_underlyings(day: Day, positions: [Position]) -> List<Text> {
   var unpriced = Set<Text>()

@@ -2,7 +2,7 @@
 import file_changes
 import io
 import ./book { Book, Entry, Instruction, follows }
-import ./clearing { Clearing, ClearingRefusal, clearing_file }
+import ./clearing { Clearing, ClearingRefusal, Replacement, clearing_file }
 import ./day { Day, DayFiles, Position, positions_file, prices_file, terms_file }
 import ./journal { journal_file }
 
@@ -241,7 +241,7 @@ fn Folder.lock_for_clearing(edit self) -> (io.Lock, Clearing) {
   (lock, Clearing(Book(@day, @seen), Clock.now()))
 }
 
-pub type ClearingSave = written(Clearing) | up_to_date | differs
+pub type ClearingSave = written(Clearing) | up_to_date | differs(Replacement)
 
 // Writes the clearing file if there is none. It never replaces one.
 pub fn Folder.write_clearing(edit self) -> ClearingSave {
@@ -252,10 +252,26 @@ pub fn Folder.write_clearing(edit self) -> ClearingSave {
     return :written(clearing)
   }
 
-  if earlier != clearing.text.bytes { return :differs }
+  if earlier != clearing.text.bytes {
+    return :differs(Replacement { earlier, text: clearing.text })
+  }
 
   // Whoever wrote it may have been stopped before it was on disk.
   io.sync(file)
   io.sync_parent(file)
   :up_to_date
+}
+
+// Makes the replacement that the clerk agreed to, unless either side of it has changed since.
+pub fn Folder.replace_clearing(edit self, agreed: Replacement) -> Clearing {
+  (_lock, clearing) = @lock_for_clearing()
+  if clearing.text != agreed.text { fail ClearingRefusal.changed }
+
+  earlier = file_changes.Snapshot { bytes: agreed.earlier }
+  earlier.replace_if_unchanged(file_in(@path, clearing_file), clearing.text) catch cause {
+    if cause.reason is :changed { fail ClearingRefusal.changed }
+    fail Unsaved { cause }
+  }
+
+  clearing
 }

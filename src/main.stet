@@ -35,6 +35,7 @@ claim never uses files except [
   io.lock,
   Folder.enter,
   Folder.write_clearing,
+  Folder.replace_clearing,
   clerk.Clerk.remember,
 ]
 

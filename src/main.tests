@@ -821,6 +821,121 @@ test "a clearing file that can't be read is left alone" with scenarios {
   })
 }
 
+const question = "Replace clearing.csv? [y/N]"
+const changed = "Refused: the figures or clearing.csv changed while you were asked.\n"
+
+// What the clearing file would be once COIL's close has been corrected.
+fn corrected() -> Text { cleared.replace("put,1,1,1", "put,1,0,0") }
+
+// Runs a scene in which the clearing file was written, and COIL's close was then corrected.
+fn with_correction(scene: fn()) {
+  with_closed_desk(() => {
+    _ = answers("clearing")
+    price_coil("10.00")
+    scene()
+  })
+}
+
+test "replacing the clearing file takes a yes to its changes" with scenarios {
+  with_correction(() => {
+    asked = "- COIL,2030-01-18,10.00,put,1,1,1\n+ COIL,2030-01-18,10.00,put,1,0,0\n{question}"
+    for reply in ["n\n", "\n", ""] {
+      expect verdict("clearing\n{reply}") == ("{asked}\nThe earlier clearing.csv stands.", 1)
+      expect read_clearing() == cleared
+    }
+
+    expect verdict("clearing\ny") == ("{asked}\nWrote clearing.csv: series 6, exercised 33.", 0)
+    scenarios.power_loss()
+    expect read_clearing() == corrected()
+  })
+}
+
+test "whatever else the clearing file holds, all that would go comes first" with scenarios {
+  with_closed_desk(() => {
+    rows = cleared.lines()
+    (gone, come) = (rows.map(row => "- {row}"), rows.map(row => "+ {row}"))
+    edited = cleared.replace(rows[1], "sent").replace(rows[5], "")
+    cases: List<(List<u8>, List<Text>)> = [
+      ([], come),
+      (edited.into_bytes(), ["- sent", "- ", come[1], come[5]]),
+      (concat([cleared, rows[6], "\n"]), [gone[6]]),
+      (concat([cleared.trim_end()]), [gone[6], come[6]]),
+      (concat([cleared.replace("\n", "\r\n")]), gone + come),
+      (concat([rows[0], "\n", rows[2..].join("\n"), "\n", rows[1], "\n"]), [gone[1], come[1]]),
+      (concat([cleared, [0xff, 0x1b]]), ["- \u{fffd}\u{fffd}"]),
+    ]
+
+    for (earlier, listed) in cases {
+      write_file("day/clearing.csv", earlier)
+      expect answers("clearing\ny")
+        == "{listed.join("\n")}\n{question}\nWrote clearing.csv: series 6, exercised 34."
+      expect read_clearing() == cleared
+    }
+  })
+}
+
+// What may happen while the question waits.
+type Meanwhile =
+  | new_price
+  | old_price
+  | edited
+  | deleted
+  | other_clerk
+  | no_price
+  | reopened
+  | lost_entry
+
+// Returns the desk's answer to a yes after this has happened.
+fn Meanwhile.happen(self) -> Text {
+  match self {
+    :new_price => write_file("day/prices.csv", "underlying,close\nACME,149\nBOLT,42\nCOIL,10\n")
+    :old_price => price_coil("9.50")
+    :edited => write_file("day/clearing.csv", cleared + "sent\n")
+    :deleted => remove_file("day/clearing.csv")
+    :other_clerk => expect verdict("clearing\ny").1 == 0
+    :no_price => {
+      write_file("day/prices.csv", sample_files().prices)
+      return "Refused: there is no closing price for COIL.\n"
+    }
+    :reopened => {
+      write_file("day/day.csv", sample_files().terms)
+      return "Refused: the cutoff hasn't passed.\n"
+    }
+    :lost_entry => {
+      remove_file("day/instructions.csv")
+      return lost(call)
+    }
+  }
+
+  changed
+}
+
+test "a yes replaces nothing if anything has changed since the question" with scenarios {
+  meanwhile = each(Meanwhile.all)
+  with_correction(() => {
+    desk = start_command("day")
+    converse(desk, "clearing", question)
+    answer = meanwhile.happen()
+    kept = read_clearing()
+
+    converse(desk, "y", answer)
+    expect read_clearing() == kept
+    desk.close_input()
+    expect desk.wait_for_exit(1s) == 1
+  })
+}
+
+test "a yes stands if what has changed makes no difference to the file" with scenarios {
+  with_correction(() => {
+    desk = start_command("day")
+    converse(desk, "clearing", question)
+    price_coil("11.00")
+    converse(desk, "y", "Wrote clearing.csv: series 6, exercised 33.\n")
+    expect read_clearing() == corrected()
+    desk.close_input()
+  })
+}
+
 // What a clerk may type while the call already has an instruction.
 table Typing  | lines: Str {
   new_one     | "exercise A100 ACME 2030-01-18 150 put 2"
@@ -1055,6 +1170,20 @@ test "on a terminal, a word that isn't yes or no answers nothing" with scenarios
     press(desk, "\u{3}", "The earlier instruction stands.\ndesk>")
     desk.signal(:kill)
     expect call_instruction() == "do not exercise 4"
+  })
+}
+
+test "on a terminal, Enter keeps the clearing file, and y replaces it" with scenarios {
+  with_correction(() => {
+    desk = open_on_terminal()
+    press(desk, "clea\t\r", "[y/N]")
+    expect screen(desk).contains("\n+ COIL,2030-01-18,10.00,put,1,0,0\n")
+    press(desk, "\r", "The earlier clearing.csv stands.\ndesk>")
+    expect read_clearing() == cleared
+
+    press(desk, "clearing\r", "[y/N]")
+    press(desk, "y\r", "Wrote clearing.csv: series 6, exercised 33.\ndesk>")
+    desk.signal(:kill)
   })
 }
 

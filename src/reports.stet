@@ -1,7 +1,8 @@
 // The words and tables that the desk prints.
+import diff
 import unicode
 import ./book { Advice, Book, Instruction, Refusal, Standing, contrary_advice, long_in }
-import ./clearing { Clearing, ClearingRefusal, clearing_file }
+import ./clearing { Clearing, ClearingRefusal, Replacement, clearing_file }
 import ./day { Day, Position, Terms, listing_order }
 import ./outcomes { Net, Outcome, net_of, outcome_of }
 import ./series { Capitals, Series, gain_in_cents }
@@ -377,7 +378,21 @@ pub fn clearing_refusal_text(refusal: ClearingRefusal) -> Text {
   match refusal {
     :before_cutoff => "the cutoff hasn't passed"
     :no_price(underlyings) => "there is no closing price for {underlyings.join(", ")}"
+    :changed => "the figures or {clearing_file} changed while you were asked"
   }
+}
+
+// The earlier file may hold anything, and needn't be UTF-8.
+fn marked_lines(rows: [diff.Row], kind: diff.ChangeKind) -> List<Text> {
+  rows
+    .filter(row => row.kind == kind)
+    .map(row => "{kind.mark()} {row.text.utf8_lossy().trim_suffix("\n")}\n")
+}
+
+// Lists each line that would go, and then each that would come.
+pub fn changes(replacement: Replacement) -> Text {
+  rows = diff.lines(replacement.earlier, replacement.text, 0)
+  (marked_lines(rows, :removed) + marked_lines(rows, :added)).join("")
 }
 
 pub fn written(clearing: Clearing) -> Text {

@@ -1,7 +1,7 @@
 // A clerk's session: reads each command, carries it out and says what happened.
 import io
 import ./book { Entry, Instruction, Refusal }
-import ./clearing { ClearingRefusal, clearing_file }
+import ./clearing { Clearing, ClearingRefusal, Replacement, clearing_file }
 import ./clerk { Clerk, tell }
 import ./commands { Command, Mistyped, parse_command }
 import ./day { BadFile, Position }
@@ -178,6 +178,13 @@ fn Session.save_clearing(edit self) {
   match @folder.write_clearing() {
     :written(clearing) => tell(reports.written(clearing))
     :up_to_date => tell("{clearing_file} is up to date.")
-    :differs => fail Declined { kept: clearing_file }
+    :differs(replacement) => tell(reports.written(@replace_clearing(replacement)))
   }
+}
+
+// The folder isn't locked while the question waits, so it decides again after the answer.
+fn Session.replace_clearing(edit self, replacement: Replacement) -> Clearing {
+  tell(reports.changes(replacement))
+  if not @clerk.confirm("Replace {clearing_file}?") { fail Declined { kept: clearing_file } }
+  @folder.replace_clearing(replacement)
 }
