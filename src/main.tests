@@ -1023,6 +1023,87 @@ test "a summary that says closed has every entry, however slow its save" with sc
   })
 }
 
+// Enough to pause `clearing` at each of its file operations, when it replaces the file too.
+const most_clearing_operations = 100
+
+test "the clearing file has every accepted entry, however slow its save" with scenarios {
+  operation = each(1..=most_operations)
+  with_desk(() => {
+    price_coil("9.50")
+    (entered, written) = sim.pause_at_file_operation(
+      operation,
+      1m,
+      () => answers("dne {call} 7"),
+      _ => {
+        move_clock(2h)
+        answers("clearing")
+      },
+    )
+
+    if operation == most_operations { expect written is none }
+    if written is some(answer) {
+      exercised = if entered.contains("Accepted") { 26 } else { 33 }
+      expect answer == "Wrote clearing.csv: series 6, exercised {exercised}."
+    }
+  })
+}
+
+test "whatever fails, the clearing file is written whole or not at all" with scenarios {
+  set_time_limit(120s)
+  with_closed_desk(() => check_all_or_nothing("day", input: "clearing"))
+}
+
+test "whatever fails, the clearing file is replaced whole or not at all" with scenarios {
+  set_time_limit(120s)
+  with_correction(() => check_all_or_nothing("day", input: "clearing\ny"))
+}
+
+test "of two clerks who write the clearing file at once, one finds it up to date" with scenarios {
+  with_closed_desk(() => {
+    check_concurrent("day", "day", first_input: "clearing", second_input: "clearing")
+  })
+}
+
+test "of two clerks who replace the clearing file at once, one does" with scenarios {
+  set_time_limit(120s)
+  operation = each(1..=most_clearing_operations)
+  with_correction(() => {
+    // A read that's paused for much longer would time out.
+    (first, second) = sim.pause_at_file_operation(
+      operation,
+      2s,
+      () => answers("clearing\ny"),
+      _ => answers("clearing\ny"),
+    )
+
+    if operation == most_clearing_operations { expect second is none }
+    expect [first, second else ""].count(answer => answer.contains("Wrote")) == 1
+    expect not [first, second else ""].any(answer => answer.contains("Failed"))
+    expect read_clearing() == corrected()
+  })
+}
+
+test "a clearing file that another program makes meanwhile is never replaced" with scenarios {
+  set_time_limit(120s)
+  operation = each(1..=most_clearing_operations)
+  with_closed_desk(() => {
+    (answer, was_first) = sim.pause_at_file_operation(
+      operation,
+      1m,
+      () => answers("clearing"),
+      _ => {
+        is_first = read_clearing() is none
+        if is_first { write_file("day/clearing.csv", "sent") }
+        is_first
+      },
+    )
+
+    if operation == most_clearing_operations { expect was_first is none }
+    expect answer.starts_with("Wrote") == (was_first != true)
+    expect read_clearing() == if was_first == true { "sent" } else { cleared }
+  })
+}
+
 test "the desk agrees with a plain model" (early: List<Step>, late: List<Step>) with scenarios {
   with_desk(() => {
     var model = Model {}
@@ -1041,6 +1122,11 @@ fn check_step(edit model: Model, step: Step) {
   expect output.contains("Accepted") == is_accepted
   expect modeled_lines(output) == model.summary()
   expect modeled_lines(answers("outcome")) == model.outcome()
+
+  earlier = read_clearing()
+  is_refused = answers("clearing\ny").starts_with("Refused: ")
+  expect is_refused == (model.clearing() is none)
+  expect read_clearing() == (model.clearing() else earlier)
 }
 
 fn modeled_lines(output: Str) -> List<Text> {

@@ -178,3 +178,22 @@ pub fn Model.outcome(self) -> List<Text> {
 
   lines
 }
+
+// The clearing file's text, or none if `clearing` is refused.
+pub fn Model.clearing(self) -> Text? {
+  if not @is_late { return none }
+
+  var text = "underlying,expiry,strike,right,long,automatic,exercised\n"
+  uninstructed = Model { ..self, given: Map() }
+  for contract in Contract.all {
+    fates = Account.all.flat_map(account => @fates(account, contract))
+    if fates.is_empty() { continue }
+    if @close_cents is none { return none }
+
+    automatic = Account.all.flat_map(account => uninstructed.fates(account, contract))
+    counts = "{automatic.count(fate => fate == true)},{fates.count(fate => fate == true)}"
+    text.add("{contract.typed.replace(" ", ",")},{fates.size},{counts}\n")
+  }
+
+  text
+}

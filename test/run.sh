@@ -30,3 +30,11 @@ check 'dne A1 ACME 2999-01-18 150 c 8\ny\nsummary' 0 'Total: do not exercise 8, 
 
 printf 'expiry,cutoff,threshold\n2999-01-18,2001-01-18T17:30:00-05:00,0.01\n' > day/day.csv
 check 'dne A1 ACME 2999-01-18 150 c 4' 1 'Refused: the cutoff has passed.'
+check 'outcome' 0 'Net: ACME 200, cash -30000.00'
+check 'clearing' 0 'Wrote clearing.csv: series 1, exercised 2.'
+check 'clearing' 0 'clearing.csv is up to date.'
+
+printf 'underlying,close\nACME,150\n' > day/prices.csv
+check 'clearing\nn' 1 'The earlier clearing.csv stands.'
+check 'clearing\ny' 0 'Wrote clearing.csv: series 1, exercised 0.'
+test "$(tail -n 1 day/clearing.csv)" = 'ACME,2999-01-18,150.00,call,10,0,0'
