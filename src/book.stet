@@ -36,6 +36,12 @@ pub type Book { pub readonly day: Frozen<Day>, pub readonly standing: Map<Positi
 
 pub spec fn long_in(day: Day, position: Position) -> Int { day.holdings.get(position)?.long else 0 }
 
+// How many of the position's contracts have this advice: those that were asked for and are held.
+pub spec fn advised(book: Book, position: Position, advice: Advice) -> Int {
+  asked = book.standing.get(position)?.asked else return 0
+  if asked.advice == advice { min(asked.contracts, long_in(book.day.value, position)) } else { 0 }
+}
+
 // The terms on which an entry is accepted, worked out from the day's figures.
 spec fn is_allowed(book: Book, entry: Entry) -> Bool {
   series = entry.position.series

@@ -51,6 +51,11 @@ pub fn Day.expiring_accounts(self) -> List<Text> {
 
 // Returns the positions that are held long and expire on the day, in the file's order.
 pub fn Day.expiring_positions(self) -> List<Position> {
+  claim every position: Position {
+    result.count_of(position)
+      == if holds_expiring(self, position.account, position.series) { 1 } else { 0 }
+  }
+
   var found = List<Position>()
   for position, holding in @holdings {
     if @is_expiring(position, holding) { found.push(position) }

@@ -1,10 +1,10 @@
 // The words and tables that the desk prints.
 import diff
 import unicode
-import ./book { Advice, Book, Instruction, Refusal, Standing, contrary_advice, long_in }
+import ./book { Advice, Book, Instruction, Refusal, Standing, advised, contrary_advice, long_in }
 import ./clearing { Clearing, ClearingRefusal, Replacement, clearing_file }
-import ./day { Day, Position, Terms, listing_order }
-import ./outcomes { Net, Outcome, net_of, outcome_of }
+import ./day { Day, Position, Terms, holds_expiring, listing_order }
+import ./outcomes { Net, Outcome, is_outcome, net_of, outcome_of }
 import ./series { Capitals, Series, gain_in_cents }
 
 fn cutoff_status(terms: Terms, now: Moment) -> Text {
@@ -107,6 +107,8 @@ fn standing_text(day: Day, series: Series, standing: Standing) -> Text {
 }
 
 fn instruction_cell(book: Book, position: Position) -> Text {
+  claim gives_instruction(result, book, position)
+
   standing = book.standing.get(position) else return "-"
   standing_text(book.day.value, position.series, standing)
 }
@@ -185,12 +187,6 @@ fn summary_row(book: Book, position: Position) -> List<Text> {
     money_status(day, series),
     standing_text(day, series, standing),
   ]
-}
-
-// How many of the position's contracts have this advice: those that were asked for and are held.
-spec fn advised(book: Book, position: Position, advice: Advice) -> Int {
-  asked = book.standing.get(position)?.asked else return 0
-  if asked.advice == advice { min(asked.contracts, long_in(book.day.value, position)) } else { 0 }
 }
 
 data Totals { do_not_exercise: i128 = 0, exercise_anyway: i128 = 0 }
@@ -317,7 +313,21 @@ pub fn summary(book: Book, only_account: Str?, now: Moment) -> Text {
   "{title}\n\n{sections.join("\n\n")}"
 }
 
+spec fn is_outcome_row(row: [Text], book: Book, outcome: Outcome) -> Bool {
+  row is [name, long, exercised, lapsed, undecided, shares, cash, instruction]
+    and name == outcome.position.series.name()
+    and long == "{long_in(book.day.value, outcome.position)}"
+    and exercised == "{outcome.split.exercised}"
+    and lapsed == "{outcome.split.lapsed}"
+    and undecided == "{outcome.split.undecided}"
+    and shares == "{outcome.shares}"
+    and cash == "{outcome.cash}"
+    and gives_instruction(instruction, book, outcome.position)
+}
+
 fn outcome_row(book: Book, outcome: Outcome) -> List<Text> {
+  claim is_outcome_row(result, book, outcome)
+
   [
     outcome.position.series.name(),
     "{book.day.long(outcome.position)}",
@@ -342,6 +352,18 @@ fn net_line(net: Net) -> Text {
 }
 
 fn account_outcome(book: Book, account: Str, positions: [Position]) -> Text {
+  // The table and the net are of the same outcomes, which are those of these positions.
+  claim if succeeds {
+    last unicode.format_table(rows, _) returned laid_out
+      and last net_of(_, netted) returned net
+      and result == "Account {account}\n{laid_out}{net_line(net)}"
+      and netted.size == positions.size
+      and rows.size == positions.size + 1
+      and every at, position in positions {
+        is_outcome(netted[at], book, position) and is_outcome_row(rows[at + 1], book, netted[at])
+      }
+  }
+
   listed = positions.map(position => outcome_of(book, position))
   var rows: List<List<Text>> = [
     ["Series", "Long", "Exercised", "Lapsed", "Undecided", "Shares", "Cash", "Instruction"],
@@ -352,7 +374,26 @@ fn account_outcome(book: Book, account: Str, positions: [Position]) -> Text {
   "Account {account}\n{laid_out}{net_line(net_of(account, listed))}"
 }
 
+spec fn has_outcome(day: Day, only_account: Str?, position: Position) -> Bool {
+  holds_expiring(day, position.account, position.series)
+    and (only_account is none or only_account == position.account)
+}
+
 fn expiring_by_account(day: Day, only_account: Str?) -> Map<Capitals, List<Position>> {
+  // Each expiring position is listed once, under its own account, and nothing else is listed.
+  claim every account, positions in result {
+    every position: Position {
+      belongs = position.account == account and has_outcome(day, only_account, position)
+      positions.count_of(position) == if belongs { 1 } else { 0 }
+    }
+  }
+
+  claim every position: Position {
+    if has_outcome(day, only_account, position) { result.has(position.account) }
+  }
+
+  claim every _, positions in result { not positions.is_empty() }
+
   var positions = day.expiring_positions()
   if only_account is some(account) { positions.retain(position => position.account == account) }
 
@@ -362,6 +403,21 @@ fn expiring_by_account(day: Day, only_account: Str?) -> Map<Capitals, List<Posit
 
 // Lists what becomes of the expiring positions of one account, or of every account that has any.
 pub fn outcome(book: Book, only_account: Str?, now: Moment) -> Text {
+  // It has a title, and then every account's section, whole and once, and nothing else.
+  claim if succeeds {
+    last expiring_by_account(book.day.value, only_account) returned accounts
+      and result
+        == true_title("Outcome", book.day.terms, now)
+          + "\n\n"
+          + if accounts.is_empty() {
+            "{only_account else "The desk"} holds nothing long that expires on {book.day.terms.expiry}."
+          } else {
+            accounts.entry_list()
+              .map(each => account_outcome(book, each.key, each.value))
+              .join("\n\n")
+          }
+  }
+
   terms = book.day.terms
   title = title_for("Outcome", terms, now)
   accounts = expiring_by_account(book.day.value, only_account)

@@ -106,6 +106,17 @@ pub fn print_summary(edit folder: Folder, account: Str?) {
 }
 
 fn Session.print_outcome(edit self, account: Str?) {
+  claim before Clock.now() { Folder.read_book never called }
+  claim before reports.outcome(listed, only_account, at) {
+    last Clock.now returned now
+      and at == now
+      and last Folder.read_book(_, at) returned book
+      and identical(listed, book)
+      and only_account == account
+  }
+
+  claim if succeeds { last reports.outcome returned text and tell(text) called }
+
   // As for a summary, the clock comes first.
   now = Clock.now()
   tell(reports.outcome(@folder.read_book(now), account, now))
