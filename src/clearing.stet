@@ -1,9 +1,9 @@
 // What the clearing house is told: how many contracts of each series are exercised.
 import csv
 import time
-import ./book { Book }
-import ./day { Day, Position, listing_order }
-import ./outcomes { split_of }
+import ./book { Book, long_in }
+import ./day { Day, Position, holds_expiring, listing_order }
+import ./outcomes { exercised_in, is_automatic, split_of }
 import ./series { Price, Right, Series }
 
 pub const clearing_file = "clearing.csv"
@@ -30,8 +30,13 @@ pub data Clearing { text: Text, series: Int, exercised: i128 }
 pub data Replacement { earlier: List<u8>, text: Text }
 
 fn unpriced_underlyings(day: Day, positions: [Position]) -> List<Text> {
+  claim result.is_empty() == positions.all(each => day.closes.has(each.series.underlying))
+
   var unpriced = Set<Text>()
-  for position in positions {
+  for done, position in positions {
+    invariant unpriced.is_empty()
+      == positions[..done].all(each => day.closes.has(each.series.underlying))
+
     underlying = position.series.underlying
     if not day.closes.has(underlying) { unpriced.add(underlying) }
   }
@@ -40,12 +45,31 @@ fn unpriced_underlyings(day: Day, positions: [Position]) -> List<Text> {
 }
 
 fn total_exercised(book: Book, positions: [Position]) -> i128 {
+  claim result == positions.sum(each => exercised_in(book, each))
+
   var total: i128 = 0
   for position in positions { total += split_of(book, position).exercised }
   total
 }
 
+spec fn is_for(row: Row, series: Series) -> Bool {
+  row.underlying == series.underlying
+    and (row.expiry, row.strike, row.right) == (series.expiry, series.strike, series.right)
+}
+
+spec fn adds_up(row: Row, book: Book, series: Series, positions: [Position]) -> Bool {
+  is_for(row, series)
+    and row.long == positions.sum(each => long_in(book.day.value, each))
+    and row.automatic == (if is_automatic(book.day.value, series) { row.long } else { 0 })
+    and row.exercised == positions.sum(each => exercised_in(book, each))
+}
+
 fn row_of(book: Book, series: Series, positions: [Position]) -> Row {
+  claim adds_up(result, book, series, positions)
+
+  // The clearing house is never told to exercise more contracts than are held.
+  claim 0 <= result.exercised <= result.long
+
   var long: i128 = 0
   for position in positions { long += book.day.long(position) }
 
@@ -60,6 +84,26 @@ fn row_of(book: Book, series: Series, positions: [Position]) -> Row {
   }
 }
 
+fn by_series(day: Day) -> Map<Series, List<Position>> {
+  // Each expiring position is counted once, under its own series, and nothing else is counted.
+  claim every series, positions in result {
+    every position: Position {
+      belongs = position.series == series and holds_expiring(day, position.account, series)
+      positions.count_of(position) == if belongs { 1 } else { 0 }
+    }
+  }
+
+  claim every position: Position {
+    if holds_expiring(day, position.account, position.series) { result.has(position.series) }
+  }
+
+  claim every _, positions in result { not positions.is_empty() }
+
+  var positions = day.expiring_positions()
+  positions.sort_by(position => listing_order(position.series))
+  positions.group_by(position => position.series)
+}
+
 fn encode(rows: [Row]) -> Text {
   var writer = csv.Writer.for_programs(',', line_ending: :lf)
   writer.write_header<Row>()
@@ -72,16 +116,33 @@ fn encode(rows: [Row]) -> Text {
 
 // Fails with a ClearingRefusal while the book can't give final figures.
 pub fn Clearing.new(book: Book, now: Moment) -> Clearing {
+  claim succeeds
+    == (now > book.day.terms.cutoff and every position: Position {
+      if holds_expiring(book.day.value, position.account, position.series) {
+        book.day.closes.has(position.series.underlying)
+      }
+    })
+
+  // The text has one row for each series, which adds up its positions, and no other rows.
+  claim if succeeds {
+    last by_series(book.day.value) returned held
+      and last encode(rows) returned text
+      and result.text == text
+      and result.series == rows.size
+      and rows.size == held.size
+      and every at, each in held.entry_list() { adds_up(rows[at], book, each.key, each.value) }
+  }
+
+  claim if succeeds {
+    result.exercised == book.day.expiring_positions().sum(each => exercised_in(book, each))
+  }
+
   if now <= book.day.terms.cutoff { fail ClearingRefusal.before_cutoff }
 
-  var positions = book.day.expiring_positions()
+  positions = book.day.expiring_positions()
   unpriced = unpriced_underlyings(book.day.value, positions)
   if not unpriced.is_empty() { fail ClearingRefusal.no_price(unpriced) }
 
-  positions.sort_by(position => listing_order(position.series))
-  rows = positions
-    .group_by(position => position.series)
-    .map((series, held) => row_of(book, series, held))
-
+  rows = by_series(book.day.value).map((series, held) => row_of(book, series, held))
   Clearing { text: encode(rows), series: rows.size, exercised: total_exercised(book, positions) }
 }

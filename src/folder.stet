@@ -230,6 +230,31 @@ pub fn Folder.enter(
 
 // Works out the clearing file. Other clerks wait for as long as the caller keeps the lock.
 fn Folder.lock_for_clearing(edit self) -> (io.Lock, Clearing) {
+  claim @path == old @path
+  claim before io.lock(_, _, shared) {
+    shared or last Folder.read_book(_, at) returned book and at > book.day.terms.cutoff
+  }
+
+  claim if succeeds {
+    last io.lock(file, _, shared) returned _ and file == lock_path(@path) and not shared
+  }
+
+  // The figures are from files that were read after the lock was taken, and lost no entry.
+  claim after io.lock(_, _, shared) returned _ {
+    shared or fails or (read_day_files returned _ and read_journal returned _)
+  }
+
+  claim if succeeds {
+    last Clearing.new(counted, at) returned clearing
+      and result.1 == clearing
+      and last Clock.now returned now
+      and at == now
+      and is_up_to_date(counted, old @path)
+      and last read_journal(old @path) returned saved
+      and saved.entries.starts_with(old @seen)
+      and @seen == saved.entries
+  }
+
   // Before the cutoff, taking the lock could keep an entry waiting.
   asked_at = Clock.now()
   if asked_at <= @read_book(asked_at).day.terms.cutoff { fail ClearingRefusal.before_cutoff }
@@ -245,6 +270,32 @@ pub type ClearingSave = written(Clearing) | up_to_date | differs(Replacement)
 
 // Writes the clearing file if there is none. It never replaces one.
 pub fn Folder.write_clearing(edit self) -> ClearingSave {
+  claim never uses files except [files.read, io.lock, io.save_new, io.sync, io.sync_parent]
+  claim before file_changes.snapshot(file, _) {
+    file == file_in(old @path, clearing_file) and Folder.lock_for_clearing returned _
+  }
+
+  claim before io.save_new(file, contents, _) {
+    file == file_in(old @path, clearing_file)
+      and last Clearing.new returned clearing
+      and contents == clearing.text
+  }
+
+  claim if succeeds {
+    last Clearing.new returned clearing
+      and last file_changes.snapshot returned found
+      and match result {
+        :written(written) => written == clearing and io.save_new returned _
+        :up_to_date => found.bytes is some(held)
+          and held == clearing.text.bytes
+          and io.sync(file_in(old @path, clearing_file)) returned _
+          and io.sync_parent(file_in(old @path, clearing_file)) returned _
+        :differs(replacement) => found.bytes == replacement.earlier
+          and replacement.text == clearing.text
+          and replacement.earlier != clearing.text.bytes
+      }
+  }
+
   (_lock, clearing) = @lock_for_clearing()
   file = file_in(@path, clearing_file)
   earlier = file_changes.snapshot(file).bytes else {
@@ -264,6 +315,21 @@ pub fn Folder.write_clearing(edit self) -> ClearingSave {
 
 // Makes the replacement that the clerk agreed to, unless either side of it has changed since.
 pub fn Folder.replace_clearing(edit self, agreed: Replacement) -> Clearing {
+  claim never uses files except [files.read, io.lock, file_changes.Snapshot.replace_if_unchanged]
+  claim before file_changes.Snapshot.replace_if_unchanged(expected, file, contents, _) {
+    file == file_in(old @path, clearing_file)
+      and expected.bytes == agreed.earlier
+      and contents == agreed.text
+      and last Clearing.new returned clearing
+      and contents == clearing.text
+  }
+
+  claim if succeeds {
+    file_changes.Snapshot.replace_if_unchanged returned _
+      and last Clearing.new returned clearing
+      and result == clearing
+  }
+
   (_lock, clearing) = @lock_for_clearing()
   if clearing.text != agreed.text { fail ClearingRefusal.changed }
 

@@ -26,6 +26,9 @@ claim never uses io.save except [Folder.enter]
 claim never uses Folder.enter except [session.Session.enter]
 claim never uses session.Session.enter except [session.Session.carry_out]
 
+// The clearing file is only replaced through the clerk's confirmation too.
+claim never uses Folder.replace_clearing except [session.Session.replace_clearing]
+
 // Every book comes from a journal that was compared with what the desk has seen.
 claim never uses Book.new except [Folder.read_book, Folder.enter, Folder.lock_for_clearing]
 

@@ -186,6 +186,16 @@ fn Session.enter(edit self, position: Position, instruction: Instruction?) {
 }
 
 fn Session.save_clearing(edit self) {
+  claim before reports.written(clearing) {
+    last Folder.write_clearing returned :written(clearing)
+      or last Folder.replace_clearing returned replaced and replaced == clearing
+  }
+
+  claim if succeeds {
+    last Folder.write_clearing returned :written(_) | :up_to_date
+      or Folder.replace_clearing returned _
+  }
+
   match @folder.write_clearing() {
     :written(clearing) => tell(reports.written(clearing))
     :up_to_date => tell("{clearing_file} is up to date.")
@@ -195,6 +205,15 @@ fn Session.save_clearing(edit self) {
 
 // The folder isn't locked while the question waits, so it decides again after the answer.
 fn Session.replace_clearing(edit self, replacement: Replacement) -> Clearing {
+  // The clerk reads these very changes, and then says yes to them.
+  claim before Clerk.confirm(_, _) {
+    last reports.changes(replacement) returned text and tell(text) called
+  }
+
+  claim before Folder.replace_clearing(_, agreed) {
+    agreed == replacement and last Clerk.confirm returned true
+  }
+
   tell(reports.changes(replacement))
   if not @clerk.confirm("Replace {clearing_file}?") { fail Declined { kept: clearing_file } }
   @folder.replace_clearing(replacement)
