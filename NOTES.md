@@ -1,16 +1,17 @@
 # Notes
 
 ## Open questions about the spec
-None.
+- Should `undo` bring back an instruction that's no longer contrary, or whose series has lost its price? The ticket says "as if I'd never typed it", but rule 5 says that only contrary advice is accepted. For now the rule wins, and the undo is refused.
+- Should `undo` bring back an instruction for more contracts than are now held? The ticket says "as the holder gave it", so for now it comes back, and is reduced like any other whose position has shrunk. That keeps rule 1, though the same instruction would be refused if it were typed.
 
 ## Rules that must always hold
 1. No account's instructed contracts in a series ever exceed its long position in that series.
 2. A new instruction for the same account and series replaces the earlier one. It never adds to it, and never touches another.
 3. A contract is in the money exactly when its intrinsic value, in cents, is at least the threshold.
-4. No instruction is accepted or withdrawn after the cutoff.
-5. An instruction is only accepted if it's contrary: do-not-exercise in the money, and exercise-anyway otherwise.
+4. No instruction is accepted or withdrawn after the cutoff, even by an undo.
+5. An instruction is only accepted if it's contrary: do-not-exercise in the money, and exercise-anyway otherwise. That goes for one that an undo brings back too.
 6. No instruction is replaced unless the clerk has said yes to replacing that very instruction.
-7. An instruction that the desk has called accepted isn't lost, by a crash or by another clerk's entry.
+7. An instruction that the desk has called accepted isn't lost, by a crash or by another clerk's entry or undo.
 8. Neither Tab nor `show` ever offers a series that contradicts a whole strike, a right after it, or a whole series that was typed.
 9. A series that the account holds long, and that expires on the day, is always found by its own name.
 10. A save adds one row, for the accepted entry, and keeps every byte that instructions.csv held.
@@ -24,6 +25,8 @@ None.
 18. clearing.csv is never replaced without a yes to those very changes.
 19. clearing.csv is written whole or not at all, and is called written only once it's on disk.
 20. Shares, cash and totals are exact. A command that can't give one exactly fails.
+21. When the desk says `Undone`, the position has just the instruction that it had before that entry, or none, and no other position has changed.
+22. An undo is on disk before it's called done, so every desk sees it.
 
 ## Other rules
 - Intrinsic value is per share: the closing price less the strike for a call, the reverse for a put, and never below zero.
@@ -45,6 +48,10 @@ None.
 - Tab searches the positions as the desk last read them, when it opened or for a command.
 - Anything but a yes keeps the earlier instruction. In piped input, a line that's neither yes nor no is then run as the next command.
 - A yes is refused if another clerk has changed the instruction since the question was asked.
+- An undo is refused once instructions.csv has a later entry for that position, even one that leaves the same instruction standing, or that was itself undone.
+- An entry whose save failed is never the one that `undo` takes back. If it reached instructions.csv all the same, it counts as a later entry, and so does an undo whose save failed.
+- If the day's expiry has been changed since the entry, its undo is refused, as typing the same change would be.
+- With nothing to undo, `undo` says so without reading any file, even after the cutoff.
 - Saved entries for an expiry other than the day's are kept, but don't count.
 - instructions.csv may have its columns in any order, and others beside them, which a new row leaves empty.
 - A damaged instructions.csv stops the desk from opening, and is never written over. An account or an underlying there that isn't one ASCII word is damage.
