@@ -13,6 +13,9 @@ pub data Instruction { advice: Advice, contracts: Contracts }
 // A change to one position's instruction. An entry with no instruction withdraws the earlier one.
 pub data Entry { at: Moment, position: Position, instruction: Instruction? }
 
+// An entry was either typed, or puts back what stood before the desk's last one.
+pub type Origin = typed | undo
+
 // `contracts` is how many are instructed. That's fewer than were asked for only if the position
 // has shrunk since the instruction was accepted.
 pub data Standing { asked: Instruction, contracts: Held }
@@ -25,6 +28,8 @@ pub type Refusal =
   | no_price
   | not_contrary(Advice)
   | earlier_changed
+  | nothing_to_undo
+  | later_entry
 
 pub type Book { pub readonly day: Frozen<Day>, pub readonly standing: Map<Position, Standing> }
   // No account's instructed contracts in a series exceed its long position in that series.

@@ -8,6 +8,7 @@ pub type Command =
   | show(account: Capitals, search: Text)
   | instruct(Position, Instruction)
   | withdraw(Position)
+  | undo
   | summary(account: Capitals?)
   | outcome(account: Capitals?)
   | clearing
@@ -22,6 +23,7 @@ pub const help = """
   dne ACCOUNT SERIES CONTRACTS       do not exercise contracts that are in the money
   exercise ACCOUNT SERIES CONTRACTS  exercise contracts that aren't
   withdraw ACCOUNT SERIES            take an instruction back
+  undo                               take back this desk's last dne, exercise or withdraw
   summary [ACCOUNT]                  print each account's instructions, or one's
   outcome [ACCOUNT]                  say what will be exercised, and the shares and cash
   clearing                           write clearing.csv, once the cutoff has passed
@@ -125,6 +127,7 @@ pub fn parse_command(line: Str) -> Command {
 
       :withdraw(parse_position(account, rest[1..]))
     }
+    "undo" if rest.is_empty() => :undo
     "summary" => :summary(parse_only_account("summary", rest))
     "outcome" => :outcome(parse_only_account("outcome", rest))
     "clearing" if rest.is_empty() => :clearing

@@ -4,13 +4,14 @@ test "commands and accounts may be typed in any case" {
   expect parse_command("  SHOW  a100 ") == :show("A100", "")
   expect parse_command("show a100 acme  15") == :show("A100", "acme 15")
   expect parse_command("Outcome a100") == :outcome("A100")
+  expect parse_command("UNDO") == :undo
   expect parse_command("Quit") == :quit
   expect parse_command(" \t") == :blank
 }
 
 test "other lines are mistyped" {
   expect parse_command(
-    each("show", "summary a b", "outcome a b", "clearing A100", "quit now", "A100")
+    each("show", "summary a b", "outcome a b", "clearing A100", "undo 2", "quit now", "A100")
   ) fails Mistyped { .. }
 }
 

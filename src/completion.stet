@@ -9,6 +9,7 @@ table Verb | takes_account: Bool | takes_series: Bool {
   dne      | true                | true
   exercise | true                | true
   withdraw | true                | true
+  undo     | false               | false
   summary  | true                | false
   outcome  | true                | false
   clearing | false               | false

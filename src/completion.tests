@@ -10,6 +10,7 @@ fn completed(line: Str) -> List<Text> {
 test "the first word completes to a command" {
   expect completed(" S") == [" show ", " summary "]
   expect completed("ex") == ["exercise "]
+  expect completed("un") == ["undo "]
   expect completed("outc") == ["outcome "]
   expect completed("clea") == ["clearing "]
 }
@@ -65,6 +66,7 @@ test "a loose word never changes the strike or the right" {
 test "nothing is offered where no account or series belongs" {
   expect completed(each("quit ", "clearing ", "what ", "summary A100 ", "outcome A100 ", "dne Z9 "))
     .is_empty()
+  expect completed("undo ").is_empty()
   expect completed("dne A100 ACME 2030-01-18 150 put " + each("", "1")).is_empty()
 }
 

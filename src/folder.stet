@@ -1,10 +1,13 @@
 // The folder that holds a day's files.
 import file_changes
 import io
-import ./book { Book, Entry, Instruction, follows }
+import ./book { Book, Entry, Instruction, Origin, Refusal, follows }
 import ./clearing { Clearing, ClearingRefusal, Replacement, clearing_file }
 import ./day { Day, DayFiles, Position, positions_file, prices_file, terms_file }
 import ./journal { journal_file }
+
+// The last typed entry that this desk accepted. `index` is its place among the journal's entries.
+pub data Undoable { index: Size, position: Position, replaced: Instruction? }
 
 // `day` is what `files` held at the last look, so that unchanged files aren't parsed again.
 // `seen` is the entries that this desk has read in the journal or saved there, oldest first.
@@ -13,6 +16,7 @@ pub type Folder {
   files: DayFiles,
   pub readonly day: Frozen<Day>,
   seen: List<Entry>,
+  pub readonly undoable: Undoable? = none,
 }
   claim identical(@day.value, @files.parse())
   // The desk never forgets an entry, even when a command fails.
@@ -157,6 +161,15 @@ pub fn Folder.read_book(edit self, now: Moment) -> Book {
   Book(@day, @seen)
 }
 
+// Fails unless the entry to undo is the last that the desk has seen for its position. Undoing it
+// after a later one would take back what another clerk has been told is accepted.
+pub fn Folder.check_undo(self) {
+  undoable = @undoable else fail Refusal.nothing_to_undo
+  if @seen[undoable.index + 1..].any(entry => entry.position == undoable.position) {
+    fail Refusal.later_entry
+  }
+}
+
 // A save that fails late may still have replaced the file.
 pub data Unsaved { cause: io.Error }
 
@@ -166,6 +179,7 @@ pub fn Folder.enter(
   position: Position,
   instruction: Instruction?,
   replacing: Instruction?,
+  origin: Origin,
 ) {
   claim never uses files except [files.read, io.lock, io.save]
   claim if succeeds { io.save returned _ }
@@ -217,6 +231,7 @@ pub fn Folder.enter(
   @refresh()
   earlier = read_journal(@path)
   @catch_up(earlier.entries)
+  if origin is :undo { @check_undo() }
   var book = Book(copy @day, @seen)
 
   // The clock is read last, since the cutoff may pass during any of the waits above.
@@ -226,6 +241,10 @@ pub fn Folder.enter(
   text = journal.with_entry(earlier.text, entry)
   io.save(file_in(@path, journal_file), text) catch cause { fail Unsaved { cause } }
   @seen.push(entry)
+  @undoable = match origin {
+    :typed => Undoable { index: @seen.size - 1, position, replaced: replacing }
+    :undo => none
+  }
 }
 
 // Works out the clearing file. Other clerks wait for as long as the caller keeps the lock.

@@ -936,6 +936,207 @@ test "a yes stands if what has changed makes no difference to the file" with sce
   })
 }
 
+const call_status = "{call}: long 10, in the money (intrinsic value 0.01)."
+const nothing_to_undo = "Refused: there is nothing to undo."
+
+// Expects an open desk's whole answer to the lines.
+fn expect_answer(desk: HostProcess, lines: Str, answer: Str) {
+  seen = desk.stdout().size
+  converse(desk, lines, "{answer}\n")
+  expect desk.stdout()[seen..] == "{answer}\n"
+}
+
+test "undoing a first instruction asks to withdraw it" with scenarios {
+  with_desk(() => {
+    expect verdict("dne {call} 4\nundo\ny\nsummary")
+      == (
+        """
+          {call_status}
+          Accepted: do not exercise 4.
+          {call_status}
+          Withdraw "do not exercise 4"? [y/N]
+          Undone: no instruction stands.
+          Instructions for 2030-01-18, open until {cutoff}
+
+          The desk has no instructions.
+          """,
+        0,
+      )
+  })
+}
+
+test "undoing a replacement asks to put the earlier instruction back, for every desk"
+    with scenarios {
+  with_desk(() => {
+    net = "Net: ACME 600, BOLT -2000, cash -5000.00"
+    output = answers("dne {call} 4\ndne {call} 6\ny\nundo\ny\noutcome A100")
+    expect output.contains("""
+      Accepted: do not exercise 6.
+      {call_status}
+      Replace "do not exercise 6" with "do not exercise 4"? [y/N]
+      Undone: "do not exercise 4" stands again.
+      """)
+    expect output.ends_with(net)
+
+    scenarios.power_loss()
+    expect answers("outcome A100").ends_with(net)
+    expect read_journal().lines()[1..].map(row => row.cut_last(',').1 else "") == ["4", "6", "4"]
+  })
+}
+
+test "undoing a withdrawal asks nothing" with scenarios {
+  with_desk(() => {
+    expect answers("exercise {put} 2\nwithdraw {put}\ny\nundo").ends_with("""
+      Accepted: the instruction is withdrawn.
+      {put}: long 5, not in the money (intrinsic value 0.00).
+      Undone: "exercise anyway 2" stands again.
+      """)
+    expect answers("summary").ends_with("Total: do not exercise 0, exercise anyway 2")
+  })
+}
+
+test "undo goes back one entry only, and only at the desk that accepted it" with scenarios {
+  with_desk(() => {
+    (output, exit_code) = verdict("dne {call} 4\nexercise {put} 2\nundo\ny\nundo")
+    expect output.ends_with("Undone: no instruction stands.\n{nothing_to_undo}") and exit_code == 1
+    expect answers("summary").ends_with("Total: do not exercise 4, exercise anyway 0")
+    expect verdict("undo") == (nothing_to_undo, 1)
+
+    expect answers("exercise {put} 2\nundo\ny\nexercise {put} 1\nundo\ny")
+      .ends_with("Withdraw \"exercise anyway 1\"? [y/N]\nUndone: no instruction stands.")
+  })
+}
+
+test "only an accepted entry counts as the last, and a no changes nothing" with scenarios {
+  with_desk(() => {
+    desk = start_command("day")
+    converse(desk, "dne {call} 4", "Accepted")
+    journal = read_journal()
+    converse(desk, "exercise {put} 9\ndne {call} 6\nn\nundo A100\nsummary", "Total: ")
+    expect desk.stdout().contains("stands.\nNot understood: ")
+
+    asked = "{call_status}\nWithdraw \"do not exercise 4\"? [y/N]"
+    expect_answer(desk, "undo\nn", "{asked}\nThe earlier instruction stands.")
+    expect read_journal() == journal
+    expect_answer(desk, "undo\ny", "{asked}\nUndone: no instruction stands.")
+    desk.close_input()
+
+    expect call_instruction() == "-"
+    expect verdict("dne {call} 4\nundo\nn\nundo\ny").1 == 1
+  })
+}
+
+test "undo leaves another desk's entry for another position alone" with scenarios {
+  with_desk(() => {
+    (first, second) = (start_command("day"), start_command("day"))
+    converse(first, "dne {call} 4", "Accepted")
+    converse(second, "dne {other_call} 2", "Accepted")
+    converse(first, "undo\ny", "Undone: no instruction stands.")
+    for desk in [first, second] {
+      expect_answer(
+        desk,
+        "summary",
+        """
+          Instructions for 2030-01-18, open until {cutoff}
+
+          Account B200
+          Series                       Long  Status        Instruction
+          ACME 2030-01-18 150.00 call     2  in the money  do not exercise 2
+          Total: do not exercise 2, exercise anyway 0
+          """,
+      )
+      desk.close_input()
+    }
+  })
+}
+
+test "an undo that fails can be tried again" with scenarios {
+  with_desk(() => {
+    desk = start_command("day")
+    converse(desk, "dne {call} 4", "Accepted")
+    remove_file("day/prices.csv")
+    expect_answer(desk, "undo", "Failed: \"day/prices.csv\": no such file or folder.")
+    write_file("day/prices.csv", sample_files().prices)
+
+    journal = read_journal()
+    remove_file("day/instructions.csv")
+    expect_loss(desk, "undo", call)
+    write_file("day/instructions.csv", journal)
+
+    set_disk_fault(:full)
+    converse(desk, "exercise {put} 2", "This may not be saved")
+    converse(desk, "undo\ny", "This may not be saved")
+    set_disk_fault(:ok)
+
+    converse(desk, "undo\ny", "Undone: no instruction stands.")
+    desk.close_input()
+    expect desk.wait_for_exit(1s) == 1
+    expect call_instruction() == "-"
+  })
+}
+
+test "nothing is undone after the cutoff" with scenarios {
+  typing = each(Typing.new_one, Typing.replacement, Typing.withdrawal)
+  with_desk(() => {
+    desk = start_command("day")
+    converse(desk, "dne {call} 7\n{typing.lines}\nhelp", "leave the desk")
+    journal = read_journal()
+    if typing is not :withdrawal { converse(desk, "undo", "[y/N]") }
+
+    move_clock(1h + 1s)
+    if typing is not :withdrawal { expect_answer(desk, "y", "Refused: the cutoff has passed.") }
+    converse(desk, "undo", ").\nRefused: the cutoff has passed.")
+    expect read_journal() == journal
+    desk.close_input()
+  })
+}
+
+test "an instruction is only brought back while it's contrary" with scenarios {
+  with_desk(() => {
+    desk = start_command("day")
+    converse(desk, "dne {call} 4\nwithdraw {call}\ny", "withdrawn")
+    write_file("day/prices.csv", "underlying,close\nACME,150\n")
+    converse(desk, "undo", "Refused: the series won't be exercised automatically.")
+    write_file("day/prices.csv", "underlying,close\n")
+    converse(desk, "undo", "Refused: the underlying has no closing price.")
+
+    write_file("day/prices.csv", sample_files().prices)
+    converse(desk, "undo", "Undone: \"do not exercise 4\" stands again.")
+    desk.close_input()
+  })
+}
+
+const later_entry = "Refused: this instruction has been changed at another desk "
+  + "or by a failed save, so check the summary."
+
+test "undo never takes back another desk's later entry, even a like one" with scenarios {
+  other =
+    each("dne {call} 6\ny", "withdraw {call}\ny", "dne {call} 4\ny", "dne {call} 6\ny\nundo\ny")
+  is_asked = each(false, true)
+  with_desk(() => {
+    desk = start_command("day")
+    converse(desk, "dne {call} 4", "Accepted")
+    if is_asked { converse(desk, "undo", "[y/N]") }
+    expect verdict(other).1 == 0
+    journal = read_journal()
+
+    if is_asked { expect_answer(desk, "y", later_entry) }
+    expect_answer(desk, "undo", "{call_status}\n{later_entry}")
+    expect read_journal() == journal
+    desk.close_input()
+  })
+}
+
+test "undo doesn't bring back an instruction over another desk's later withdrawal" with scenarios {
+  with_desk(() => {
+    desk = start_command("day")
+    converse(desk, "dne {call} 4\nwithdraw {call}\ny", "withdrawn")
+    _ = answers("dne {call} 6\nwithdraw {call}\ny")
+    expect_answer(desk, "undo", "{call_status}\n{later_entry}")
+    desk.close_input()
+  })
+}
+
 // What a clerk may type while the call already has an instruction.
 table Typing  | lines: Str {
   new_one     | "exercise A100 ACME 2030-01-18 150 put 2"
@@ -1160,6 +1361,17 @@ test "Tab completes a command, an account and a series" with scenarios {
     press(desk, "15\r", "Accepted: do not exercise 15.\ndesk>")
     desk.type_text("\u{4}")
     expect desk.wait_for_exit(1s) == 0
+  })
+}
+
+test "on a terminal, Tab completes undo, and y carries it out" with scenarios {
+  with_desk(() => {
+    desk = open_on_terminal()
+    press(desk, "dne {call} 4\r", "Accepted: do not exercise 4.\ndesk>")
+    press(desk, "un\t", "desk> undo")
+    press(desk, "\r", "Withdraw \"do not exercise 4\"? [y/N]")
+    press(desk, "y\r", "Undone: no instruction stands.\ndesk>")
+    desk.signal(:kill)
   })
 }
 

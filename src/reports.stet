@@ -72,6 +72,13 @@ pub fn acceptance(instruction: Instruction?) -> Text {
   }
 }
 
+pub fn undone(restored: Instruction?) -> Text {
+  match restored {
+    some(instruction) => "Undone: \"{instruction_text(instruction)}\" stands again."
+    none => "Undone: no instruction stands."
+  }
+}
+
 // Whether the advice now says to do what would happen without it.
 spec fn is_redundant(day: Day, series: Series, advice: Advice) -> Bool {
   true_status(day, series)
@@ -124,6 +131,9 @@ pub fn refusal_text(refusal: Refusal) -> Text {
     :not_contrary(:do_not_exercise) => "the series won't be exercised automatically"
     :not_contrary(:exercise_anyway) => "the series will be exercised automatically"
     :earlier_changed => "this instruction has been changed at another desk, so enter it again"
+    :nothing_to_undo => "there is nothing to undo"
+    :later_entry =>
+      "this instruction has been changed at another desk or by a failed save, so check the summary"
   }
 }
 

@@ -1,6 +1,6 @@
 // A clerk's session: reads each command, carries it out and says what happened.
 import io
-import ./book { Entry, Instruction, Refusal }
+import ./book { Entry, Instruction, Origin, Refusal }
 import ./clearing { Clearing, ClearingRefusal, Replacement, clearing_file }
 import ./clerk { Clerk, tell }
 import ./commands { Command, Mistyped, parse_command }
@@ -57,10 +57,11 @@ pub fn run(take folder: Folder) -> Bool {
 
 fn Session.carry_out(edit self, command: Command) {
   claim Session.enter.calls.size <= 1
-  claim before Session.enter(_, position, instruction) {
-    match instruction {
-      some(given) => command == :instruct(position, given)
-      none => command == :withdraw(position)
+  claim before Session.enter(_, position, instruction, origin) {
+    match (origin, instruction) {
+      (:typed, some(given)) => command == :instruct(position, given)
+      (:typed, none) => command == :withdraw(position)
+      (:undo, _) => command is :undo
     }
   }
 
@@ -68,7 +69,7 @@ fn Session.carry_out(edit self, command: Command) {
   claim if succeeds {
     match command {
       :show(account, search) => Session.show(_, account, search) returned _
-      :instruct(_, _) | :withdraw(_) => Session.enter returned _
+      :instruct(_, _) | :withdraw(_) | :undo => Session.enter returned _
       :summary(account) => last print_summary(_, summarized) returned _ and summarized == account
       :outcome(account) => last Session.print_outcome(_, listed) returned _ and listed == account
       :clearing => Session.save_clearing returned _
@@ -78,8 +79,9 @@ fn Session.carry_out(edit self, command: Command) {
 
   match command {
     :show(account, search) => @show(account, search)
-    :instruct(position, instruction) => @enter(position, instruction)
-    :withdraw(position) => @enter(position, none)
+    :instruct(position, instruction) => @enter(position, instruction, :typed)
+    :withdraw(position) => @enter(position, none, :typed)
+    :undo => @undo()
     :summary(account) => print_summary(edit @folder, account)
     :outcome(account) => @print_outcome(account)
     :clearing => @save_clearing()
@@ -144,8 +146,13 @@ fn Session.show(edit self, account: Capitals, search: Str) {
   }
 }
 
+fn Session.undo(edit self) {
+  undoable = @folder.undoable else fail Refusal.nothing_to_undo
+  @enter(undoable.position, undoable.replaced, :undo)
+}
+
 // Gives the position this instruction, or withdraws the one that it has.
-fn Session.enter(edit self, position: Position, instruction: Instruction?) {
+fn Session.enter(edit self, position: Position, instruction: Instruction?, origin: Origin) {
   claim before Folder.enter(_, _, _, replaced) {
     replaced is none or last Clerk.confirm returned true
   }
@@ -171,7 +178,8 @@ fn Session.enter(edit self, position: Position, instruction: Instruction?) {
   book = @folder.read_book(Clock.now())
   tell(reports.position_status(book.day.value, position))
 
-  // This only spares the clerk a pointless question. The folder decides, after the answer.
+  // These only spare the clerk a pointless question. The folder decides, after the answer.
+  if origin is :undo { @folder.check_undo() }
   if book.refusal(Entry { at: Clock.now(), position, instruction }) is some(reason) { fail reason }
 
   replacing = book.instruction(position)
@@ -181,8 +189,11 @@ fn Session.enter(edit self, position: Position, instruction: Instruction?) {
     }
   }
 
-  @folder.enter(position, instruction, replacing)
-  tell(reports.acceptance(instruction))
+  @folder.enter(position, instruction, replacing, origin)
+  tell(match origin {
+    :typed => reports.acceptance(instruction)
+    :undo => reports.undone(instruction)
+  })
 }
 
 fn Session.save_clearing(edit self) {
