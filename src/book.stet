@@ -48,13 +48,13 @@ pub spec fn advised(book: Book, position: Position, advice: Advice) -> Int {
 }
 
 // The terms on which an entry is accepted, worked out from the day's figures.
-spec fn is_allowed(book: Book, entry: Entry) -> Bool {
+spec fn is_allowed(book: Book, entry: Entry, origin: Origin) -> Bool {
   series = entry.position.series
   terms = book.day.terms
   entry.at <= terms.cutoff and match entry.instruction {
     none => book.standing.has(entry.position)
     some(instruction) => series.expiry == terms.expiry
-      and instruction.contracts <= long_in(book.day.value, entry.position)
+      and (instruction.contracts <= long_in(book.day.value, entry.position) or origin is :undo)
       and book.day.closes.get(series.underlying) is some(close)
       and (gain_in_cents(series, close) >= terms.threshold.units)
         == (instruction.advice is :do_not_exercise)
@@ -113,8 +113,8 @@ pub fn contrary_advice(is_in_the_money: Bool) -> Advice {
 }
 
 // Returns why the entry can't be accepted, or none if it can.
-pub fn Book.refusal(self, entry: Entry) -> Refusal? {
-  claim (result is none) == is_allowed(self, entry)
+pub fn Book.refusal(self, entry: Entry, origin: Origin = :typed) -> Refusal? {
+  claim (result is none) == is_allowed(self, entry, origin)
 
   if entry.at > @day.terms.cutoff { return :after_cutoff }
   instruction = entry.instruction else {
@@ -123,8 +123,9 @@ pub fn Book.refusal(self, entry: Entry) -> Refusal? {
 
   if entry.position.series.expiry != @day.terms.expiry { return :other_expiry }
 
+  // An instruction comes back as the holder gave it, and is reduced if the position has shrunk.
   long = @day.long(entry.position)
-  if instruction.contracts > long { return :exceeds_long(long) }
+  if origin is :typed and instruction.contracts > long { return :exceeds_long(long) }
 
   is_in_the_money = @day.is_in_the_money(entry.position.series) else return :no_price
   if instruction.advice != contrary_advice(is_in_the_money) {
@@ -136,19 +137,20 @@ pub fn Book.refusal(self, entry: Entry) -> Refusal? {
 
 // Accepts the entry, or fails with a Refusal. `replacing` is the instruction that the clerk has
 // agreed to replace, and none if the clerk knows of none.
-pub fn Book.enter(edit self, entry: Entry, replacing: Instruction?) {
+pub fn Book.enter(edit self, entry: Entry, replacing: Instruction?, origin: Origin = :typed) {
   claim succeeds
-    == (is_allowed(old self, entry) and (old @standing).get(entry.position)?.asked == replacing)
+    == (is_allowed(old self, entry, origin)
+      and (old @standing).get(entry.position)?.asked == replacing)
   claim if entry.at > old @day.terms.cutoff { fails }
   claim if fails { identical(self, old self) }
   claim identical(@day, old @day)
 
-  // The new instruction stands in full and alone, whatever was there before.
+  // The new instruction stands alone, whatever was there before, and in full if it was typed.
   claim if succeeds {
     match entry.instruction {
       some(asked) => @standing.get(entry.position) is some(now)
         and now.asked == asked
-        and now.contracts == asked.contracts
+        and (now.contracts == asked.contracts or origin is :undo)
       none => not @standing.has(entry.position)
     }
   }
@@ -158,7 +160,7 @@ pub fn Book.enter(edit self, entry: Entry, replacing: Instruction?) {
     other == entry.position or @standing.get(other) == (old @standing).get(other)
   }
 
-  if @refusal(entry) is some(reason) { fail reason }
+  if @refusal(entry, origin) is some(reason) { fail reason }
   if @instruction(entry.position) != replacing { fail Refusal.earlier_changed }
   @record(entry)
 }

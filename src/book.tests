@@ -60,6 +60,12 @@ test "an instruction can be withdrawn once" {
   expect book.enter(withdrawal, none) fails :nothing_to_withdraw
 }
 
+test "an undo may ask for more than is held, but never gets it" {
+  var book = sample_book()
+  book.enter(entry(call, :do_not_exercise, 11), none, :undo)
+  expect book.instructed(call) == 10
+}
+
 test "a rebuilt book has each position's last entry, up to what is held now" {
   long = each(0..12)
   files = sample_files()

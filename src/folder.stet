@@ -236,7 +236,7 @@ pub fn Folder.enter(
 
   // The clock is read last, since the cutoff may pass during any of the waits above.
   entry = Entry { at: Clock.now(), position, instruction }
-  book.enter(entry, replacing)
+  book.enter(entry, replacing, origin)
 
   text = journal.with_entry(earlier.text, entry)
   io.save(file_in(@path, journal_file), text) catch cause { fail Unsaved { cause } }

@@ -1106,6 +1106,19 @@ test "an instruction is only brought back while it's contrary" with scenarios {
   })
 }
 
+test "an instruction comes back as it was given, and covers only what is held" with scenarios {
+  slip = each("dne {call} 5\ny", "withdraw {call}\ny")
+  with_desk(() => {
+    _ = answers("dne {call} 8")
+    write_file("day/positions.csv", sample_files().positions.replace("call,10", "call,6"))
+    expect answers("{slip}\nundo\ny").contains("Undone: \"do not exercise 8\" stands again.")
+    expect call_instruction() == "do not exercise 6 (reduced from 8)"
+
+    write_file("day/positions.csv", sample_files().positions)
+    expect call_instruction() == "do not exercise 8"
+  })
+}
+
 const later_entry = "Refused: this instruction has been changed at another desk "
   + "or by a failed save, so check the summary."
 

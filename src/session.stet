@@ -180,7 +180,8 @@ fn Session.enter(edit self, position: Position, instruction: Instruction?, origi
 
   // These only spare the clerk a pointless question. The folder decides, after the answer.
   if origin is :undo { @folder.check_undo() }
-  if book.refusal(Entry { at: Clock.now(), position, instruction }) is some(reason) { fail reason }
+  entry = Entry { at: Clock.now(), position, instruction }
+  if book.refusal(entry, origin) is some(reason) { fail reason }
 
   replacing = book.instruction(position)
   if replacing is some(earlier) {
