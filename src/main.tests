@@ -9,7 +9,7 @@ import server/scenarios {
 }
 import ./fixtures { positions_with_multiplier, sample_files }
 import ./hand_edits { EditedJournal, HandEdit }
-import ./model { Model, Step }
+import ./model { Desk, Model, Step }
 
 const cutoff = "2030-01-18T17:30:00-05:00"
 const call = "A100 ACME 2030-01-18 150.00 call"  // The account is long 10, and it's in the money.
@@ -1237,6 +1237,55 @@ test "a summary that says closed has every entry, however slow its save" with sc
   })
 }
 
+// Returns all that an open desk answers to the lines, however long that takes.
+fn answer_at(desk: HostProcess, lines: Str) -> Text {
+  seen = desk.stdout().size
+  desk.type_text("{lines}\nhelp\n")
+  expect becomes_true(2m, () => desk.stdout()[seen..].contains("leave the desk"))
+  desk.stdout()[seen..]
+}
+
+test "of an undo and another clerk's entry at once, the entry is never lost" with scenarios {
+  set_time_limit(120s)
+  operation = each(1..=most_operations)
+  with_desk(() => {
+    (undoing, entering) = (start_command("day"), start_command("day"))
+    converse(undoing, "dne {call} 7\ndne {call} 4\ny", "Accepted: do not exercise 4.")
+    converse(entering, "dne {call} 4", "[y/N]")
+    (undone, entered) = sim.pause_at_file_operation(
+      operation,
+      2s,
+      () => answer_at(undoing, "undo\ny"),
+      _ => answer_at(entering, "y"),
+    )
+
+    if operation == most_operations { expect entered is none }
+    is_accepted = (entered else "").contains("Accepted")
+    expect undone.contains("Undone") == not is_accepted
+    expect call_instruction() == "do not exercise {if is_accepted { 4 } else { 7 }}"
+    for desk in [undoing, entering] { desk.close_input() }
+  })
+}
+
+test "whichever sync fails, an undo is only called done once it's on disk" with scenarios {
+  syncs = each(0..=2)
+  with_desk(() => {
+    desk = start_command("day")
+    converse(desk, "dne {call} 7\nwithdraw {call}\ny", "withdrawn")
+    set_disk_fault(:error_after(syncs), optional: true)
+    first = answer_at(desk, "undo")
+    set_disk_fault(:ok)
+    expect first.contains(if syncs == 2 { "Undone" } else { "This may not be saved" })
+
+    // The second sync is the folder's, by when the journal has been replaced.
+    second = answer_at(desk, "undo")
+    expect second.contains(["Undone", later_entry, nothing_to_undo][syncs])
+    if syncs != 1 { scenarios.power_loss() }
+    desk.signal(:kill)
+    expect call_instruction() == "do not exercise 7"
+  })
+}
+
 // Enough to pause `clearing` at each of its file operations, when it replaces the file too.
 const most_clearing_operations = 100
 
@@ -1341,6 +1390,51 @@ fn check_step(edit model: Model, step: Step) {
   is_refused = answers("clearing\ny").starts_with("Refused: ")
   expect is_refused == (model.clearing() is none)
   expect read_clearing() == (model.clearing() else earlier)
+}
+
+type DeskTurn = step(Desk, Step) | undo(Desk, agrees: Bool)
+
+fn check_turn(edit model: Model, desks: [HostProcess], turn: DeskTurn) {
+  match turn {
+    :step(desk, step) => {
+      is_accepted = model.apply_at(desk, step)
+      for (name, contents) in model.files() { write_file("day/{name}", contents) }
+      expect answer_at(desks[Int(desk)], step.typing()).contains("Accepted") == is_accepted
+    }
+    :undo(desk, agrees) => {
+      output = answer_at(desks[Int(desk)], "undo\n{if agrees { "y" } else { "n" }}")
+      expect output.lines().first_where(line => line.starts_with("Undone"))
+        == model.undo(desk, agrees)
+    }
+  }
+
+  for desk in desks {
+    expect modeled_lines(answer_at(desk, "summary")) == model.summary()
+  }
+}
+
+test "two open desks that undo agree with the plain model" (early: List<DeskTurn>, late: DeskTurn)
+    with scenarios {
+  set_time_limit(120s)
+  with_desk(() => {
+    var model = Model {}
+    desks = Desk.all.map(_ => start_command("day"))
+
+    // Drawn entries seldom meet, so each desk starts with an earlier instruction to go back to.
+    start: List<DeskTurn> = [
+      :step(:left, :instruct(:first, :low_call, false, 4, true)),
+      :step(:left, :instruct(:first, :low_call, false, 2, true)),
+      :step(:right, :instruct(:first, :high_put, true, 3, true)),
+      :step(:right, :withdraw(:first, :high_put, true)),
+    ]
+
+    for turn in start + early { check_turn(edit model, desks, turn) }
+    check_turn(edit model, desks, :undo(:left, true))
+    move_clock(2h)
+    model.is_late = true
+    check_turn(edit model, desks, late)
+    for desk in desks { desk.close_input() }
+  })
 }
 
 fn modeled_lines(output: Str) -> List<Text> {

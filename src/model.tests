@@ -11,6 +11,7 @@ pub table Contract | typed: Str               | strike_cents: Int | is_call: Boo
   high_put         | "X 2030-01-18 1.03 put"  | 103               | false
 }
 
+pub type Desk = left | right
 pub type Few = Int where 0 <= it <= 5
 
 pub type Step =
@@ -21,6 +22,9 @@ pub type Step =
   | remove_price
   | set_multiplier(Account, Contract, Few)
 
+// The position that a desk last changed, and what it had before.
+data Change { position: (Account, Contract), before: (Bool, Int)? }
+
 const threshold_cents = 2
 
 pub data Model {
@@ -29,6 +33,7 @@ pub data Model {
   held: Map<(Account, Contract), Int> = Map(),
   multipliers: Map<(Account, Contract), Int> = Map(),
   given: Map<(Account, Contract), (Bool, Int)> = Map(),
+  last_changes: Map<Desk, Change> = Map(),
 }
 
 fn Model.long(self, account: Account, contract: Contract) -> Int {
@@ -61,6 +66,40 @@ pub fn Model.apply(edit self, step: Step) -> Bool {
   }
 
   false
+}
+
+// The same, at a desk that stays open, and so may undo it.
+pub fn Model.apply_at(edit self, desk: Desk, step: Step) -> Bool {
+  earlier = copy @given
+  if not @apply(step) { return false }
+
+  position = match step {
+    :instruct(account, contract, _, _, _) | :withdraw(account, contract, _) => (account, contract)
+    else => panic("only entries are accepted")
+  }
+
+  // Another desk can't go back past this entry.
+  @last_changes.retain((_, change) => change.position != position)
+  @last_changes[desk] = Change { position, before: earlier.get(position) }
+  true
+}
+
+// Returns the desk's last line about an undo, or none if it isn't carried out.
+pub fn Model.undo(edit self, desk: Desk, agrees: Bool) -> Text? {
+  Change { position, before } = try @last_changes.get(desk)
+  if @is_late or (@given.has(position) and not agrees) { return none }
+
+  (is_exercise, count) = before else {
+    _ = @given.swap_remove(position)
+    _ = @last_changes.swap_remove(desk)
+    return "Undone: no instruction stands."
+  }
+
+  if @close_cents is none or is_exercise == @is_automatic(position.1) { return none }
+  @given[position] = (is_exercise, count)
+  _ = @last_changes.swap_remove(desk)
+  advice = if is_exercise { "exercise anyway" } else { "do not exercise" }
+  "Undone: \"{advice} {count}\" stands again."
 }
 
 // What the clerk types for the step, if anything.

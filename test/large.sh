@@ -1,6 +1,6 @@
 #!/bin/sh
 # Runs the built desk, $PROGRAM, on a large firm's day: 200,000 positions, 20,000 of them already
-# instructed, and four clerks who enter 25 more each at the same time.
+# instructed, and four clerks who enter 25 more each at the same time. Then one undoes a slip.
 set -eu
 
 mkdir day
@@ -29,3 +29,7 @@ test "$(grep -c '^Total: do not exercise 43, exercise anyway 0$' summary)" = 25
 test "$(grep -c '^Total: do not exercise 3, exercise anyway 0$' summary)" = 19975
 
 echo 'show A20000 149' | "$PROGRAM" day | grep -q '^ACME 2999-01-18 149.00 call  *10 '
+
+printf 'dne A20000 ACME 2999-01-18 150 call 9\ny\nundo\ny\nsummary\n' | "$PROGRAM" day > out
+grep -qx 'Undone: "do not exercise 3" stands again.' out
+test "$(grep -c '^Total: do not exercise 3, exercise anyway 0$' out)" = 19975
