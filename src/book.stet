@@ -62,7 +62,7 @@ spec fn is_allowed(book: Book, entry: Entry, origin: Origin) -> Bool {
 }
 
 // What the position's last entry asked for, if anything.
-spec fn last_instruction(entries: [Entry], position: Position) -> Instruction? {
+pub spec fn last_instruction(entries: [Entry], position: Position) -> Instruction? {
   entry = entries.last() else return none
   if entry.position == position { return entry.instruction }
   last_instruction(entries[..entries.size - 1], position)

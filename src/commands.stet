@@ -85,6 +85,10 @@ pub fn parse_command(line: Str) -> Command {
     typed.size == 6 and typed[0].lower_ascii() == "withdraw" and names(typed[1..], position)
   }
 
+  claim if succeeds and result is :undo {
+    line.words().list() is [typed] and typed.lower_ascii() == "undo"
+  }
+
   // A question is about the account that was typed, and about every account only if none was.
   claim if succeeds and result is :summary(only_account) | :outcome(only_account) {
     typed = line.words().list()

@@ -1,7 +1,7 @@
 // The folder that holds a day's files.
 import file_changes
 import io
-import ./book { Book, Entry, Instruction, Origin, Refusal, follows }
+import ./book { Book, Entry, Instruction, Origin, Refusal, follows, last_instruction }
 import ./clearing { Clearing, ClearingRefusal, Replacement, clearing_file }
 import ./day { Day, DayFiles, Position, positions_file, prices_file, terms_file }
 import ./journal { journal_file }
@@ -21,6 +21,12 @@ pub type Folder {
   claim identical(@day.value, @files.parse())
   // The desk never forgets an entry, even when a command fails.
   claim every method { @seen.starts_with(old @seen) }
+  // What an undo would put back is what the position had before that entry.
+  claim if @undoable is some(undoable) {
+    undoable.index < @seen.size
+      and @seen[undoable.index].position == undoable.position
+      and undoable.replaced == last_instruction(@seen[..undoable.index], undoable.position)
+  }
 
 fn file_in(folder: Path, name: Str) -> Path { "{folder}/{name}" }
 
@@ -87,6 +93,8 @@ pub fn Folder.open(path: Path) -> Folder {
     result.path == path and last read_journal(path) returned saved and result.seen == saved.entries
   }
 
+  claim if succeeds { result.undoable is none }
+
   files = read_day_files(path)
   day = Frozen.of(files.parse())
   Folder { path, files, day, seen: read_journal(path).entries }
@@ -130,6 +138,7 @@ fn Folder.catch_up(edit self, take entries: List<Entry>) {
 
 // `now` is a time from before the call. If that's after the cutoff, the book is final.
 pub fn Folder.read_book(edit self, now: Moment) -> Book {
+  claim @undoable == old @undoable
   claim if succeeds { is_up_to_date(result, old @path) }
 
   // The journal had every entry that the desk had seen, and any later ones now count as seen too.
@@ -181,6 +190,11 @@ pub fn Folder.enter(
   replacing: Instruction?,
   origin: Origin,
 ) {
+  proved require if origin is :undo {
+    @undoable is some(undoable)
+      and (position, instruction) == (undoable.position, undoable.replaced)
+  }
+
   claim never uses files except [files.read, io.lock, io.save]
   claim if succeeds { io.save returned _ }
   claim before io.read_text(_, _) { io.lock(lock_path(old @path), shared: false) returned _ }
@@ -188,10 +202,10 @@ pub fn Folder.enter(
   claim before Clock.now() { read_journal returned _ }
   claim before Book.enter(deciding, _, _) { is_up_to_date(deciding, old @path) }
   claim before io.save(_, _, _) {
-    last Book.enter(_, entered, replaced) returned _
+    last Book.enter(_, entered, replaced, decided_as) returned _
       and last Clock.now returned now
       and entered == Entry { at: now, position, instruction }
-      and replaced == replacing
+      and (replaced, decided_as) == (replacing, origin)
   }
 
   // The journal gets the entries that it had and then the accepted one, and nothing else.
@@ -225,6 +239,31 @@ pub fn Folder.enter(
   claim if last read_journal(old @path) returned earlier
       and earlier.entries.starts_with(old @seen) {
     @seen.starts_with(earlier.entries)
+  }
+
+  // Only a typed entry that was saved can be undone, and only once.
+  claim if fails { @undoable == old @undoable }
+  claim if succeeds {
+    match origin {
+      :typed => @undoable?.index == @seen.size - 1
+      :undo => @undoable is none
+    }
+  }
+
+  // After an undo, the position has what it had before that entry, and no other has changed.
+  claim if succeeds and origin is :undo and old @undoable is some(undone) {
+    every other: Position {
+      since = if other == position { undone.index } else { @seen.size - 1 }
+      last_instruction(@seen, other) == last_instruction(@seen[..since], other)
+    }
+  }
+
+  // No other clerk's entry is taken back with it.
+  claim before io.save(_, _, _) {
+    if origin is :undo and old @undoable is some(undone) {
+      last read_journal(old @path) returned earlier
+        and every at, entry in earlier.entries { at <= undone.index or entry.position != position }
+    }
   }
 
   _lock = io.lock(lock_path(@path))

@@ -73,6 +73,11 @@ pub fn acceptance(instruction: Instruction?) -> Text {
 }
 
 pub fn undone(restored: Instruction?) -> Text {
+  claim result == match restored {
+    some(back) => "Undone: \"{back.advice.title} {back.contracts}\" stands again."
+    none => "Undone: no instruction stands."
+  }
+
   match restored {
     some(instruction) => "Undone: \"{instruction_text(instruction)}\" stands again."
     none => "Undone: no instruction stands."

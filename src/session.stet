@@ -65,6 +65,10 @@ fn Session.carry_out(edit self, command: Command) {
     }
   }
 
+  // Only an entry or an undo that's carried out changes what can be undone.
+  claim @folder.undoable == old @folder.undoable
+    or (succeeds and command is :instruct(_, _) | :withdraw(_) | :undo)
+
   // A command that doesn't fail has been carried out.
   claim if succeeds {
     match command {
@@ -153,6 +157,12 @@ fn Session.undo(edit self) {
 
 // Gives the position this instruction, or withdraws the one that it has.
 fn Session.enter(edit self, position: Position, instruction: Instruction?, origin: Origin) {
+  proved require if origin is :undo {
+    @folder.undoable is some(undoable)
+      and (position, instruction) == (undoable.position, undoable.replaced)
+  }
+
+  claim before Folder.enter(_, _, _, _, entered_as) { entered_as == origin }
   claim before Folder.enter(_, _, _, replaced) {
     replaced is none or last Clerk.confirm returned true
   }
@@ -173,6 +183,10 @@ fn Session.enter(edit self, position: Position, instruction: Instruction?, origi
   }
 
   claim before reports.acceptance(accepted) { Folder.enter(_, position, accepted, _) returned _ }
+  claim before reports.undone(restored) {
+    origin is :undo and Folder.enter(_, position, restored, _) returned _
+  }
+
   claim if succeeds { Folder.enter returned _ }
 
   book = @folder.read_book(Clock.now())
