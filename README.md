@@ -23,6 +23,7 @@ Then type:
 | `dne ACCOUNT SERIES CONTRACTS` | Says not to exercise contracts that are in the money |
 | `exercise ACCOUNT SERIES CONTRACTS` | Says to exercise contracts that aren't |
 | `withdraw ACCOUNT SERIES` | Takes an instruction back |
+| `undo` | Takes back this desk's last `dne`, `exercise` or `withdraw` |
 | `summary [ACCOUNT]` | Prints each account's instructions, or one's |
 | `outcome [ACCOUNT]` | Says what will be exercised for each account, or one, and what shares and cash follow |
 | `clearing` | Writes clearing.csv, once the cutoff has passed |
@@ -41,6 +42,18 @@ Tab and `show` search the series that the account holds long and that expire on 
 - A strike needs a space before it. `bolt 42` finds the BOLT 42.00 series, but `bolt42` is only looked for in underlyings.
 
 Commands can also be piped in, with `y` on the line after a replacement. `tmp/main tmp/day --summary` prints the summary and exits. The exit code is 0 if every line was carried out, 1 if any wasn't, and 2 if the desk couldn't start or go on. It's 101 if the output couldn't be written, and 141 if its pipe was closed. Entries may still have been saved then, so check the summary.
+
+## Undoing a slip
+
+`undo` takes back the last entry that this desk accepted. The position goes back to the instruction that it had before, as the holder gave it, or to none. The desk asks first, unless it's undoing a withdrawal. It goes back one entry only, can't itself be undone, and has nothing to undo in a newly started desk. An undo that isn't carried out can be tried again.
+
+It's refused:
+
+- after the cutoff;
+- if the position has had a later entry, such as another desk's;
+- if the instruction that would come back is no longer contrary, or its series has no closing price.
+
+If the position has shrunk, the instruction still comes back, and covers what is held. An undo adds a row to instructions.csv, like the entry that would make the same change, and the slip's row stays.
 
 ## What's exercised
 
@@ -71,7 +84,7 @@ The desk writes `history`, clearing.csv, and instructions.csv, which has every e
 
 Several clerks on one machine can share a folder. They all need to be able to read and write the folder and its files. A desk that's suspended during its own save holds up other entries until it resumes or ends.
 
-Whenever an open desk reads instructions.csv, the file must still begin with all the entries that this desk has read there or called accepted, in the same order. It compares their times, accounts, series, actions and contracts. So you can add notes in other columns, reorder the columns, or write `a100` for `A100` and `150` for `150.00`. If an entry is gone or changed, or the file is missing, `show`, `summary`, `outcome`, `clearing`, `dne`, `exercise` and `withdraw` fail, name the first such entry, and save nothing. The desk stays open, and works again once the entries are back.
+Whenever an open desk reads instructions.csv, the file must still begin with all the entries that this desk has read there or called accepted, in the same order. It compares their times, accounts, series, actions and contracts. So you can add notes in other columns, reorder the columns, or write `a100` for `A100` and `150` for `150.00`. If an entry is gone or changed, or the file is missing, `show`, `summary`, `outcome`, `clearing`, `dne`, `exercise`, `withdraw` and `undo` fail, name the first such entry, and save nothing. The desk stays open, and works again once the entries are back.
 
 A desk knows only what it has seen. A newly started one takes the file as it is, and can't tell that an entry was lost.
 
@@ -81,17 +94,24 @@ The rules:
 
 - An account's instructed contracts in a series never exceed its long position, even if the position shrinks later.
 - A series is in the money exactly when its intrinsic value in cents is at least the threshold. No call is in the money unless its strike is below the close, and no put unless its strike is above it.
-- An instruction is accepted exactly when it isn't after the cutoff, its series expires on the day and has a price, it's contrary, it's within the long position, and any instruction that it replaces is the one that was expected. A withdrawal is refused after the cutoff too.
+- A typed instruction is accepted exactly when it isn't after the cutoff, its series expires on the day and has a price, it's contrary, it's within the long position, and any instruction that it replaces is the one that was expected. A withdrawal is refused after the cutoff too. An undo has to meet the same terms, apart from the long position.
 - An accepted instruction takes the earlier one's place and changes no other. When the saved entries are replayed, each position has its last one.
 - Accounts and underlyings are single ASCII words in capitals, whether they were typed, in the day's files or in instructions.csv. So neither case nor an invisible character can make two positions of one.
 
 Entering and saving:
 
-- What's entered has the account, series, advice and contracts of the line that was typed, and `show`, `summary` and `outcome` are about the account that was typed. Two lines are never run together, and an entry that isn't saved always fails. That a good line or file is understood at all is only tested.
+- Apart from an undo, what's entered has the account, series, advice and contracts of the line that was typed, and `show`, `summary` and `outcome` are about the account that was typed. Two lines are never run together, and an entry that isn't saved always fails. That a good line or file is understood at all is only tested.
 - Nothing is replaced or withdrawn without a yes to a question that gives the earlier instruction and any new one. In piped input, a yes is `y` or `yes`, in any case, read after the question. On a terminal it's the prompt library's yes, with no as the default. Which keys that takes is only tested.
 - An entry is decided by the day's files and the saved entries, as they're read after any wait for other clerks, and by a time that's read after that. `show`, `outcome` and the summary read them afresh too. The figures and entries are just those in the files' rows, and only a missing instructions.csv counts as empty.
 - An open desk shows, summarizes and adds to instructions.csv only if it still begins with every entry that the desk has seen. It has seen what it read on opening, what any later read that passed this check held, and what it saved, and it never forgets one. That the right entry is named, that notes and spellings make no difference, and that the desk works again afterwards are only tested.
 - An entry is saved only once the rules have passed, and is called accepted only once the save has succeeded. What's saved is all the text that instructions.csv held, and then one row for the new entry. Turning that row into CSV, in the file's own columns, and reading it back are only tested.
+
+Undoing:
+
+- An undo is only made for a line that's just `undo`, and is an entry like those above: it takes the same yes, and is called done only once it's saved.
+- The position then has the instruction that it had before this desk's last typed entry, or none, and every other position has what it had. The `Undone` line gives that instruction.
+- No undo is saved if instructions.csv has a later entry for that position.
+- A newly started desk has nothing to undo, and nor has one that has just undone. No other command, and no entry or undo that fails, changes what can be undone. That an undo is carried out whenever it should be is only tested.
 
 What the clerk reads:
 

@@ -351,7 +351,7 @@ test "a yes saves nothing if the journal went while the question waited" with sc
   })
 }
 
-// Each command that reads the journal. A yes that isn't asked for is just not understood.
+// Each command that always reads the journal. A yes that isn't asked for is just not understood.
 table Reading | lines: Str {
   show        | "show A100"
   summary     | "summary"
