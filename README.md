@@ -90,52 +90,63 @@ A desk knows only what it has seen. A newly started one takes the file as it is,
 
 ## What's proved
 
+Three gaps apply throughout:
+
+- The proofs mostly say what the desk never does. That it understands a good line or file, and carries out an entry, an undo or `clearing` whenever it should, is only tested.
+- They begin with a file's rows, once those have been read, and end with the rows to be saved. Reading and writing the CSV is only tested, and nothing shows that a file is complete or correct.
+- For what's printed, they stop at a table's cells or a report's text. Layout is only tested, and so is what the `Accepted`, `Undone` and `Net:` lines say.
+
 The rules:
 
 - An account's instructed contracts in a series never exceed its long position, even if the position shrinks later.
-- A series is in the money exactly when its intrinsic value in cents is at least the threshold. No call is in the money unless its strike is below the close, and no put unless its strike is above it.
-- A typed instruction is accepted exactly when it isn't after the cutoff, its series expires on the day and has a price, it's contrary, it's within the long position, and any instruction that it replaces is the one that was expected. A withdrawal is refused after the cutoff too. An undo has to meet the same terms, apart from the long position.
-- An accepted instruction takes the earlier one's place and changes no other. When the saved entries are replayed, each position has its last one.
-- Accounts and underlyings are single ASCII words in capitals, whether they were typed, in the day's files or in instructions.csv. So neither case nor an invisible character can make two positions of one.
+- A series is in the money exactly when its intrinsic value in cents is at least the threshold. So a call's strike has to be below the close, and a put's above it.
+- Nothing is accepted, withdrawn or undone after the cutoff.
+- An instruction is accepted only if its series expires on the day and has a price, it's contrary, and it's within the long position. One that an undo brings back has to meet all but the last.
+- An accepted instruction takes the earlier one's place and changes no other. What stands for a position is its last row in instructions.csv, whatever the rows' times are.
+- Accounts and underlyings are always kept as single ASCII words in capitals. So neither case nor an invisible character can make two positions of one.
 
 Entering and saving:
 
-- Apart from an undo, what's entered has the account, series, advice and contracts of the line that was typed, and `show`, `summary` and `outcome` are about the account that was typed. Two lines are never run together, and an entry that isn't saved always fails. That a good line or file is understood at all is only tested.
-- Nothing is replaced or withdrawn without a yes to a question that gives the earlier instruction and any new one. In piped input, a yes is `y` or `yes`, in any case, read after the question. On a terminal it's the prompt library's yes, with no as the default. Which keys that takes is only tested.
-- An entry is decided by the day's files and the saved entries, as they're read after any wait for other clerks, and by a time that's read after that. `show`, `outcome` and the summary read them afresh too. The figures and entries are just those in the files' rows, and only a missing instructions.csv counts as empty.
-- An open desk shows, summarizes and adds to instructions.csv only if it still begins with every entry that the desk has seen. It has seen what it read on opening, what any later read that passed this check held, and what it saved, and it never forgets one. That the right entry is named, that notes and spellings make no difference, and that the desk works again afterwards are only tested.
-- An entry is saved only once the rules have passed, and is called accepted only once the save has succeeded. What's saved is all the text that instructions.csv held, and then one row for the new entry. Turning that row into CSV, in the file's own columns, and reading it back are only tested.
+- A typed entry has the account, series, advice and contracts of its line, and two lines are never run together. `show`, `summary` and `outcome` are about the account that was typed.
+- Nothing is replaced or withdrawn without a yes to a question that gives the standing instruction and any new one. In piped input, a yes is `y` or `yes`, in any case, read after the question. On a terminal the default is no, and which keys make a yes is only tested.
+- An entry is decided by the files and the clock as they are after any wait for other clerks. `show`, `outcome` and the summary read the files afresh too.
+- An entry is saved only if it passes the rules, and is called accepted only once it's saved. Otherwise the command fails.
+- A save keeps all that instructions.csv held, and adds one row. Only a missing file counts as empty, so one that can't be read is never written over.
+- An open desk never uses an instructions.csv that has lost or changed an entry which that desk has seen. That it names the right entry, lets notes and other spellings pass, and works again afterwards is only tested.
 
 Undoing:
 
-- An undo is only made for a line that's just `undo`, and is an entry like those above: it takes the same yes, and is called done only once it's saved.
-- The position then has the instruction that it had before this desk's last typed entry, or none, and every other position has what it had. The `Undone` line gives that instruction.
+- An undo is only made for a line that's just `undo`. It's called done only once it's saved, and needs a yes if it would replace or withdraw an instruction.
+- The position then has the instruction that it had before this desk's last entry, or none. No other position changes.
 - No undo is saved if instructions.csv has a later entry for that position.
-- A newly started desk has nothing to undo, and nor has one that has just undone. No other command, and no entry or undo that fails, changes what can be undone. That an undo is carried out whenever it should be is only tested.
+- A desk has nothing to undo when it starts, or after an undo. Other commands, and entries or undos that fail, don't change what can be undone.
 
 What the clerk reads:
 
-- Before an entry, in `show` and in the summary, a series has its true status and long position. In the tables, an instruction has the contracts that were asked for and are still held, and is marked exactly when it's reduced or no longer contrary.
+- A series is shown with its true status and long position, before an entry, in `show` and in the summary.
+- In a table, an instruction has the contracts that were asked for and are still held. It's marked exactly when it's reduced or no longer contrary.
 - The summary lists every standing instruction, or all of one account's, once and under its own account, and nothing else. An account's totals add up its rows, and together never exceed what it holds long in those series.
-- The summary says that the desk is closed exactly when it's asked for after the cutoff, and then it has waited for the folder's lock before reading the entries. Before the cutoff, reading takes no lock.
-- These proofs stop at a table's cells, and at the text that's handed over to be printed.
+- The summary says that the desk is closed exactly when it's asked for after the cutoff. It then takes the folder's lock first, to wait for any save. Before the cutoff, reading takes no lock.
 
 What's exercised:
 
 - A position's exercised, lapsed and undecided contracts add up to its long position, and none that an instruction covers goes against it. The rest are exercised exactly when they're in the money, and undecided exactly when there's no price.
 - Its shares are its exercised contracts times its row's multiplier, or 100, and its cash is those shares at the strike. They're exact, or the command fails. A call never gives shares or gets cash, and a put never does the reverse.
-- `outcome` lists every position that's held long and expires on the day, or all of one account's, once and under its own account, and nothing else. Its cells have those figures, and it says open or closed as the summary does. An account's net figures add up its rows. Putting them into the `Net:` line is only tested.
-- The clearing figures are refused exactly when the cutoff hasn't passed or one of those series has no price. Otherwise each series has one row, which adds up the same long and exercised contracts over all accounts, and there are no other rows. Turning the rows into CSV is only tested.
-- Those figures come from the day's files and the saved entries as they're read after taking the folder's lock, and never from a record that has lost an entry that the desk has seen. The desk takes no lock for them until it has found that the cutoff has passed.
-- clearing.csv is called written only once a save of just that text has succeeded. It's found to be up to date only if it held just that text, and has then been synced.
-- It's replaced only after its changes were printed and the clerk said yes, with the very text that was asked about, and by a call that fails unless the file still holds what it did. Working out which lines to print is only tested.
+- `outcome` lists every position that's held long and expires on the day, or all of one account's, once and with those figures, and nothing else. An account's net figures add up its rows. It says open or closed as the summary does.
+- `clearing` is refused until the cutoff has passed and each of those series has a price. Each series then has one row, which adds up its contracts over all accounts, and there are no other rows.
+- Those rows come from the files as they are once `clearing` has the folder's lock. It takes no lock before the cutoff.
+- clearing.csv is called written only once just those rows have been saved. It's found to be up to date only if it already held just those rows, and has been synced to disk.
+- It's replaced only after a yes to its changes, and only if the desk then finds that the file and the figures are as they were. Working out which changed lines to print is only tested.
 
 Searching:
 
-- The search finds only series that the account holds long and that expire on the day. None contradicts a whole series that was typed, or a strike and the right after it, however much of the right is typed. A word such as `40c` finds only that strike and right, or an underlying that begins so. Unless it's the first word or a whole series' underlying, its right is kept either way, and at the end of a whole series so is its strike.
-- Nothing that it finds contradicts a right that was typed as a word of its own, unless that word is the first and begins the underlying, or is a whole series' underlying.
-- It finds such a series by its own name, and then no other. It also finds it when all that's typed is the whole series in four words, its strike and right in two, a number that begins its strike, or nothing.
-- `show` lists just what the search finds. So does Tab after a command and an account, unless the series has been finished, when it offers nothing.
+- The search finds only series that the account holds long and that expire on the day.
+- It never contradicts a whole series, or a strike and the right after it, however much of the right is typed.
+- It never contradicts a right that's a word of its own, such as `p`. The exceptions are a first word that begins the underlying, and a whole series' underlying.
+- A word such as `40c` finds only that strike and right, or an underlying that begins with it. After the first word it finds only that right, unless it's a whole series' underlying. At the end of a whole series it finds only that strike too.
+- Any series that the account holds long for the day is found by its own name, which finds no other. It's also found by its strike and right alone, by a number that begins its strike, and by an empty search.
+- `show` lists just what the search finds. That it searches for all the words that were typed is only tested.
+- After a command and an account, Tab offers just what the search finds, or nothing once the series is finished. It searches the positions as the desk last read them, so it can be behind the file.
 
 ## What's checked as it runs
 
