@@ -52,3 +52,71 @@ Each of these was seen. None breaks SPEC.md, and most are gaps that README.md or
 8. **Links mostly don't work, and README.md doesn't say so.** If prices.csv is a link to a file outside the folder, the desk doesn't open, and tells the clerk to edit package.stet. If instructions.csv is a link within the folder, every entry fails with "enter it again".
 9. **In a piped list, `undo` can reach further back than was meant.** X 4, X 6, `undo` and `y` leave no instruction. The `undo` comes where an answer is expected, so it declines the 6 and then takes back the 4. The exit code is 1.
 10. **The two open questions in NOTES.md behave as it says.** If X 4 is withdrawn by mistake after the price has fallen, nothing can bring it back until the price is corrected. An undo can also print `"do not exercise 8" stands again` for a position that's now 0.
+
+## 2027-01-07, second review, at 7b5d914
+
+Three more bugs, all in uncommon cases. None gave a wrong figure or lost an entry. The code hasn't changed since the review above, so its bug and its gaps stand, and the numbers here go on from its own.
+
+### What was tried
+
+All of it was on the built program.
+
+- **Desks that hold each other up:** readers, piped lists and `clearing` at once on a large day, a suspended reader, and a desk whose output nobody reads. Three piped lists at once didn't hold up a fourth desk's entry.
+- **The terminal:** typing ahead, also while the desk waits for the lock, a command or a paste in place of an answer, Tab's menu and Tab in mid-line, Ctrl-R, Ctrl-Z and `fg`, 20 columns, `TERM=dumb`, `| tee`, and a damaged history.
+- **Ending:** SIGINT, SIGTERM and SIGHUP during a piped list, closed input and output, and a limit on file size.
+- **Text:** amounts, counts and dates as spreadsheets write them, accounts such as `#1`, `NA` and `=1+1`, underlyings such as `INF`, `C`, `7203` and `^SPX`, odd names for the folder, and 4,000 generated layouts of instructions.csv, of which the desk opened 351.
+- **Figures:** 400 random days agreed with a separate model on refusals, the `Accepted`, `Undone` and `Net:` lines, and clearing.csv. The changes that `clearing` lists were exact on 200,000 series.
+- **Size:** `show`, `outcome` and Tab on one account with 200,000 series, Tab on 20,000 accounts, and a history of a million lines each take under a second.
+
+### Bugs
+
+Bugs 2 and 3 use a day whose cutoff has passed, with 20,000 instructions, as many as test/large.sh has. In a copy of sample/ named `day`:
+
+    sed -i 's/,2030-01-18T/,2020-01-18T/' day/day.csv
+    { echo account,underlying,expiry,strike,right,long
+      seq 20000 | sed 's/.*/A&,ACME,2030-01-18,150,call,10/'; } > day/positions.csv
+    { echo accepted_at,account,underlying,expiry,strike,right,action,contracts
+      seq 20000 | sed 's/.*/2020-01-01T00:00:00Z,A&,ACME,2030-01-18,150,call,do_not_exercise,3/'
+    } > day/instructions.csv
+
+**2. A suspended desk that's only printing summaries stops `clearing`, and stops entries if the cutoff is then extended.**
+
+Input: suspend a desk that's reading, try `clearing`, move the cutoff later, and enter an instruction.
+
+    yes 'summary A1' | head -500 | tmp/main day > /dev/null &
+    sleep 0.3; kill -STOP $!
+    echo clearing | timeout 15 tmp/main day
+    cp sample/day.csv day/day.csv
+    printf 'dne A1 ACME 2030-01-18 150 call 5\ny\n' | timeout 15 tmp/main day
+
+The right answer: the entry is accepted at once. Rule 13 in NOTES.md says that before the cutoff only another clerk's save can keep an entry waiting, and nobody is saving. `clearing` should finish too, since README.md's only such limit is a desk that's suspended "during its own save".
+
+What it did: both were still `waiting for the lock on day/` when their 15 s ran out. The entry was accepted once the suspended desk had been ended. It depends on the moment of the suspension, and the first try hit it.
+
+**3. `clearing` waits for as long as several other desks keep printing summaries.**
+
+Input, on a machine with four cores:
+
+    for desk in 1 2 3 4 5 6; do seq 5000 | sed 's/.*/summary A&/' | tmp/main day > /dev/null & done
+    sleep 1; echo clearing | tmp/main day
+
+The right answer: clearing.csv is written in a second or so. Alone it takes 0.04 s, each of those summaries takes about 0.01 s, and nobody is saving.
+
+What it did: it took 55 s and 58 s in two runs, which was nearly until the six desks had finished. Three desks held it up for 3 s at most. With four it varied, from 0.1 s to over 40 s.
+
+**4. An entry can be accepted into an instructions.csv that no desk can then read.**
+
+Input: a file with no rows yet, whose `contracts` heading ends in a line break, as a spreadsheet's cell can. A line break before the heading, or a form feed after it, does the same. Then enter X 4.
+
+    printf 'accepted_at,account,underlying,expiry,strike,right,action,"contracts\n"\n' > day/instructions.csv
+
+The right answer: either the entry is accepted and then listed, or it fails and nothing is saved, as it does under the heading `Contracts`. What the desk calls accepted has to be there for the summary and for `clearing`.
+
+What it did: it printed `Accepted: do not exercise 4.` Then `summary` failed with `an instruction needs its contracts, and a withdrawal has none`, and a new desk exited with 2. The row is in the file, and does have its 4.
+
+### For the owner to decide
+
+11. **One accented letter in an ignored column can stop the desk.** With a `holder` column that has `Müller` in Windows-1252, as Excel's plain CSV does, the desk doesn't open. It says that positions.csv isn't UTF-8, and gives no line.
+12. **A long position or a multiplier of `100.000` is refused,** as not a whole number, though `100.0000` and `10.00` are read, and so is a strike of `150.000`. A file with three decimal places throughout can't be used.
+13. **The first clerk's umask decides who else may write.** With the usual 022, the desk makes instructions.csv writable by its owner alone, so it doesn't meet README.md's condition for sharing a folder. Only the mode was seen, since a second user couldn't be tried here. Should README.md say how to set the folder up?
+14. **The year alone isn't taken for the expiry's start.** On the way to typing a whole series, `ACME 2030` finds nothing, since `2030` is read as a strike. README.md can be read either way.
