@@ -936,6 +936,58 @@ test "a yes stands if what has changed makes no difference to the file" with sce
   })
 }
 
+const cut_short = "the last line has no line ending, so the file may be cut short"
+
+test "clearing takes no price from a line that's cut short" with scenarios {
+  with_desk(() => {
+    close_day()
+    prices = "underlying,close\nBOLT,42.00\nCOIL,9.00\nACME,15"
+    write_file("day/prices.csv", prices)
+    expect run_command("day", input: "clearing")
+      == CommandResult { exit_code: 2, stderr: "desk: prices.csv: {cut_short}\n" }
+    expect read_clearing() is none
+
+    write_file("day/prices.csv", "{prices}0.01\n")
+    expect verdict("clearing") == ("Wrote clearing.csv: series 6, exercised 33.", 0)
+  })
+}
+
+test "a journal that's cut short is refused, and left as it is" with scenarios {
+  with_desk(() => {
+    _ = answers("dne {call} 10")
+    cut = read_journal().replace(",10\n", ",1")
+    write_file("day/instructions.csv", cut)
+    expect run_command("day --summary")
+      == CommandResult { exit_code: 2, stderr: "desk: instructions.csv: {cut_short}\n" }
+    expect read_journal() == cut
+  })
+}
+
+test "an open desk fails for as long as a file is cut short" with scenarios {
+  with_desk(() => {
+    desk = start_command("day")
+    converse(desk, "help", "leave the desk")
+    write_file("day/positions.csv", sample_files().positions.trim_end())
+    for line in ["show A100", "dne {call} 4"] {
+      expect_answer(desk, line, "Failed: positions.csv: {cut_short}.")
+    }
+
+    write_file("day/positions.csv", sample_files().positions)
+    converse(desk, "dne {call} 4", "Accepted")
+    desk.close_input()
+  })
+}
+
+test "a file's lines may end in CR LF" with scenarios {
+  with_desk(() => {
+    for file in ["day/day.csv", "day/prices.csv", "day/positions.csv"] {
+      write_file(file, (read_file(file) else panic("it's there")).replace("\n", "\r\n"))
+    }
+
+    expect answers("outcome A100").ends_with("Net: ACME 1000, BOLT -2000, cash -65000.00")
+  })
+}
+
 const call_status = "{call}: long 10, in the money (intrinsic value 0.01)."
 const nothing_to_undo = "Refused: there is nothing to undo."
 
