@@ -33,6 +33,9 @@ fn file_in(folder: Path, name: Str) -> Path { "{folder}/{name}" }
 // With the slash, it's the folder itself that's locked.
 fn lock_path(folder: Path) -> Path { "{folder}/" }
 
+// The text doesn't stop in the middle of a line.
+spec fn is_finished(text: Str) -> Bool { text.is_empty() or text.ends_with("\n") }
+
 spec fn was_read(folder: Path, name: Str, contents: Str) -> Bool {
   any io.read_text(file, _) returned text { file == file_in(folder, name) and text == contents }
 }
@@ -59,6 +62,10 @@ fn read_day_files(path: Path) -> DayFiles {
       and was_read(path, positions_file, result.positions)
   }
 
+  claim if succeeds {
+    is_finished(result.terms) and is_finished(result.prices) and is_finished(result.positions)
+  }
+
   DayFiles {
     terms: io.read_text(file_in(path, terms_file)),
     prices: io.read_text(file_in(path, prices_file)),
@@ -70,6 +77,7 @@ data Journal { text: Text, entries: List<Entry> }
 
 fn read_journal(path: Path) -> Journal {
   claim before io.read_text(file, _) { file == file_in(path, journal_file) }
+  claim if succeeds { is_finished(result.text) }
 
   // Only a missing journal counts as empty, so one that can't be read is never written over.
   claim if succeeds {

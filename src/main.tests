@@ -5,7 +5,8 @@ import time
 import extra/tui
 import server/scenarios {
   CommandResult, HostProcess, becomes_true, check_all_or_nothing, check_concurrent, read_file,
-  remove_file, set_disk_fault, checkpoint, move_clock, run_command, start_command, write_file,
+  read_file_bytes, remove_file, set_disk_fault, checkpoint, move_clock, run_command, start_command,
+  write_file,
 }
 import ./fixtures { positions_with_multiplier, sample_files }
 import ./hand_edits { EditedJournal, HandEdit }
@@ -975,6 +976,31 @@ test "an open desk fails for as long as a file is cut short" with scenarios {
     write_file("day/positions.csv", sample_files().positions)
     converse(desk, "dne {call} 4", "Accepted")
     desk.close_input()
+  })
+}
+
+test "no command gives a figure from a file that's cut short in a line" (
+  size: u16,
+  is_crlf: Bool,
+  reading: Reading,
+) with scenarios {
+  name = each("day.csv", "prices.csv", "positions.csv", "instructions.csv")
+  with_closed_desk(() => {
+    desk = start_command("day")
+    converse(desk, "summary", "Total: ")
+
+    // The added column lets the cut fall inside a character, or between CR and LF.
+    ending = if is_crlf { ",€\r\n" } else { ",€\n" }
+    whole = (read_file("day/{name}") else panic("it's there")).replace("\n", ending).into_bytes()
+    start = whole[..=Int(size) % whole.size]
+    cut = start.strip_suffix("\n") else start
+    write_file("day/{name}", cut)
+
+    expect answer_at(desk, reading.lines).starts_with("Failed: {name}: {cut_short}.\n")
+    desk.close_input()
+    expect run_command("day", input: reading.lines)
+      == CommandResult { exit_code: 2, stderr: "desk: {name}: {cut_short}\n" }
+    expect read_file_bytes("day/{name}") == cut and read_clearing() is none
   })
 }
 
