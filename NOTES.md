@@ -27,6 +27,7 @@
 20. Shares, cash and totals are exact. A command that can't give one exactly fails.
 21. When the desk says `Undone`, the position has just the instruction that it had before that entry, or none, and no other position has changed.
 22. An undo is on disk before it's called done, so every desk sees it.
+23. No figure comes from a file whose last line is unfinished.
 
 ## Other rules
 - Intrinsic value is per share: the closing price less the strike for a call, the reverse for a put, and never below zero.

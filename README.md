@@ -78,6 +78,8 @@ You supply three CSV files, like those in sample/. Amounts are dollars, in whole
 | prices.csv | `underlying` and `close` |
 | positions.csv | `account`, `underlying`, `expiry`, `strike`, `right` and `long`, and optionally `multiplier` |
 
+If the last line of one of these, or of instructions.csv, has no line ending, the file may be cut short, and it's refused like any bad file. A file that's cut exactly between lines passes.
+
 A contract is for 100 shares, unless its row has a `multiplier`, which is a whole number, 1 or more.
 
 The desk writes `history`, clearing.csv, and instructions.csv, which has every entry that was ever accepted, with its time. For what stands now, use the summary.

@@ -3,7 +3,7 @@ import file_changes
 import io
 import ./book { Book, Entry, Instruction, Origin, Refusal, follows, last_instruction }
 import ./clearing { Clearing, ClearingRefusal, Replacement, clearing_file }
-import ./day { Day, DayFiles, Position, positions_file, prices_file, terms_file }
+import ./day { BadFile, Day, DayFiles, Position, positions_file, prices_file, terms_file }
 import ./journal { journal_file }
 
 // The last typed entry that this desk accepted. `index` is its place among the journal's entries.
@@ -55,6 +55,31 @@ spec fn is_past_cutoff(folder: Path, now: Moment) -> Bool {
     and now > day.terms.cutoff
 }
 
+// Reads one of the folder's files. The desk can't know what an unfinished last line has lost.
+fn read_finished(folder: Path, name: Str) -> Text {
+  claim if succeeds { was_read(folder, name, result) and is_finished(result) }
+
+  file = file_in(folder, name)
+  text = io.read_text(file) catch e {
+    if e.reason is :not_utf8 and ends_in_mid_character(file) { fail cut_short(name) }
+    fail e
+  }
+
+  if not text.is_empty() and not text.ends_with("\n") { fail cut_short(name) }
+  text
+}
+
+// This only chooses the reason for refusing a file, so it never fails with one of its own.
+fn ends_in_mid_character(file: Path) -> Bool {
+  contents = io.read(file) catch _ { return false }
+  whole = contents.trim_partial_char()
+  whole.size < contents.size and whole.utf8() is not none
+}
+
+fn cut_short(name: Str) -> BadFile {
+  BadFile { name, reason: "the last line has no line ending, so the file may be cut short" }
+}
+
 fn read_day_files(path: Path) -> DayFiles {
   claim if succeeds {
     was_read(path, terms_file, result.terms)
@@ -67,9 +92,9 @@ fn read_day_files(path: Path) -> DayFiles {
   }
 
   DayFiles {
-    terms: io.read_text(file_in(path, terms_file)),
-    prices: io.read_text(file_in(path, prices_file)),
-    positions: io.read_text(file_in(path, positions_file)),
+    terms: read_finished(path, terms_file),
+    prices: read_finished(path, prices_file),
+    positions: read_finished(path, positions_file),
   }
 }
 
@@ -89,7 +114,7 @@ fn read_journal(path: Path) -> Journal {
         and result.entries.is_empty())
   }
 
-  text = io.read_text(file_in(path, journal_file)) catch io.Error { reason: :missing, .. } {
+  text = read_finished(path, journal_file) catch io.Error { reason: :missing, .. } {
     return Journal { text: journal.empty(), entries: [] }
   }
 

@@ -32,8 +32,8 @@ claim never uses Folder.replace_clearing except [session.Session.replace_clearin
 // Every book comes from a journal that was compared with what the desk has seen.
 claim never uses Book.new except [Folder.read_book, Folder.enter, Folder.lock_for_clearing]
 
-// Every figure comes through the two functions that refuse a file whose last line is unfinished.
-claim never uses io.read_text except [folder.read_day_files, folder.read_journal]
+// Every figure comes through the function that refuses a file whose last line is unfinished.
+claim never uses io.read_text except [folder.read_finished]
 
 // Nothing else changes a file, apart from writing the clearing file and adding to the history.
 claim never uses files except [

@@ -204,11 +204,11 @@ test "a damaged journal is never written over" with scenarios {
   with_desk(() => {
     desk = start_command("day")
     converse(desk, "dne {call} 1", "Accepted")
-    write_file("day/instructions.csv", "damaged")
+    write_file("day/instructions.csv", "damaged\n")
     converse(desk, "exercise {put} 1", "Failed: instructions.csv: ")
     desk.close_input()
     expect run_command("day").exit_code == 2
-    expect read_file("day/instructions.csv") == "damaged"
+    expect read_file("day/instructions.csv") == "damaged\n"
   })
 }
 
@@ -600,6 +600,7 @@ test "the largest positions add up exactly" with scenarios {
         account,underlying,expiry,strike,right,long
         A100,ACME,2030-01-18,149,call,{most}
         A100,ACME,2030-01-18,150,call,{most}
+
         """,
     )
     expect answers("dne {call} {most}\ndne A100 ACME 2030-01-18 149 c {most}\nsummary")
@@ -634,7 +635,7 @@ test "outcome says what becomes of each of an account's positions" with scenario
 test "outcome lists what's held long and expires, in order, instructed or not" with scenarios {
   with_desk(() => {
     rows = sample_files().positions.lines().map(row => copy row)
-    write_file("day/positions.csv", ([rows[0]] + rows[1..].reversed()).join("\n"))
+    write_file("day/positions.csv", ([rows[0]] + rows[1..].reversed()).join("\n") + "\n")
 
     title = "Outcome for 2030-01-18, open until {cutoff}"
     expect answers("outcome") == """
@@ -658,7 +659,7 @@ test "outcome lists what's held long and expires, in order, instructed or not" w
     expect answers("outcome Z9") == "{title}\n\nZ9 holds nothing long that expires on 2030-01-18."
     expect read_file("day/instructions.csv") is none
 
-    write_file("day/positions.csv", rows[0])
+    write_file("day/positions.csv", "{rows[0]}\n")
     expect answers("outcome")
       == "{title}\n\nThe desk holds nothing long that expires on 2030-01-18."
   })
