@@ -722,6 +722,27 @@ test "outcome uses a row's multiplier, and is exact or fails" with scenarios {
   })
 }
 
+fn write_bolt_put(headings: Str, cells: Str) {
+  header = "account,underlying,expiry,strike,right,long,{headings}"
+  write_file("day/positions.csv", "{header}\nA100,BOLT,2030-01-18,42.50,put,20,{cells}\n")
+}
+
+test "the multiplier's heading may be in any case, or have a line break" with scenarios {
+  with_desk(() => {
+    for heading in ["Multiplier", "MULTIPLIER", "\"multiplier\n\""] {
+      write_bolt_put(heading, "10")
+      expect answers("outcome").ends_with("Net: BOLT -200, cash 8500.00")
+    }
+
+    write_bolt_put("lot", "10")
+    expect answers("outcome").ends_with("Net: BOLT -2000, cash 85000.00")
+
+    write_bolt_put("Multiplier,multiplier", "10,10")
+    refused = run_command("day", input: "outcome")
+    expect refused.exit_code == 2 and refused.stderr.starts_with("desk: positions.csv: ")
+  })
+}
+
 fn price_coil(close: Str) {
   write_file("day/prices.csv", "{sample_files().prices}COIL,{close}\n")
 }
