@@ -98,6 +98,62 @@ test "a multiplier has to be a whole number, 1 or more" {
   expect problem(with_multiplier(cell)).starts_with("positions.csv: multiplier: ")
 }
 
+table Blank | text: Str {
+  space     | " "
+  tab       | "\t"
+  lf        | "\n"
+  crlf      | "\r\n"
+  cr        | "\r"
+  form_feed | "\u{c}"
+  no_break  | "\u{a0}"
+}
+
+// A heading as a spreadsheet may hold it. Each bit of `capitals` is a letter's case.
+data Spelling { before: List<Blank>, capitals: u16, after: List<Blank> }
+
+fn Spelling.cell(self, name: Str) -> Text {
+  var cell = "\"" + @before.map(blank => blank.text).join("")
+  for at in 0..name.size {
+    letter = name[at..=at]
+    cell.add(if (@capitals >> (at % 16)) & 1 == 1 { letter.upper_ascii() } else { letter })
+  }
+
+  cell + @after.map(blank => blank.text).join("") + "\""
+}
+
+// One position, with these headings and cells put in before one of its columns, or at the end.
+fn with_columns(start: Str, place: u8, headings: Str, cells: Str) -> DayFiles {
+  var header = "account,underlying,expiry,strike,right,long".split(',').list()
+  var row = "A100,BOLT,2030-01-18,42.50,put,20".split(',').list()
+  header.insert(Int(place) % 7, headings)
+  row.insert(Int(place) % 7, cells)
+  DayFiles { ..sample_files(), positions: "{start}{header.join(",")}\n{row.join(",")}\n" }
+}
+
+test "a multiplier is read under any spelling of its heading, and under no other name" (
+  spelling: Spelling,
+  place: u8,
+) {
+  start = each("", "\u{feff}", "\n\r\n")
+  name = each("multiplier", "lot", "multipliers", "multi plier")
+  files = with_columns(start, place, spelling.cell(name), "10")
+  expect multiplier_of(files, "A100 BOLT 2030-01-18 42.50 put")
+    == if name == "multiplier" { 10 } else { 100 }
+}
+
+test "a bad multiplier's line is given under any spelling" (spelling: Spelling, place: u8) {
+  files = with_columns(each("", "\u{feff}", "\n"), place, spelling.cell("multiplier"), "0")
+  expect problem(files)
+    == "positions.csv: multiplier: must be 1 or more, on line {files.positions.count("\n")}"
+}
+
+test "two multiplier columns are refused, even with no rows" (first: Spelling, second: Spelling) {
+  files = with_columns("", 6, "{first.cell("multiplier")},{second.cell("multiplier")}", "10,10")
+  positions = each(files.positions[..], files.positions.cut_text("A100").0)
+  expect problem(DayFiles { ..files, positions })
+    .starts_with("positions.csv: two columns have the same name")
+}
+
 test "a damaged file is read or refused, and never panics" (at: u16, byte: u8) {
   var damaged = sample_files().positions.into_bytes()
   damaged[Int(at) % damaged.size] = byte
