@@ -59,7 +59,7 @@
 - A desk has seen the entries that instructions.csv held when it opened, and other expiries' entries count too. It takes in nothing from a file that has lost an entry, and an entry whose save failed counts only once it's read there.
 - If an entry is lost while `--summary` runs, it says so on standard error and exits with 2, as for a damaged file.
 - Only lines typed on a terminal go into the history, which the folder's clerks share. Trouble with that file is reported, and stops nothing.
-- A multiplier is read as a long position is, so `10.0` is 10. Its column's name is exact like the others, so one headed `Multiplier` is ignored.
+- A multiplier is read as a long position is, so `10.0` is 10. Only its heading may be in another case: a required column that's headed so is missing.
 - A multiplier belongs to its row, so two accounts may have different ones in a series. clearing.csv counts contracts, whatever their multipliers.
 - `outcome` fails, and prints no figures, if a row's shares or cents, or an account's net cents, don't fit in 64 bits. That doesn't stop `clearing`, whose totals are never too large.
 - A series with no closing price stops `clearing` even if instructions cover all of its contracts.

@@ -80,7 +80,7 @@ You supply three CSV files, like those in sample/. Amounts are dollars, in whole
 
 If the last line of one of these, or of instructions.csv, has no line ending, the file may be cut short, and it's refused like any bad file. A file that's cut exactly between lines passes.
 
-A contract is for 100 shares, unless its row has a `multiplier`, which is a whole number, 1 or more.
+A contract is for 100 shares, unless its row has a `multiplier`, which is a whole number, 1 or more. That heading may be in any case, with any spaces or line breaks around it, and a file with two such columns is refused.
 
 The desk writes `history`, clearing.csv, and instructions.csv, which has every entry that was ever accepted, with its time. For what stands now, use the summary.
 

@@ -1,11 +1,15 @@
 // The facts of one expiration day, which the desk reads from three CSV files and never changes.
 import csv
 import time
+import unicode
 import ./series { Capitals, Name, Price, Series, Threshold, is_in_capitals, parse_right }
 
 pub const terms_file = "day.csv"
 pub const prices_file = "prices.csv"
 pub const positions_file = "positions.csv"
+
+const multiplier_column = "multiplier"
+const byte_order_mark = "\u{feff}"
 
 pub type Held = Int where it >= 0, "can't be negative"
 pub data Position { account: Capitals, series: Series }
@@ -161,8 +165,29 @@ fn parse_closes(text: Str) -> Map<Capitals, Price> {
   closes
 }
 
+// The column is optional, so one whose heading was spelled another way would be ignored. This
+// returns the file with each such heading spelled plainly, and with its rows on the same lines.
+fn with_plain_multiplier(text: Str) -> Text {
+  header = csv.named_reader(text, ',')
+  var changes = List<csv.Change>(), lost_breaks = ""
+  for column, heading in header.names {
+    if heading != multiplier_column and unicode.trim(heading).lower_ascii() == multiplier_column {
+      changes.push(:set(header.row_number, column, multiplier_column))
+      lost_breaks.add("\n".repeat(heading.count("\n")))
+    }
+  }
+
+  if changes.is_empty() { return text }
+  respelled = csv.with_changes(text, csv.Writer.for_programs(','), changes)
+  lost_breaks + respelled.trim_prefix(byte_order_mark)
+}
+
 fn position_rows(text: Str) -> List<PositionRow> {
-  decode_rows<PositionRow>(positions_file, text, allow_missing: ["multiplier"])
+  plain = with_plain_multiplier(text) catch e {
+    fail BadFile { name: positions_file, reason: "{e}" }
+  }
+
+  decode_rows<PositionRow>(positions_file, plain, allow_missing: [multiplier_column])
 }
 
 spec fn is_listed_in(position: Position, row: PositionRow) -> Bool {
