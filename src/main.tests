@@ -246,6 +246,18 @@ test "a save keeps a column that was added to the journal by hand" with scenario
   })
 }
 
+test "no entry is accepted under a heading that no desk would read" with scenarios {
+  heading = each("contracts\n", "\ncontracts", "contracts\u{c}")
+  with_desk(() => {
+    header = "accepted_at,account,underlying,expiry,strike,right,action,\"{heading}\"\n"
+    write_file("day/instructions.csv", header)
+    output = answers("dne {call} 4\nsummary")
+    expect output.contains("\nFailed: instructions.csv: needs the columns ")
+    expect output.ends_with("The desk has no instructions.")
+    expect read_journal() == header
+  })
+}
+
 fn read_journal() -> Text { read_file("day/instructions.csv") else panic("it was saved") }
 
 fn lost(position: Str) -> Text {
