@@ -1,4 +1,4 @@
-import ./fixtures { position_named, positions_with_multiplier, sample_files }
+import ./fixtures { Spelling, position_named, positions_with_multiplier, sample_files }
 
 fn problem(files: DayFiles) -> Text {
   _ = files.parse() catch e { return "{e}" }
@@ -96,29 +96,6 @@ test "a multiplier has to be a whole number, 1 or more" {
 
   cell = each("1.5", "0.5", "ten", "-", "null", "NaN", "true", "\"1,000\"", "9223372036854775808")
   expect problem(with_multiplier(cell)).starts_with("positions.csv: multiplier: ")
-}
-
-table Blank | text: Str {
-  space     | " "
-  tab       | "\t"
-  lf        | "\n"
-  crlf      | "\r\n"
-  cr        | "\r"
-  form_feed | "\u{c}"
-  no_break  | "\u{a0}"
-}
-
-// A heading as a spreadsheet may hold it. Each bit of `capitals` is a letter's case.
-data Spelling { before: List<Blank>, capitals: u16, after: List<Blank> }
-
-fn Spelling.cell(self, name: Str) -> Text {
-  var cell = "\"" + @before.map(blank => blank.text).join("")
-  for at in 0..name.size {
-    letter = name[at..=at]
-    cell.add(if (@capitals >> (at % 16)) & 1 == 1 { letter.upper_ascii() } else { letter })
-  }
-
-  cell + @after.map(blank => blank.text).join("") + "\""
 }
 
 // One position, with these headings and cells put in before one of its columns, or at the end.

@@ -27,3 +27,26 @@ pub fn positions_with_multiplier(cell: Str) -> Text {
     .replace("long,", "long,multiplier")
     .replace("put,20,", "put,20,{cell}")
 }
+
+pub table Blank | text: Str {
+  space         | " "
+  tab           | "\t"
+  lf            | "\n"
+  crlf          | "\r\n"
+  cr            | "\r"
+  form_feed     | "\u{c}"
+  no_break      | "\u{a0}"
+}
+
+// A heading as a spreadsheet may hold it. Each bit of `capitals` is a letter's case.
+pub data Spelling { before: List<Blank>, capitals: u16, after: List<Blank> }
+
+pub fn Spelling.cell(self, name: Str) -> Text {
+  var cell = "\"" + @before.map(blank => blank.text).join("")
+  for at in 0..name.size {
+    letter = name[at..=at]
+    cell.add(if (@capitals >> (at % 16)) & 1 == 1 { letter.upper_ascii() } else { letter })
+  }
+
+  cell + @after.map(blank => blank.text).join("") + "\""
+}

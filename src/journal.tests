@@ -1,4 +1,4 @@
-import ./fixtures { position_named }
+import ./fixtures { Spelling, position_named }
 
 const header = "accepted_at,account,underlying,expiry,strike,right,action,contracts\n"
 
@@ -72,6 +72,36 @@ test "an entry is added to a journal in any layout" (layout: Layout, instruction
   added = with_entry(text, entry)
   expect added.starts_with(text)
   expect decode(added) == decode(header + row) + [entry]
+}
+
+// Respells one of the columns' headings, or adds another column with that spelling.
+data HeadingEdit { column: u8, spelling: Spelling, is_added: Bool }
+
+test "a journal that can be read can still be read after any entry that's added" (
+  edits: List<HeadingEdit>,
+  instruction: Instruction?,
+) {
+  // Most edits to the other headings leave a journal that can't be read in the first place.
+  is_all_contracts = each(true, false)
+  names = csv.column_names<Row>()
+  var headings = copy names
+  for change in edits.first_items(3) {
+    column = if is_all_contracts { 7 } else { Int(change.column) % 8 }
+    heading = Spelling { ..change.spelling, capitals: 0 }.cell(names[column])
+    if change.is_added { headings.push(heading) } else { headings[column] = heading }
+  }
+
+  text = headings.join(",") + "\n"
+  _ = decode(text) catch _ { return }
+
+  position = position_named("A100 ACME 2030-01-18 150 call")
+  entry = Entry { at: Moment.epoch(), position, instruction }
+  added = with_entry(text, entry) catch BadFile(_) {
+    expect not edits.is_empty()
+    return
+  }
+
+  expect decode(added) == [entry]
 }
 
 test "no entry is added to a journal that has no column for its contracts" {
