@@ -28,6 +28,7 @@
 21. When the desk says `Undone`, the position has just the instruction that it had before that entry, or none, and no other position has changed.
 22. An undo is on disk before it's called done, so every desk sees it.
 23. No figure comes from a file whose last line is unfinished.
+24. An entry that's called accepted is on disk, and every desk can read it, even after a crash during a later entry.
 
 ## Other rules
 - Intrinsic value is per share: the closing price less the strike for a call, the reverse for a put, and never below zero.
@@ -54,7 +55,7 @@
 - If the day's expiry has been changed since the entry, its undo is refused, as typing the same change would be.
 - With nothing to undo, `undo` says so without reading any file, even after the cutoff.
 - Saved entries for an expiry other than the day's are kept, but don't count.
-- instructions.csv may have its columns in any order, and others beside them, which a new row leaves empty.
+- instructions.csv may have its columns in any order, and others beside them, which a new row leaves empty. Only spaces and tabs around its headings are ignored, and an entry fails if its row couldn't be read under them.
 - A damaged instructions.csv stops the desk from opening, and is never written over. An account or an underlying there that isn't one ASCII word is damage.
 - A desk has seen the entries that instructions.csv held when it opened, and other expiries' entries count too. It takes in nothing from a file that has lost an entry, and an entry whose save failed counts only once it's read there.
 - If an entry is lost while `--summary` runs, it says so on standard error and exits with 2, as for a damaged file.

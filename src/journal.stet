@@ -87,7 +87,17 @@ fn columns_of(text: Str) -> List<Text> {
     fail BadFile { name: journal_file, reason: "{e}" }
   }
 
-  reader.names.map(name => copy name.trim())
+  reader.names
+}
+
+fn header_line(columns: [Text]) -> Text {
+  var line = ""
+  csv.add_exact_row(edit line, columns, ',')
+  line
+}
+
+fn unusable_header() -> BadFile {
+  BadFile { name: journal_file, reason: "needs the columns {empty().trim_end()}" }
 }
 
 // Returns the journal's text with one more row, which leaves any columns of other people's empty.
@@ -101,13 +111,22 @@ pub fn with_entry(text: Str, entry: Entry) -> Text {
       and result[..result.size - row.size].ends_with("\n")
   }
 
-  var writer = csv.Writer.for_programs(',', line_ending: :lf)
-  writer.use_header(columns_of(text))
-  writer.write_record(row_of(entry)) catch _ {
-    fail BadFile { name: journal_file, reason: "needs the columns {empty().trim_end()}" }
+  // Under the journal's header, the row is read as just that entry.
+  claim if succeeds {
+    last csv.Writer.take_text returned row
+      and decode(header_line(columns_of(text)) + row) == [entry]
   }
 
+  columns = columns_of(text)
+  var writer = csv.Writer.for_programs(',', line_ending: :lf)
+  writer.use_header(columns.map(name => copy name.trim_chars(ascii_set(" \t"))))
+  writer.write_record(row_of(entry)) catch _ { fail unusable_header() }
   row = writer.take_text()
+
+  // Some faults in a header only show once it has a row.
+  read_back = decode(header_line(columns) + row) catch _ { fail unusable_header() }
+  if read_back != [entry] { fail unusable_header() }
+
   if text.ends_with("\n") { text + row } else { text + "\n" + row }
 }
 
