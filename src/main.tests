@@ -1328,6 +1328,43 @@ test "a desk that saves nothing never makes another's entry miss the cutoff" wit
   })
 }
 
+// Returns whether `clearing`, and an entry under a later cutoff, are both done at once.
+fn is_folder_free() -> Bool {
+  clearing = start_command("day", piped_input: "clearing\ny\n".bytes)
+  is_cleared = clearing.wait_for_exit(1s) is not none and clearing.stdout().contains("Wrote")
+
+  write_file("day/day.csv", sample_files().terms)
+  entering = start_command("day", piped_input: "dne {other_call} 1\ny\n".bytes)
+  is_entered = entering.wait_for_exit(1s) == 0
+  for desk in [clearing, entering] { desk.signal(:kill) }
+  is_cleared and is_entered
+}
+
+// That one is the unlock, which comes directly after the lock.
+test "after the cutoff, a suspended reader holds others up at one file operation only"
+    with scenarios {
+  set_time_limit(120s)
+  looking = each(Looking.all.filter(looking => looking is not :clearing))
+  with_closed_desk(() => {
+    var hold_ups = 0
+    for operation in 1..=most_operations {
+      close_day()
+      write_file("day/clearing.csv", "")
+      (_, was_free) = sim.pause_at_file_operation(
+        operation,
+        1m,
+        () => run_command(looking.arguments, input: looking.lines),
+        _ => is_folder_free(),
+      )
+
+      if operation == most_operations { expect was_free is none }
+      if was_free == false { hold_ups += 1 }
+    }
+
+    expect hold_ups <= 1
+  })
+}
+
 test "a summary that says closed has every entry, however slow its save" with scenarios {
   operation = each(1..=most_operations)
   with_desk(() => {
