@@ -17,7 +17,7 @@
 10. A save adds one row, for the accepted entry, and keeps every byte that instructions.csv held.
 11. The summary lists each standing instruction once, and its counts and totals never exceed the long positions.
 12. A summary that says the desk is closed has every entry that was accepted.
-13. Before the cutoff, only another clerk's save can keep an entry waiting.
+13. Neither an entry nor `clearing` waits while other desks read or print. They wait only for another desk's entry or `clearing`, and for one instant of a reader's: after the cutoff, it takes the folder's lock and lets it go at once, and if it's suspended just then, they wait until it resumes or ends.
 14. An open desk never shows, summarizes or adds to a record that has lost an entry which that desk has seen.
 15. A right that's typed after a search's first word, other than as a whole series' underlying, is never contradicted.
 16. A position's exercised, lapsed and undecided contracts add up to its long position, and no contract that an instruction covers goes against it.

@@ -84,7 +84,7 @@ A contract is for 100 shares, unless its row has a `multiplier`, which is a whol
 
 The desk writes `history`, clearing.csv, and instructions.csv, which has every entry that was ever accepted, with its time. For what stands now, use the summary.
 
-Several clerks on one machine can share a folder. They all need to be able to read and write the folder and its files. A desk that's suspended during its own save holds up other entries until it resumes or ends.
+Several clerks on one machine can share a folder. They all need to be able to read and write the folder and its files. Desks that read or print hold nobody up, apart from one instant: after the cutoff, a reader takes the folder's lock and lets it go at once, to be sure that no save is still under way. A desk that's suspended in that instant, or while it saves an entry or works on clearing.csv, holds up other entries and `clearing` until it resumes or ends.
 
 Whenever an open desk reads instructions.csv, the file must still begin with all the entries that this desk has read there or called accepted, in the same order. It compares their times, accounts, series, actions and contracts. So you can add notes in other columns, reorder the columns, or write `a100` for `A100` and `150` for `150.00`. If an entry is gone or changed, or the file is missing, `show`, `summary`, `outcome`, `clearing`, `dne`, `exercise`, `withdraw` and `undo` fail, name the first such entry, and save nothing. The desk stays open, and works again once the entries are back.
 

@@ -169,6 +169,17 @@ fn Folder.catch_up(edit self, take entries: List<Entry>) {
   @seen = entries
 }
 
+// Returns once any save that's under way has ended. The lock is let go at once, since an entry that
+// takes it later reads the cutoff and the clock for itself.
+fn wait_for_saves(path: Path) {
+  claim never uses files except [io.open, io.File.lock]
+  claim before io.open(opened) { opened == lock_path(path) }
+  claim if succeeds { io.File.lock returned _ }
+
+  // `io.lock` would keep it for longer, while it looked the folder up again.
+  io.open(lock_path(path)).lock(shared: true)
+}
+
 // `now` is a time from before the call. If that's after the cutoff, the book is final.
 pub fn Folder.read_book(edit self, now: Moment) -> Book {
   claim @undoable == old @undoable
@@ -182,23 +193,19 @@ pub fn Folder.read_book(edit self, now: Moment) -> Book {
   }
 
   // While an entry could be accepted, a reader takes no lock that would keep it waiting.
-  claim before io.lock(_, _, _) { is_past_cutoff(old @path, now) }
+  claim never uses files except [files.read, wait_for_saves]
+  claim before wait_for_saves(_) { is_past_cutoff(old @path, now) }
 
   // After that it waits for any entry that beat the cutoff, and is still on its way to the disk.
   claim before read_journal(_) { read_day_files returned _ }
   claim before read_journal(_) {
-    not is_past_cutoff(old @path, now) or io.lock(lock_path(old @path)) returned _
+    not is_past_cutoff(old @path, now) or wait_for_saves(old @path) returned _
   }
 
   @refresh()
+  if now > @day.terms.cutoff { wait_for_saves(@path) }
 
   // A save replaces the journal whole, so it's safe to read during one.
-  _lock: io.Lock? = if now > @day.terms.cutoff {
-    io.lock(lock_path(@path), shared: true)
-  } else {
-    none
-  }
-
   @catch_up(read_journal(@path).entries)
   Book(@day, @seen)
 }
@@ -322,8 +329,8 @@ pub fn Folder.enter(
 // Works out the clearing file. Other clerks wait for as long as the caller keeps the lock.
 fn Folder.lock_for_clearing(edit self) -> (io.Lock, Clearing) {
   claim @path == old @path
-  claim before io.lock(_, _, shared) {
-    shared or last Folder.read_book(_, at) returned book and at > book.day.terms.cutoff
+  claim before io.lock(_, _, _) {
+    last Folder.read_book(_, at) returned book and at > book.day.terms.cutoff
   }
 
   claim if succeeds {
@@ -331,8 +338,8 @@ fn Folder.lock_for_clearing(edit self) -> (io.Lock, Clearing) {
   }
 
   // The figures are from files that were read after the lock was taken, and lost no entry.
-  claim after io.lock(_, _, shared) returned _ {
-    shared or fails or (read_day_files returned _ and read_journal returned _)
+  claim after io.lock(_, _, _) returned _ {
+    fails or (read_day_files returned _ and read_journal returned _)
   }
 
   claim if succeeds {
@@ -361,7 +368,14 @@ pub type ClearingSave = written(Clearing) | up_to_date | differs(Replacement)
 
 // Writes the clearing file if there is none. It never replaces one.
 pub fn Folder.write_clearing(edit self) -> ClearingSave {
-  claim never uses files except [files.read, io.lock, io.save_new, io.sync, io.sync_parent]
+  claim never uses files except [
+    files.read,
+    wait_for_saves,
+    io.lock,
+    io.save_new,
+    io.sync,
+    io.sync_parent,
+  ]
   claim before file_changes.snapshot(file, _) {
     file == file_in(old @path, clearing_file) and Folder.lock_for_clearing returned _
   }
@@ -406,7 +420,12 @@ pub fn Folder.write_clearing(edit self) -> ClearingSave {
 
 // Makes the replacement that the clerk agreed to, unless either side of it has changed since.
 pub fn Folder.replace_clearing(edit self, agreed: Replacement) -> Clearing {
-  claim never uses files except [files.read, io.lock, file_changes.Snapshot.replace_if_unchanged]
+  claim never uses files except [
+    files.read,
+    wait_for_saves,
+    io.lock,
+    file_changes.Snapshot.replace_if_unchanged,
+  ]
   claim before file_changes.Snapshot.replace_if_unchanged(expected, file, contents, _) {
     file == file_in(old @path, clearing_file)
       and expected.bytes == agreed.earlier

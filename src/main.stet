@@ -35,10 +35,14 @@ claim never uses Book.new except [Folder.read_book, Folder.enter, Folder.lock_fo
 // Every figure comes through the function that refuses a file whose last line is unfinished.
 claim never uses io.read_text except [folder.read_finished]
 
+// Nothing is read or printed under the folder's lock, other than for an entry or for `clearing`.
+claim never uses io.lock except [Folder.enter, Folder.lock_for_clearing]
+
 // Nothing else changes a file, apart from writing the clearing file and adding to the history.
 claim never uses files except [
   files.read,
   io.lock,
+  folder.wait_for_saves,
   Folder.enter,
   Folder.write_clearing,
   Folder.replace_clearing,
