@@ -86,13 +86,21 @@ pub fn Book.new(take day: Frozen<Day>, accepted: [Entry]) -> Book {
   claim identical(result.day, old day) and follows(result, accepted)
 
   var book = Book { day, standing: Map() }
-  for done, entry in accepted {
-    invariant identical(book.day, old day) and follows(book, accepted[..done])
-
-    if entry.position.series.expiry == book.day.terms.expiry { book.record(entry) }
-  }
-
+  book.catch_up(accepted, 0)
   book
+}
+
+// Takes in the accepted entries that come after the `known` ones, which it already has.
+pub fn Book.catch_up(edit self, accepted: [Entry], known: Size) {
+  proved require known <= accepted.size and follows(self, accepted[..known])
+  claim identical(@day, old @day) and follows(self, accepted)
+
+  for done in known..accepted.size {
+    invariant identical(@day, old @day) and follows(self, accepted[..done])
+
+    entry = accepted[done]
+    if entry.position.series.expiry == @day.terms.expiry { @record(entry) }
+  }
 }
 
 fn Book.record(edit self, entry: Entry) {

@@ -3,29 +3,30 @@ import file_changes
 import io
 import ./book { Book, Entry, Instruction, Origin, Refusal, follows, last_instruction }
 import ./clearing { Clearing, ClearingRefusal, Replacement, clearing_file }
-import ./day { BadFile, Day, DayFiles, Position, positions_file, prices_file, terms_file }
-import ./journal { journal_file }
+import ./day { BadFile, DayFiles, Position, positions_file, prices_file, terms_file }
+import ./journal { Journal, journal_file }
 
 // The last typed entry that this desk accepted. `index` is its place among the journal's entries.
 pub data Undoable { index: Size, position: Position, replaced: Instruction? }
 
-// `day` is what `files` held at the last look, so that unchanged files aren't parsed again.
-// `seen` is the entries that this desk has read in the journal or saved there, oldest first.
+// `seen` is what this desk has read in the journal or saved there. `book` is what that and `files`
+// came to at the last look, so that only what has changed is parsed again.
 pub type Folder {
   pub readonly path: Path,
   files: DayFiles,
-  pub readonly day: Frozen<Day>,
-  seen: List<Entry>,
+  seen: Journal,
+  pub readonly book: Book,
   pub readonly undoable: Undoable? = none,
 }
-  claim identical(@day.value, @files.parse())
+  claim identical(@book.day.value, @files.parse())
+  claim follows(@book, @seen.entries)
   // The desk never forgets an entry, even when a command fails.
-  claim every method { @seen.starts_with(old @seen) }
+  claim every method { @seen.entries.starts_with(old @seen.entries) }
   // What an undo would put back is what the position had before that entry.
   claim if @undoable is some(undoable) {
-    undoable.index < @seen.size
-      and @seen[undoable.index].position == undoable.position
-      and undoable.replaced == last_instruction(@seen[..undoable.index], undoable.position)
+    undoable.index < @seen.entries.size
+      and @seen.entries[undoable.index].position == undoable.position
+      and undoable.replaced == last_instruction(@seen.entries[..undoable.index], undoable.position)
   }
 
 fn file_in(folder: Path, name: Str) -> Path { "{folder}/{name}" }
@@ -43,7 +44,9 @@ spec fn was_read(folder: Path, name: Str, contents: Str) -> Bool {
 // The book is what the day's files and the journal held when this call last read them.
 spec fn is_up_to_date(book: Book, folder: Path) -> Bool {
   last read_day_files(folder) returned files
-    and last read_journal(folder) returned saved
+    and last read_journal(folder) returned text
+    and last Journal.catch_up(saved, _) returned _
+    and saved.text == text
     and files.parse() returns day
     and identical(book.day.value, day)
     and follows(book, saved.entries)
@@ -98,75 +101,54 @@ fn read_day_files(path: Path) -> DayFiles {
   }
 }
 
-data Journal { text: Text, entries: List<Entry> }
-
-fn read_journal(path: Path) -> Journal {
+fn read_journal(path: Path) -> Text {
   claim before io.read_text(file, _) { file == file_in(path, journal_file) }
-  claim if succeeds { is_finished(result.text) }
+  claim if succeeds { is_finished(result) }
 
   // Only a missing journal counts as empty, so one that can't be read is never written over.
   claim if succeeds {
-    (last io.read_text(file_in(path, journal_file)) returned text
-        and result.text == text
-        and result.entries == journal.decode(text))
+    (last io.read_text(file_in(path, journal_file)) returned text and result == text)
       or (io.read_text(file_in(path, journal_file)) failed io.Error { reason: :missing, .. }
-        and result.text == journal.empty()
-        and result.entries.is_empty())
+        and result == journal.empty())
   }
 
-  text = read_finished(path, journal_file) catch io.Error { reason: :missing, .. } {
-    return Journal { text: journal.empty(), entries: [] }
-  }
-
-  Journal { entries: journal.decode(text), text }
+  read_finished(path, journal_file) catch io.Error { reason: :missing, .. } { journal.empty() }
 }
 
 pub fn Folder.open(path: Path) -> Folder {
   claim if succeeds {
-    result.path == path and last read_journal(path) returned saved and result.seen == saved.entries
+    result.path == path
+      and last read_journal(path) returned text
+      and result.seen.entries == journal.decode(text)
   }
 
   claim if succeeds { result.undoable is none }
 
   files = read_day_files(path)
   day = Frozen.of(files.parse())
-  Folder { path, files, day, seen: read_journal(path).entries }
+  seen = Journal(read_journal(path))
+  Folder { path, files, book: Book(day, seen.entries), seen }
 }
 
 // Any of the files may have changed since the last command.
 fn Folder.refresh(edit self) {
   claim @path == old @path
   claim if succeeds {
-    last read_day_files(@path) returned files and identical(@day.value, files.parse())
+    last read_day_files(@path) returned files and identical(@book.day.value, files.parse())
   }
 
   files = read_day_files(@path)
   if files != @files {
-    @day = Frozen.of(files.parse())
+    @book = Book(Frozen.of(files.parse()), @seen.entries)
     @files = files
   }
 }
 
-// The journal no longer has an entry for this position where the desk saw it.
-pub data LostEntry { position: Position }
-
-pub LostEntry is Shown {
-  fn text(self) -> Text {
-    "{journal_file} has lost or changed an entry for {@position.name()}. "
-      + "Put it back, or restart the desk to go on without it"
-  }
-}
-
-// Moves on to the journal's latest entries, unless they've lost one that the desk has seen.
-fn Folder.catch_up(edit self, take entries: List<Entry>) {
-  claim succeeds == (old entries).starts_with(old @seen)
-  claim @seen == if succeeds { old entries } else { old @seen }
-
-  for at, entry in @seen {
-    if entries.get(at) != entry { fail LostEntry { position: entry.position } }
-  }
-
-  @seen = entries
+// Moves on to the journal's latest text, unless it has lost an entry that the desk has seen.
+fn Folder.catch_up(edit self, take text: Text) {
+  known = @seen.entries.size
+  @seen.catch_up(text)
+  @book.catch_up(@seen.entries, known)
 }
 
 // Returns once any save that's under way has ended. The lock is let go at once, since an entry that
@@ -180,16 +162,17 @@ fn wait_for_saves(path: Path) {
   io.open(lock_path(path)).lock(shared: true)
 }
 
-// `now` is a time from before the call. If that's after the cutoff, the book is final.
-pub fn Folder.read_book(edit self, now: Moment) -> Book {
+// Brings `book` up to date. `now` is a time from before the call. If that's after the cutoff, the
+// book is final.
+pub fn Folder.read_book(edit self, now: Moment) {
   claim @undoable == old @undoable
-  claim if succeeds { is_up_to_date(result, old @path) }
+  claim if succeeds { is_up_to_date(@book, old @path) }
 
   // The journal had every entry that the desk had seen, and any later ones now count as seen too.
   claim if succeeds {
-    last read_journal(old @path) returned saved
-      and saved.entries.starts_with(old @seen)
-      and @seen == saved.entries
+    last Journal.catch_up(saved, _) returned _
+      and saved.entries.starts_with(old @seen.entries)
+      and @seen.entries == saved.entries
   }
 
   // While an entry could be accepted, a reader takes no lock that would keep it waiting.
@@ -203,18 +186,17 @@ pub fn Folder.read_book(edit self, now: Moment) -> Book {
   }
 
   @refresh()
-  if now > @day.terms.cutoff { wait_for_saves(@path) }
+  if now > @book.day.terms.cutoff { wait_for_saves(@path) }
 
   // A save replaces the journal whole, so it's safe to read during one.
-  @catch_up(read_journal(@path).entries)
-  Book(@day, @seen)
+  @catch_up(read_journal(@path))
 }
 
 // Fails unless the entry to undo is the last that the desk has seen for its position. Undoing it
 // after a later one would take back what another clerk has been told is accepted.
 pub fn Folder.check_undo(self) {
   undoable = @undoable else fail Refusal.nothing_to_undo
-  if @seen[undoable.index + 1..].any(entry => entry.position == undoable.position) {
+  if @seen.entries[undoable.index + 1..].any(entry => entry.position == undoable.position) {
     fail Refusal.later_entry
   }
 }
@@ -252,7 +234,7 @@ pub fn Folder.enter(
   claim before io.save(file, contents, durable) {
     file == file_in(old @path, journal_file)
       and durable
-      and last read_journal(old @path) returned earlier
+      and last Journal.catch_up(earlier, _) returned _
       and last Book.enter(_, entered, _) returned _
       and last journal.with_entry(earlier.text, entered) returned text
       and contents == text
@@ -266,26 +248,26 @@ pub fn Folder.enter(
 
   // Nothing is added to a journal that has lost an entry, and an accepted entry counts as seen.
   claim before io.save(_, _, _) {
-    last read_journal(old @path) returned earlier and earlier.entries.starts_with(old @seen)
+    last Journal.catch_up(earlier, _) returned _ and earlier.entries.starts_with(old @seen.entries)
   }
 
   claim if succeeds {
-    last read_journal(old @path) returned earlier
+    last Journal.catch_up(earlier, _) returned _
       and last Book.enter(_, entered, _) returned _
-      and @seen == earlier.entries + [entered]
+      and @seen.entries == earlier.entries + [entered]
   }
 
   // So do the entries that were read, even if this one is refused or can't be saved.
-  claim if last read_journal(old @path) returned earlier
-      and earlier.entries.starts_with(old @seen) {
-    @seen.starts_with(earlier.entries)
+  claim after read_journal(_) returned _ { Journal.catch_up called }
+  claim if last Journal.catch_up(earlier, _) returned _ {
+    @seen.entries.starts_with(earlier.entries)
   }
 
   // Only a typed entry that was saved can be undone, and only once.
   claim if fails { @undoable == old @undoable }
   claim if succeeds {
     match origin {
-      :typed => @undoable?.index == @seen.size - 1
+      :typed => @undoable?.index == @seen.entries.size - 1
       :undo => @undoable is none
     }
   }
@@ -293,35 +275,38 @@ pub fn Folder.enter(
   // After an undo, the position has what it had before that entry, and no other has changed.
   claim if succeeds and origin is :undo and old @undoable is some(undone) {
     every other: Position {
-      since = if other == position { undone.index } else { @seen.size - 1 }
-      last_instruction(@seen, other) == last_instruction(@seen[..since], other)
+      since = if other == position { undone.index } else { @seen.entries.size - 1 }
+      last_instruction(@seen.entries, other) == last_instruction(@seen.entries[..since], other)
     }
   }
 
   // No other clerk's entry is taken back with it.
   claim before io.save(_, _, _) {
     if origin is :undo and old @undoable is some(undone) {
-      last read_journal(old @path) returned earlier
+      last Journal.catch_up(earlier, _) returned _
         and every at, entry in earlier.entries { at <= undone.index or entry.position != position }
     }
   }
 
   _lock = io.lock(lock_path(@path))
   @refresh()
-  earlier = read_journal(@path)
-  @catch_up(earlier.entries)
+  @catch_up(read_journal(@path))
   if origin is :undo { @check_undo() }
-  var book = Book(copy @day, @seen)
 
   // The clock is read last, since the cutoff may pass during any of the waits above.
   entry = Entry { at: Clock.now(), position, instruction }
-  book.enter(entry, replacing, origin)
+  @book.enter(entry, replacing, origin)
+  {
+    text = journal.with_entry(@seen.text, entry)
+    io.save(file_in(@path, journal_file), text) catch cause { fail Unsaved { cause } }
+    @seen.push(entry, text)
+  } catch e {
+    @book = Book(copy @book.day, @seen.entries)  // The entry doesn't count unless it's read.
+    fail e
+  }
 
-  text = journal.with_entry(earlier.text, entry)
-  io.save(file_in(@path, journal_file), text) catch cause { fail Unsaved { cause } }
-  @seen.push(entry)
   @undoable = match origin {
-    :typed => Undoable { index: @seen.size - 1, position, replaced: replacing }
+    :typed => Undoable { index: @seen.entries.size - 1, position, replaced: replacing }
     :undo => none
   }
 }
@@ -330,7 +315,7 @@ pub fn Folder.enter(
 fn Folder.lock_for_clearing(edit self) -> (io.Lock, Clearing) {
   claim @path == old @path
   claim before io.lock(_, _, _) {
-    last Folder.read_book(_, at) returned book and at > book.day.terms.cutoff
+    last Folder.read_book(fresh, at) returned _ and at > fresh.book.day.terms.cutoff
   }
 
   claim if succeeds {
@@ -348,20 +333,21 @@ fn Folder.lock_for_clearing(edit self) -> (io.Lock, Clearing) {
       and last Clock.now returned now
       and at == now
       and is_up_to_date(counted, old @path)
-      and last read_journal(old @path) returned saved
-      and saved.entries.starts_with(old @seen)
-      and @seen == saved.entries
+      and last Journal.catch_up(saved, _) returned _
+      and saved.entries.starts_with(old @seen.entries)
+      and @seen.entries == saved.entries
   }
 
   // Before the cutoff, taking the lock could keep an entry waiting.
   asked_at = Clock.now()
-  if asked_at <= @read_book(asked_at).day.terms.cutoff { fail ClearingRefusal.before_cutoff }
+  @read_book(asked_at)
+  if asked_at <= @book.day.terms.cutoff { fail ClearingRefusal.before_cutoff }
 
   // Any of the files may change during the wait, so they're read again.
   lock = io.lock(lock_path(@path))
   @refresh()
-  @catch_up(read_journal(@path).entries)
-  (lock, Clearing(Book(@day, @seen), Clock.now()))
+  @catch_up(read_journal(@path))
+  (lock, Clearing(@book, Clock.now()))
 }
 
 pub type ClearingSave = written(Clearing) | up_to_date | differs(Replacement)

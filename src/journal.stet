@@ -90,10 +90,11 @@ fn columns_of(text: Str) -> List<Text> {
   reader.names
 }
 
-fn header_line(columns: [Text]) -> Text {
-  var line = ""
-  csv.add_exact_row(edit line, columns, ',')
-  line
+// Reads rows that are to come after the journal's text, without parsing those that it has.
+fn decode_below(text: Str, rows: Str) -> List<Entry> {
+  var header = ""
+  csv.add_exact_row(edit header, columns_of(text), ',')
+  decode(header + rows)
 }
 
 fn unusable_header() -> BadFile {
@@ -113,18 +114,16 @@ pub fn with_entry(text: Str, entry: Entry) -> Text {
 
   // Under the journal's header, the row is read as just that entry.
   claim if succeeds {
-    last csv.Writer.take_text returned row
-      and decode(header_line(columns_of(text)) + row) == [entry]
+    last csv.Writer.take_text returned row and decode_below(text, row) == [entry]
   }
 
-  columns = columns_of(text)
   var writer = csv.Writer.for_programs(',', line_ending: :lf)
-  writer.use_header(columns.map(name => copy name.trim_chars(ascii_set(" \t"))))
+  writer.use_header(columns_of(text).map(name => copy name.trim_chars(ascii_set(" \t"))))
   writer.write_record(row_of(entry)) catch _ { fail unusable_header() }
   row = writer.take_text()
 
   // Some faults in a header only show once it has a row.
-  read_back = decode(header_line(columns) + row) catch _ { fail unusable_header() }
+  read_back = decode_below(text, row) catch _ { fail unusable_header() }
   if read_back != [entry] { fail unusable_header() }
 
   if text.ends_with("\n") { text + row } else { text + "\n" + row }
@@ -138,4 +137,70 @@ pub fn decode(text: Str) -> List<Entry> {
   }
 
   decode_rows<Row>(journal_file, text).map(row => entry_of(row))
+}
+
+// The journal as a desk has seen it: the text that it last read or saved, and that text's entries.
+pub type Journal { pub readonly text: Text, pub readonly entries: List<Entry> }
+
+pub fn Journal.new(take text: Text) -> Journal {
+  claim if succeeds {
+    result.text == old text and result.entries == decode(old text)
+  }
+
+  Journal { entries: decode(text), text }
+}
+
+// Takes in an entry that this desk has saved. `text` is what `with_entry` returned for it.
+pub fn Journal.push(edit self, entry: Entry, take text: Text) {
+  @entries.push(entry)
+  @text = text
+}
+
+// The journal no longer has an entry for this position where the desk saw it.
+pub data LostEntry { position: Position }
+
+pub LostEntry is Shown {
+  fn text(self) -> Text {
+    "{journal_file} has lost or changed an entry for {@position.name()}. "
+      + "Put it back, or restart the desk to go on without it"
+  }
+}
+
+// Moves on to the journal's latest text, unless that's damaged or has lost an entry.
+pub fn Journal.catch_up(edit self, take text: Text) {
+  claim if succeeds { @text == old text and @entries.starts_with(old @entries) }
+  claim if fails { identical(self, old self) }
+
+  // The entries are the whole text's, or the earlier text's and then those of the rows after it.
+  claim if succeeds {
+    if old text == old @text {
+      @entries == old @entries
+    } else if last decode_below(earlier, rows) returned added {
+      earlier == old @text and @text == earlier + rows and @entries == old @entries + added
+    } else {
+      @entries == decode(@text)
+    }
+  }
+
+  if @text.ends_with("\n") and text.strip_prefix(@text) is some(rows) {
+    if rows.is_empty() { return }
+
+    // A fault is reported from the whole text, which gives its true line.
+    added = decode_below(@text, rows) catch _ { return @read_whole(text) }
+    @entries.append(added)
+    @text = text
+  } else {
+    @read_whole(text)
+  }
+}
+
+fn Journal.read_whole(edit self, take text: Text) {
+  claim if last decode returned entries { succeeds == entries.starts_with(old @entries) }
+
+  entries = decode(text)
+  for at, entry in @entries {
+    if entries.get(at) != entry { fail LostEntry { position: entry.position } }
+  }
+
+  self = Journal { text, entries }
 }

@@ -104,6 +104,41 @@ test "a journal that can be read can still be read after any entry that's added"
   expect decode(added) == [entry]
 }
 
+// What may be added to the end of a journal, by a desk or by hand.
+type Addition = entry(Instruction?) | row(note: Text) | blank_line | empty_cells | other(Text)
+
+test "a journal that's read as it grows is read as it would be afresh" (
+  layout: Layout,
+  additions: List<List<Addition>>,
+) {
+  ending = if layout.is_crlf { "\r\n" } else { "\n" }
+  row = "2030-01-18T16:30:00-05:00,a100,Acme,2030-01-18,150,call,do_not_exercise,4"
+  position = position_named("B200 BOLT 2030-01-18 42 put")
+  start = each("", "\u{feff}", "\n") + layout.line(header.trim_end(), "a\nnote") + ending
+  var journal = Journal(start)
+
+  for batch in additions {
+    var text = copy journal.text
+    for addition in batch {
+      text = match addition {
+        :entry(instruction) => with_entry(text, Entry { at: Moment.epoch(), position, instruction })
+        :row(note) => text + layout.line(row, note) + ending
+        :blank_line => text + ending
+        :empty_cells => text + layout.line(",,,,,,,", "") + ending
+        :other(other) => text + other + ending
+      }
+    }
+
+    afresh = decode(text) catch bad {
+      expect journal.catch_up(text) fails BadFile { name: bad.name, reason: bad.reason }
+      continue
+    }
+
+    journal.catch_up(text)
+    expect (journal.text, journal.entries) == (text, afresh)
+  }
+}
+
 test "no entry is added to a journal that has no column for its contracts" {
   position = position_named("A100 ACME 2030-01-18 150 call")
   instruction = Instruction { advice: :do_not_exercise, contracts: 4 }

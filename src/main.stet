@@ -30,7 +30,12 @@ claim never uses session.Session.enter except [session.Session.carry_out]
 claim never uses Folder.replace_clearing except [session.Session.replace_clearing]
 
 // Every book comes from a journal that was compared with what the desk has seen.
-claim never uses Book.new except [Folder.read_book, Folder.enter, Folder.lock_for_clearing]
+claim never uses Book.new except [
+  Folder.open,
+  Folder.read_book,
+  Folder.enter,
+  Folder.lock_for_clearing,
+]
 
 // Every figure comes through the function that refuses a file whose last line is unfinished.
 claim never uses io.read_text except [folder.read_finished]

@@ -5,7 +5,8 @@ import ./clearing { Clearing, ClearingRefusal, Replacement, clearing_file }
 import ./clerk { Clerk, tell }
 import ./commands { Command, Mistyped, parse_command }
 import ./day { BadFile, Position }
-import ./folder { Folder, LostEntry, Unsaved }
+import ./folder { Folder, Unsaved }
+import ./journal { LostEntry }
 import ./outcomes { TooLarge }
 import ./reports
 import ./search { matching_series }
@@ -26,11 +27,11 @@ pub fn run(take folder: Folder) -> Bool {
       and parsed == command
   }
 
-  tell(reports.heading(folder.day.terms, Clock.now()))
+  tell(reports.heading(folder.book.day.terms, Clock.now()))
   var session = Session { clerk: Clerk(folder.path), folder }
 
   var all_done = true
-  while session.clerk.next_line(session.folder.day.value) is some(line) {
+  while session.clerk.next_line(session.folder.book.day.value) is some(line) {
     {
       command = parse_command(line)
       if command is :quit { break }
@@ -99,8 +100,8 @@ pub fn print_summary(edit folder: Folder, account: Str?) {
   claim before reports.summary(summarized, only_account, at) {
     last Clock.now returned now
       and at == now
-      and last Folder.read_book(_, at) returned book
-      and identical(summarized, book)
+      and last Folder.read_book(fresh, at) returned _
+      and identical(summarized, fresh.book)
       and only_account == account
   }
 
@@ -108,7 +109,8 @@ pub fn print_summary(edit folder: Folder, account: Str?) {
 
   // A summary that says "closed" has to have been read after the cutoff, so the clock comes first.
   now = Clock.now()
-  tell(reports.summary(folder.read_book(now), account, now))
+  folder.read_book(now)
+  tell(reports.summary(folder.book, account, now))
 }
 
 fn Session.print_outcome(edit self, account: Str?) {
@@ -116,8 +118,8 @@ fn Session.print_outcome(edit self, account: Str?) {
   claim before reports.outcome(listed, only_account, at) {
     last Clock.now returned now
       and at == now
-      and last Folder.read_book(_, at) returned book
-      and identical(listed, book)
+      and last Folder.read_book(fresh, at) returned _
+      and identical(listed, fresh.book)
       and only_account == account
   }
 
@@ -125,22 +127,24 @@ fn Session.print_outcome(edit self, account: Str?) {
 
   // As for a summary, the clock comes first.
   now = Clock.now()
-  tell(reports.outcome(@folder.read_book(now), account, now))
+  @folder.read_book(now)
+  tell(reports.outcome(@folder.book, account, now))
 }
 
 fn Session.show(edit self, account: Capitals, search: Str) {
   // It prints just what the search finds, by the latest figures, unless that's nothing.
   claim if succeeds {
-    last Folder.read_book returned book
+    last Folder.read_book(fresh, _) returned _
       and last matching_series(searched, account, search) returned found
-      and identical(searched, book.day.value)
+      and identical(searched, fresh.book.day.value)
       and (found.is_empty()
         or last reports.positions_table(shown, account, found) returned text
-          and identical(shown, book)
+          and identical(shown, fresh.book)
           and tell(text) called)
   }
 
-  book = @folder.read_book(Clock.now())
+  @folder.read_book(Clock.now())
+  book = @folder.book
   listed = matching_series(book.day.value, account, search)
   if listed.is_empty() {
     and_matches = if search.is_empty() { "" } else { " and matches \"{search}\"" }
@@ -178,8 +182,8 @@ fn Session.enter(edit self, position: Position, instruction: Instruction?, origi
 
   // The clerk reads the position's status, by the latest figures, before anything is entered.
   claim before Folder.enter(_, _, _, _) {
-    last Folder.read_book returned book
-      and tell(reports.position_status(book.day.value, position)) called
+    last Folder.read_book(fresh, _) returned _
+      and tell(reports.position_status(fresh.book.day.value, position)) called
   }
 
   claim before reports.acceptance(accepted) { Folder.enter(_, position, accepted, _) returned _ }
@@ -189,7 +193,8 @@ fn Session.enter(edit self, position: Position, instruction: Instruction?, origi
 
   claim if succeeds { Folder.enter returned _ }
 
-  book = @folder.read_book(Clock.now())
+  @folder.read_book(Clock.now())
+  book = @folder.book
   tell(reports.position_status(book.day.value, position))
 
   // These only spare the clerk a pointless question. The folder decides, after the answer.
