@@ -56,6 +56,7 @@
 - With nothing to undo, `undo` says so without reading any file, even after the cutoff.
 - Saved entries for an expiry other than the day's are kept, but don't count.
 - instructions.csv may have its columns in any order, and others beside them, which a new row leaves empty. Only spaces and tabs around its headings are ignored, and an entry fails if its row couldn't be read under them.
+- Once instructions.csv has 64 KB, a desk's second save in a row leaves a hidden `.instructions.csv.spare`. No figure is ever read from it, and it's used again only by the desk that left it, while nothing else has touched instructions.csv.
 - A damaged instructions.csv stops the desk from opening, and is never written over. An account or an underlying there that isn't one ASCII word is damage.
 - A desk has seen the entries that instructions.csv held when it opened, and other expiries' entries count too. It takes in nothing from a file that has lost an entry, and an entry whose save failed counts only once it's read there.
 - If an entry is lost while `--summary` runs, it says so on standard error and exits with 2, as for a damaged file.

@@ -5,6 +5,7 @@ import ./book { Book, Entry, Instruction, Origin, Refusal, follows, last_instruc
 import ./clearing { Clearing, ClearingRefusal, Replacement, clearing_file }
 import ./day { BadFile, DayFiles, Position, positions_file, prices_file, terms_file }
 import ./journal { Journal, journal_file }
+import ./saver { Saver }
 
 // The last typed entry that this desk accepted. `index` is its place among the journal's entries.
 pub data Undoable { index: Size, position: Position, replaced: Instruction? }
@@ -15,11 +16,13 @@ pub type Folder {
   pub readonly path: Path,
   files: DayFiles,
   seen: Journal,
+  saver: Saver,
   pub readonly book: Book,
   pub readonly undoable: Undoable? = none,
 }
   claim identical(@book.day.value, @files.parse())
   claim follows(@book, @seen.entries)
+  claim @saver.file == file_in(@path, journal_file)
   // The desk never forgets an entry, even when a command fails.
   claim every method { @seen.entries.starts_with(old @seen.entries) }
   // What an undo would put back is what the position had before that entry.
@@ -63,13 +66,18 @@ fn read_finished(folder: Path, name: Str) -> Text {
   claim if succeeds { was_read(folder, name, result) and is_finished(result) }
 
   file = file_in(folder, name)
-  text = io.read_text(file) catch e {
-    if e.reason is :not_utf8 and ends_in_mid_character(file) { fail cut_short(name) }
-    fail e
-  }
+  loop {
+    size = io.stat(file)?.size
+    text = io.read_text(file) catch e {
+      if e.reason is :not_utf8 and ends_in_mid_character(file) { fail cut_short(name) }
+      fail e
+    }
 
-  if not text.is_empty() and not text.ends_with("\n") { fail cut_short(name) }
-  text
+    // During a slow read, the journal may become the spare, and get a row that isn't saved yet.
+    if text.size != size { continue }
+    if not text.is_empty() and not text.ends_with("\n") { fail cut_short(name) }
+    return text
+  }
 }
 
 // This only chooses the reason for refusing a file, so it never fails with one of its own.
@@ -127,7 +135,7 @@ pub fn Folder.open(path: Path) -> Folder {
   files = read_day_files(path)
   day = Frozen.of(files.parse())
   seen = Journal(read_journal(path))
-  Folder { path, files, book: Book(day, seen.entries), seen }
+  Folder { path, files, book: Book(day, seen.entries), seen, saver: Saver(path, journal_file) }
 }
 
 // Any of the files may have changed since the last command.
@@ -188,7 +196,7 @@ pub fn Folder.read_book(edit self, now: Moment) {
   @refresh()
   if now > @book.day.terms.cutoff { wait_for_saves(@path) }
 
-  // A save replaces the journal whole, so it's safe to read during one.
+  // A save replaces the journal in one step, so it's safe to read during one.
   @catch_up(read_journal(@path))
 }
 
@@ -217,13 +225,13 @@ pub fn Folder.enter(
       and (position, instruction) == (undoable.position, undoable.replaced)
   }
 
-  claim never uses files except [files.read, io.lock, io.save]
-  claim if succeeds { io.save returned _ }
+  claim never uses files except [files.read, io.lock, Saver.save]
+  claim if succeeds { Saver.save returned _ }
   claim before io.read_text(_, _) { io.lock(lock_path(old @path), shared: false) returned _ }
   claim before read_journal(_) { io.lock returned _ }
   claim before Clock.now() { read_journal returned _ }
   claim before Book.enter(deciding, _, _) { is_up_to_date(deciding, old @path) }
-  claim before io.save(_, _, _) {
+  claim before Saver.save(_, _) {
     last Book.enter(_, entered, replaced, decided_as) returned _
       and last Clock.now returned now
       and entered == Entry { at: now, position, instruction }
@@ -231,9 +239,8 @@ pub fn Folder.enter(
   }
 
   // The journal gets the entries that it had and then the accepted one, and nothing else.
-  claim before io.save(file, contents, durable) {
-    file == file_in(old @path, journal_file)
-      and durable
+  claim before Saver.save(saver, contents) {
+    saver.file == file_in(old @path, journal_file)
       and last Journal.catch_up(earlier, _) returned _
       and last Book.enter(_, entered, _) returned _
       and last journal.with_entry(earlier.text, entered) returned text
@@ -241,13 +248,13 @@ pub fn Folder.enter(
   }
 
   // No byte that the journal held is lost, whatever the desk made of it.
-  claim before io.save(saved, contents, _) {
-    (last io.read_text(file, _) returned text and file == saved and contents.starts_with(text))
-      or io.read_text(saved) failed io.Error { reason: :missing, .. }
+  claim before Saver.save(saver, contents) {
+    (last io.read_text(file, _) returned text and file == saver.file and contents.starts_with(text))
+      or io.read_text(saver.file) failed io.Error { reason: :missing, .. }
   }
 
   // Nothing is added to a journal that has lost an entry, and an accepted entry counts as seen.
-  claim before io.save(_, _, _) {
+  claim before Saver.save(_, _) {
     last Journal.catch_up(earlier, _) returned _ and earlier.entries.starts_with(old @seen.entries)
   }
 
@@ -281,7 +288,7 @@ pub fn Folder.enter(
   }
 
   // No other clerk's entry is taken back with it.
-  claim before io.save(_, _, _) {
+  claim before Saver.save(_, _) {
     if origin is :undo and old @undoable is some(undone) {
       last Journal.catch_up(earlier, _) returned _
         and every at, entry in earlier.entries { at <= undone.index or entry.position != position }
@@ -298,7 +305,7 @@ pub fn Folder.enter(
   @book.enter(entry, replacing, origin)
   {
     text = journal.with_entry(@seen.text, entry)
-    io.save(file_in(@path, journal_file), text) catch cause { fail Unsaved { cause } }
+    @saver.save(text) catch cause { fail Unsaved { cause } }
     @seen.push(entry, text)
   } catch e {
     @book = Book(copy @book.day, @seen.entries)  // The entry doesn't count unless it's read.

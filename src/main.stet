@@ -11,6 +11,7 @@ import system
 import ./book { Book }
 import ./clerk
 import ./folder { Folder }
+import ./saver
 import ./session
 
 // Records do-not-exercise and exercise-anyway instructions on expiration day.
@@ -23,6 +24,7 @@ Options is cli.Cli { folder as "FOLDER" }
 
 // Every save goes through the book's rules, and every entry through the clerk's confirmation.
 claim never uses io.save except [Folder.enter]
+claim never uses saver.Saver.save except [Folder.enter]
 claim never uses Folder.enter except [session.Session.enter]
 claim never uses session.Session.enter except [session.Session.carry_out]
 

@@ -11,6 +11,7 @@ import server/scenarios {
 import ./fixtures { positions_with_multiplier, sample_files }
 import ./hand_edits { EditedJournal, HandEdit }
 import ./model { Desk, Model, Step }
+import ./saver { shortest_with_spare }
 
 const cutoff = "2030-01-18T17:30:00-05:00"
 const call = "A100 ACME 2030-01-18 150.00 call"  // The account is long 10, and it's in the money.
@@ -1279,6 +1280,61 @@ test "whatever fails, an entry is saved whole or not at all" with scenarios {
     check_all_or_nothing("day", input: typing.lines, reads: ["day --summary"], ignored_files: [
       "day/instructions.csv",
     ])
+  })
+}
+
+// Makes the journal long enough to be saved by way of its spare, with an entry for another day.
+fn lengthen_journal() {
+  write_file(
+    "day/instructions.csv",
+    "accepted_at,account,underlying,expiry,strike,right,action,contracts,note\n"
+      + "2029-12-21T20:00:00Z,A100,ACME,2029-12-21,150,call,withdraw,,"
+      + "{"x".repeat(shortest_with_spare)}\n",
+  )
+}
+
+// The first of these saves the whole journal, the second makes the spare, and the rest use it.
+fn call_entries(first: Int, last: Int) -> Text {
+  List.filled_by(last - first + 1, at => "dne {call} {first + at}\ny\n").join("")
+}
+
+fn saved_contracts() -> List<Text> {
+  read_journal().lines()[2..].map(row => row.split(',').get(7) else "")
+}
+
+test "whatever fails during a list, a long journal keeps every accepted entry" with scenarios {
+  set_time_limit(120s)
+  with_desk(() => {
+    lengthen_journal()
+    output = simulate(() => run_command("day", input: call_entries(1, 4)).stdout)
+    expect run_command("day --summary").exit_code == 0
+    later = answers(call_entries(5, 8))
+
+    scenarios.power_loss()
+    expect run_command("day --summary").exit_code == 0
+    saved = saved_contracts()
+    expect saved.is_sorted() and saved.last_items(4) == ["5", "6", "7", "8"]
+    for contracts in 1..=8 {
+      is_accepted = (output + later).contains("Accepted: do not exercise {contracts}.")
+      if is_accepted { expect saved.count(each => each == "{contracts}") == 1 }
+    }
+  })
+}
+
+test "whichever sync fails, a long journal's entries are on disk when they're accepted"
+    with scenarios {
+  syncs = each(0..=2)
+  with_desk(() => {
+    lengthen_journal()
+    desk = start_command("day")
+    _ = answer_at(desk, call_entries(1, 3))
+    set_disk_fault(:error_after(syncs), optional: true)
+    expect answer_at(desk, call_entries(4, 4)).contains("Accepted") == (syncs == 2)
+    set_disk_fault(:ok)
+
+    expect answer_at(desk, call_entries(5, 8)).count("Accepted") == 4
+    scenarios.power_loss()
+    expect saved_contracts().join("") == if syncs == 0 { "1235678" } else { "12345678" }
   })
 }
 
