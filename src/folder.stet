@@ -249,7 +249,7 @@ pub fn Folder.enter(
 
   // No byte that the journal held is lost, whatever the desk made of it.
   claim before Saver.save(saver, contents) {
-    (last io.read_text(file, _) returned text and file == saver.file and contents.starts_with(text))
+    (last io.read_text(saver.file) returned text and contents.starts_with(text))
       or io.read_text(saver.file) failed io.Error { reason: :missing, .. }
   }
 

@@ -112,6 +112,8 @@ pub fn with_entry(text: Str, entry: Entry) -> Text {
       and result[..result.size - row.size].ends_with("\n")
   }
 
+  claim if succeeds { result.starts_with(text) }
+
   // Under the journal's header, the row is read as just that entry.
   claim if succeeds {
     last csv.Writer.take_text returned row and decode_below(text, row) == [entry]
@@ -182,9 +184,8 @@ pub fn Journal.catch_up(edit self, take text: Text) {
     }
   }
 
+  if text == @text { return }
   if @text.ends_with("\n") and text.strip_prefix(@text) is some(rows) {
-    if rows.is_empty() { return }
-
     // A fault is reported from the whole text, which gives its true line.
     added = decode_below(@text, rows) catch _ { return @read_whole(text) }
     @entries.append(added)
@@ -195,6 +196,7 @@ pub fn Journal.catch_up(edit self, take text: Text) {
 }
 
 fn Journal.read_whole(edit self, take text: Text) {
+  claim if succeeds { @text == old text and @entries == decode(@text) }
   claim if last decode returned entries { succeeds == entries.starts_with(old @entries) }
 
   entries = decode(text)
