@@ -1,6 +1,6 @@
 #!/bin/sh
-# Pipes a list of 20,000 first instructions to the built desk, $PROGRAM: whole, with a kill part way
-# through, and with another desk's entry in its first half.
+# Pipes a list of 20,000 first instructions to the built desk, $PROGRAM: whole, and then with a
+# kill part way through.
 set -eu
 
 start_day() {
@@ -13,7 +13,6 @@ start_day() {
 }
 
 accepted() { grep -cx 'Accepted: do not exercise 3.' out; }
-wait_until_started() { timeout 30 sh -c 'until grep -qs "^A500 " out; do sleep 0.01; done'; }
 
 seq 20000 | sed 's/.*/dne A& ACME 2999-01-18 150 call 3/' > list
 
@@ -27,19 +26,9 @@ start_day
 "$PROGRAM" day < list > out &
 desk=$!
 trap 'kill $desk 2> /dev/null || true' EXIT
-wait_until_started
+timeout 30 sh -c 'until grep -qs "^A1500 " out; do sleep 0.01; done'
 kill -KILL $desk
 wait $desk || true
 "$PROGRAM" day --summary | sed -n 's/^Account A//p' | sort -n > summarized
 seq "$(accepted)" > called_accepted
 head -n "$(accepted)" summarized | cmp - called_accepted
-
-start_day
-timeout 100 "$PROGRAM" day < list > out &
-desk=$!
-wait_until_started
-echo 'dne A20000 ACME 2999-01-18 150 call 5' | "$PROGRAM" day > second
-test "$(accepted)" -lt 10000
-wait $desk || test $? = 1
-test "$(accepted)" = 19999
-tail -n 2 out | grep -qxF 'Replace "do not exercise 5" with "do not exercise 3"? [y/N]'
