@@ -264,6 +264,10 @@ pub fn Folder.enter(
       and @seen.entries == earlier.entries + [entered]
   }
 
+  claim if succeeds {
+    last Saver.save(_, contents) returned _ and @seen.text == contents
+  }
+
   // So do the entries that were read, even if this one is refused or can't be saved.
   claim after read_journal(_) returned _ { Journal.catch_up called }
   claim if last Journal.catch_up(earlier, _) returned _ {

@@ -1,4 +1,4 @@
-// Replaces a file that only grows, in a time that doesn't depend on how long it has become.
+// Replaces a file that only grows, without writing all of it each time.
 //
 // Adding to the file itself would let a crash leave half a row. So a long one has a hidden spare,
 // which is the file as it was one save ago. What that lacks is added to it, and then the two change
