@@ -1,8 +1,7 @@
 # Notes
 
 ## Open questions about the spec
-- Should `undo` bring back an instruction that's no longer contrary, or whose series has lost its price? The ticket says "as if I'd never typed it", but rule 5 says that only contrary advice is accepted. For now the rule wins, and the undo is refused.
-- Should `undo` bring back an instruction for more contracts than are now held? The ticket says "as the holder gave it", so for now it comes back, and is reduced like any other whose position has shrunk. That keeps rule 1, though the same instruction would be refused if it were typed.
+- May the desk take a file's size and times as proof that it hasn't changed? Most of a long list's time goes on reading the four files again for each entry, and it grows with positions.csv. Trusting those would save that, but can miss an edit, so for now every byte is compared.
 
 ## Rules that must always hold
 1. No account's instructed contracts in a series ever exceed its long position in that series.
@@ -41,6 +40,7 @@
 - A series whose underlying has no closing price can't be instructed, but its instruction can be withdrawn.
 - A position has one instruction at a time, for one contract or more. Contracts that it doesn't cover follow the automatic rule.
 - Accounts and underlyings are single ASCII words, and a command with any other isn't understood. Case is ignored, in instructions.csv too, and they're shown and saved in capitals.
+- A file that's cut inside a character is refused as cut short too. An empty one has no last line, and is refused for its missing header.
 - A file is refused whole if it lists a position or a price twice, has a negative amount or position, or has a fraction of a cent.
 - Enter never completes a partly typed series.
 - A paste of several lines isn't understood, and none of it is carried out. A list of commands has to be piped in.

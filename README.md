@@ -43,6 +43,8 @@ Tab and `show` search the series that the account holds long and that expire on 
 
 Commands can also be piped in, with `y` on the line after a replacement. `tmp/main tmp/day --summary` prints the summary and exits. The exit code is 0 if every line was carried out, 1 if any wasn't, and 2 if the desk couldn't start or go on. It's 101 if the output couldn't be written, and 141 if its pipe was closed. Entries may still have been saved then, so check the summary.
 
+Each piped line is saved and answered before the next is carried out, and other desks' entries can come between them. On a four-core virtual machine with 20,000 positions, a list of 10,000 first instructions took 8 s, and one of 20,000 took 20 to 27 s. Each entry waits for the disk, and reads all the files again so that no change is missed. So larger files take longer: with 200,000 positions, the 20,000 took 105 s. Split between two desks at once, they took 53 s, so hand a list to one desk.
+
 ## Undoing a slip
 
 `undo` takes back the last entry that this desk accepted. The position goes back to the instruction that it had before, as the holder gave it, or to none. The desk asks first, unless it's undoing a withdrawal. It goes back one entry only, can't itself be undone, and has nothing to undo in a newly started desk. An undo that isn't carried out can be tried again.
@@ -65,6 +67,7 @@ The limits:
 
 - Assignments on short positions aren't included.
 - Every contract is taken to deliver its multiplier in shares.
+- `clearing` doesn't mention an instruction whose position has shrunk or gone, so read the summary first.
 - clearing.csv doesn't follow a later correction until `clearing` is run again.
 - Desks take turns with clearing.csv, but other programs don't. An edit that's saved in the instant between the desk's last look and its replacement is lost.
 
@@ -82,9 +85,13 @@ If the last line of one of these, or of instructions.csv, has no line ending, th
 
 A contract is for 100 shares, unless its row has a `multiplier`, which is a whole number, 1 or more. That heading may be in any case, with any spaces or line breaks around it, and a file with two such columns is refused.
 
-The desk writes `history`, clearing.csv, and instructions.csv, which has every entry that was ever accepted, with its time. For what stands now, use the summary.
+The desk writes `history`, clearing.csv, and instructions.csv, which has every entry that was ever accepted, with its time. For what stands now, use the summary. Beside a long instructions.csv it also keeps `.instructions.csv.spare`, a slightly older copy that makes saving quicker. That isn't a record, and may be deleted while no desk is saving. The two files change places, so a program that keeps instructions.csv open should open it afresh to see what's saved.
 
-Several clerks on one machine can share a folder. They all need to be able to read and write the folder and its files. Desks that read or print hold nobody up, apart from one instant: after the cutoff, a reader takes the folder's lock and lets it go at once, to be sure that no save is still under way. A desk that's suspended in that instant, or while it saves an entry or works on clearing.csv, holds up other entries and `clearing` until it resumes or ends.
+The folder itself may be a symbolic link. The three files that you supply may be links to files inside the folder, but no link may lead out of it. instructions.csv and clearing.csv can't be saved if they're links. A hard link to either isn't kept up to date.
+
+Several clerks on one machine can share a folder. They all need to be able to read and write the folder and its files, so they have to let each other write the files that the desk makes. The usual umask of 022 doesn't, but 002 and a shared group do.
+
+Desks that read or print hold nobody up, apart from one instant: after the cutoff, a reader takes the folder's lock and lets it go at once, to be sure that no save is still under way. A desk that's suspended in that instant, or while it saves an entry or works on clearing.csv, holds up other entries and `clearing` until it resumes or ends.
 
 Whenever an open desk reads instructions.csv, the file must still begin with all the entries that this desk has read there or called accepted, in the same order. It compares their times, accounts, series, actions and contracts. So you can add notes in other columns, reorder the columns, or write `a100` for `A100` and `150` for `150.00`. If an entry is gone or changed, or the file is missing, `show`, `summary`, `outcome`, `clearing`, `dne`, `exercise`, `withdraw` and `undo` fail, name the first such entry, and save nothing. The desk stays open, and works again once the entries are back.
 
@@ -95,7 +102,7 @@ A desk knows only what it has seen. A newly started one takes the file as it is,
 Three gaps apply throughout:
 
 - The proofs mostly say what the desk never does. That it understands a good line or file, and carries out an entry, an undo or `clearing` whenever it should, is only tested.
-- They begin with a file's rows, once those have been read, and end with the rows to be saved. Reading and writing the CSV is only tested, and nothing shows that a file is complete or correct.
+- They begin with a file's rows, once those have been read, and end with the rows to be saved. Reading and writing the CSV is only tested, including that rows which are added to instructions.csv read the same by themselves as in the whole file. Nothing shows that a file has all its lines, or is correct.
 - For what's printed, they stop at a table's cells or a report's text. Layout is only tested, and so is what the `Accepted`, `Undone` and `Net:` lines say.
 
 The rules:
@@ -105,6 +112,7 @@ The rules:
 - Nothing is accepted, withdrawn or undone after the cutoff.
 - An instruction is accepted only if its series expires on the day and has a price, it's contrary, and it's within the long position. One that an undo brings back has to meet all but the last.
 - An accepted instruction takes the earlier one's place and changes no other. What stands for a position is its last row in instructions.csv, whatever the rows' times are.
+- No figure comes from a file whose last line has no line ending.
 - Accounts and underlyings are always kept as single ASCII words in capitals. So neither case nor an invisible character can make two positions of one.
 
 Entering and saving:
@@ -114,6 +122,7 @@ Entering and saving:
 - An entry is decided by the files and the clock as they are after any wait for other clerks. `show`, `outcome` and the summary read the files afresh too.
 - An entry is saved only if it passes the rules, and is called accepted only once it's saved. Otherwise the command fails.
 - A save keeps all that instructions.csv held, and adds one row. Only a missing file counts as empty, so one that can't be read is never written over.
+- instructions.csv is never written in place. It's replaced by a file that was given just that text and synced, so long as no other program changes the spare during the save.
 - An open desk never uses an instructions.csv that has lost or changed an entry which that desk has seen. That it names the right entry, lets notes and other spellings pass, and works again afterwards is only tested.
 
 Undoing:
@@ -128,7 +137,7 @@ What the clerk reads:
 - A series is shown with its true status and long position, before an entry, in `show` and in the summary.
 - In a table, an instruction has the contracts that were asked for and are still held. It's marked exactly when it's reduced or no longer contrary.
 - The summary lists every standing instruction, or all of one account's, once and under its own account, and nothing else. An account's totals add up its rows, and together never exceed what it holds long in those series.
-- The summary says that the desk is closed exactly when it's asked for after the cutoff. It then takes the folder's lock first, to wait for any save. Before the cutoff, reading takes no lock.
+- The summary says that the desk is closed exactly when it's asked for after the cutoff. It then takes the folder's lock first, to wait for any save. Before the cutoff, reading takes no lock. That a reader lets it go before reading is only tested.
 
 What's exercised:
 
@@ -152,15 +161,18 @@ Searching:
 
 ## What's checked as it runs
 
+Each new row is read back under the headings of instructions.csv before it's saved, and the entry fails unless that gives just the same entry.
+
 No figure overflows and no index is out of range in the desk's own code, which is proved apart from simple counters, and doesn't cover its libraries. It would stop with a panic if the fuzzy library gave a match that wasn't in its list, if the summary were handed a position with no instruction or `outcome` one that isn't held, or if the CSV library refused a row of clearing.csv.
 
 ## What's only tested
 
-- Reading and writing CSV, dates and amounts, which files are refused, and the exit codes.
+- Reading and writing CSV, dates and amounts, the multiplier's heading, which other files are refused, and the exit codes.
 - The order and layout of what's printed, the closes and intrinsic values that are shown, the opening line, and the wording of other messages.
 - The rest of searching: loose words such as `blt` and `bolt42`, that `40c` and a right with no strike find all they should, that `40c` can end a whole series, other mixes of words, numbers that no strike could be, that a lone number finds nothing more, and the order of what's found.
 - What the line editor does with Tab's offers, completing commands and accounts, and history.
 - That the folder stays locked until a save ends, and that no accepted instruction is lost in a crash, a power cut or a failing disk, or when clerks work at once.
+- That desks which read don't hold up the others, and never see a row that has only reached the spare.
 - That clearing.csv is whole in those cases too, and counts an entry whose save was still under way at the cutoff.
 
-The whole desk is also compared with plain models, on generated days and on hand edits of instructions.csv, and run on 200,000 positions. `outcome` and `clearing` are run on 500,000, where each takes a few seconds.
+The whole desk is also compared with plain models, on generated days and on hand edits of instructions.csv, and run on 200,000 positions and on piped lists of 20,000. `outcome` and `clearing` are run on 500,000, where each takes a few seconds.
