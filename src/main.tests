@@ -4,14 +4,17 @@ import tasks
 import time
 import extra/tui
 import server/scenarios {
-  CommandResult, HostProcess, becomes_true, check_all_or_nothing, check_concurrent, read_file,
-  read_file_bytes, remove_file, set_disk_fault, checkpoint, move_clock, run_command, start_command,
+  CommandResult, HostProcess, becomes_true, check_all_or_nothing, check_concurrent, checkpoint,
+  move_clock, read_file, read_file_bytes, remove_file, run_command, set_disk_fault, start_command,
   write_file,
 }
 import ./fixtures { positions_with_multiplier, sample_files }
 import ./hand_edits { EditedJournal, HandEdit }
 import ./model { Desk, Model, Step }
 import ./saver { shortest_with_spare }
+import ./scenes/talking {
+  answer_at, answer_up_to, answers, call_instruction, converse, expect_answer, verdict,
+}
 
 const cutoff = "2030-01-18T17:30:00-05:00"
 const call = "A100 ACME 2030-01-18 150.00 call"  // The account is long 10, and it's in the money.
@@ -31,19 +34,6 @@ fn with_desk(scene: fn()) {
     move_clock(start - Moment.from_ms(checkpoint().at))
     scene()
   })
-}
-
-fn after_heading(output: Str) -> Text { (output.cut('\n').1 else "").trim_end() }
-
-// Pipes the lines to a new desk, and returns what it answers.
-fn answers(lines: Str) -> Text { after_heading(run_command("day", input: lines).stdout) }
-
-// Types a line at a desk that stays open, and waits for the end of its answer.
-fn converse(desk: HostProcess, line: Str, expected: Str) {
-  seen = desk.stdout().size
-  desk.type_text("{line}\n")
-  _ = becomes_true(1s, () => desk.stdout()[seen..].contains(expected))
-  expect desk.stdout()[seen..].contains(expected)
 }
 
 test "the desk opens with the day's terms, and stops at quit" with scenarios {
@@ -93,10 +83,10 @@ test "show lists no strike that only has the same digits" with scenarios {
 
 test "a mistyped line doesn't stop the desk, but shows in its exit code" with scenarios {
   with_desk(() => {
-    ran = run_command("day", input: "shw\nhelp")
-    expect ran.exit_code == 1
-    expect after_heading(ran.stdout).starts_with("Not understood: that isn't a command")
-    expect ran.stdout.contains("leave the desk")
+    (answer, exit_code) = verdict("shw\nhelp")
+    expect exit_code == 1
+    expect answer.starts_with("Not understood: that isn't a command")
+    expect answer.contains("leave the desk")
   })
 }
 
@@ -111,9 +101,8 @@ test "a name that only looks like an account's isn't said to have nothing" with 
   )
   with_desk(() => {
     _ = answers("dne {call} 7")
-    ran = run_command("day", input: line)
-    expect after_heading(ran.stdout).starts_with("Not understood: ")
-    expect ran.exit_code == 1
+    (answer, exit_code) = verdict(line)
+    expect answer.starts_with("Not understood: ") and exit_code == 1
   })
 }
 
@@ -263,14 +252,13 @@ fn read_journal() -> Text { read_file("day/instructions.csv") else panic("it was
 
 fn lost(position: Str) -> Text {
   "Failed: instructions.csv has lost or changed an entry for {position}. "
-    + "Put it back, or restart the desk to go on without it.\n"
+    + "Put it back, or restart the desk to go on without it."
 }
 
 // Expects the desk's whole answer to be that the position's entry is lost, with nothing saved.
 fn expect_loss(desk: HostProcess, line: Str, position: Str) {
-  (seen, journal) = (desk.stdout().size, read_file("day/instructions.csv"))
-  converse(desk, line, lost(position))
-  expect desk.stdout()[seen..] == lost(position)
+  journal = read_file("day/instructions.csv")
+  expect_answer(desk, line, lost(position))
   expect read_file("day/instructions.csv") == journal
 }
 
@@ -386,11 +374,10 @@ fn WatchedDesk.new(journal: EditedJournal) -> WatchedDesk {
 }
 
 fn WatchedDesk.check(edit self, reading: Reading, edit journal: EditedJournal) {
-  (start, before) = (@process.stdout().size, read_file("day/instructions.csv"))
-  converse(@process, "{reading.lines}\nhelp", "leave the desk")
-  answer = @process.stdout()[start..]
+  before = read_file("day/instructions.csv")
+  answer = answer_at(@process, reading.lines)
   if journal.first_lost(@seen) is some(position) {
-    expect answer.starts_with(lost(position))
+    expect answer.starts_with("{lost(position)}\n")
     expect read_file("day/instructions.csv") == before
     return
   }
@@ -449,9 +436,6 @@ test "an instruction that can't be saved isn't called accepted" with scenarios {
     expect answers("dne {call} 1").ends_with("This may not be saved, so enter it again.")
   })
 }
-
-// Returns what `show` says is instructed for the call.
-fn call_instruction() -> Text { answers("show a100").lines()[1][72..] }
 
 test "a replacement takes a yes, and doesn't add to the earlier instruction" with scenarios {
   with_desk(() => {
@@ -680,9 +664,8 @@ test "outcome lists what's held long and expires, in order, instructed or not" w
 
 // Returns an open desk's lines about A100's outcome, from its first row, with single spaces.
 fn outcome_at(desk: HostProcess) -> List<Text> {
-  seen = desk.stdout().size
-  converse(desk, "outcome A100", "Net: ")
-  desk.stdout()[seen..].lines()[4..].map(line => line.words().list().join(" "))
+  answer = answer_up_to(desk, "outcome A100", "Net: ")
+  answer.lines()[4..].map(line => line.words().list().join(" "))
 }
 
 test "outcome follows later changes to positions and prices" with scenarios {
@@ -761,12 +744,6 @@ fn price_coil(close: Str) {
 }
 
 fn read_clearing() -> Text? { read_file("day/clearing.csv") }
-
-// Pipes the lines to a new desk, and returns what it answers and its exit code.
-fn verdict(lines: Str) -> (Text, Int) {
-  ran = run_command("day", input: lines)
-  (after_heading(ran.stdout), ran.exit_code)
-}
 
 test "clearing is refused until the cutoff has passed, and then without every price"
     with scenarios {
@@ -858,7 +835,7 @@ test "a clearing file that can't be read is left alone" with scenarios {
 }
 
 const question = "Replace clearing.csv? [y/N]"
-const changed = "Refused: the figures or clearing.csv changed while you were asked.\n"
+const changed = "Refused: the figures or clearing.csv changed while you were asked."
 
 // What the clearing file would be once COIL's close has been corrected.
 fn corrected() -> Text { cleared.replace("put,1,1,1", "put,1,0,0") }
@@ -931,11 +908,11 @@ fn Meanwhile.happen(self) -> Text {
     :other_clerk => expect verdict("clearing\ny").1 == 0
     :no_price => {
       write_file("day/prices.csv", sample_files().prices)
-      return "Refused: there is no closing price for COIL.\n"
+      return "Refused: there is no closing price for COIL."
     }
     :reopened => {
       write_file("day/day.csv", sample_files().terms)
-      return "Refused: the cutoff hasn't passed.\n"
+      return "Refused: the cutoff hasn't passed."
     }
     :lost_entry => {
       remove_file("day/instructions.csv")
@@ -954,7 +931,7 @@ test "a yes replaces nothing if anything has changed since the question" with sc
     answer = meanwhile.happen()
     kept = read_clearing()
 
-    converse(desk, "y", answer)
+    expect_answer(desk, "y", answer)
     expect read_clearing() == kept
     desk.close_input()
     expect desk.wait_for_exit(1s) == 1
@@ -1051,13 +1028,6 @@ test "a file's lines may end in CR LF" with scenarios {
 
 const call_status = "{call}: long 10, in the money (intrinsic value 0.01)."
 const nothing_to_undo = "Refused: there is nothing to undo."
-
-// Expects an open desk's whole answer to the lines.
-fn expect_answer(desk: HostProcess, lines: Str, answer: Str) {
-  seen = desk.stdout().size
-  converse(desk, lines, "{answer}\n")
-  expect desk.stdout()[seen..] == "{answer}\n"
-}
 
 test "undoing a first instruction asks to withdraw it" with scenarios {
   with_desk(() => {
@@ -1192,7 +1162,7 @@ test "nothing is undone after the cutoff" with scenarios {
   typing = each(Typing.new_one, Typing.replacement, Typing.withdrawal)
   with_desk(() => {
     desk = start_command("day")
-    converse(desk, "dne {call} 7\n{typing.lines}\nhelp", "leave the desk")
+    _ = answer_at(desk, "dne {call} 7\n{typing.lines}")
     journal = read_journal()
     if typing is not :withdrawal { converse(desk, "undo", "[y/N]") }
 
@@ -1442,14 +1412,6 @@ test "a summary that says closed has every entry, however slow its save" with sc
   })
 }
 
-// Returns all that an open desk answers to the lines, however long that takes.
-fn answer_at(desk: HostProcess, lines: Str) -> Text {
-  seen = desk.stdout().size
-  desk.type_text("{lines}\nhelp\n")
-  expect becomes_true(2m, () => desk.stdout()[seen..].contains("leave the desk"))
-  desk.stdout()[seen..]
-}
-
 test "of an undo and another clerk's entry at once, the entry is never lost" with scenarios {
   set_time_limit(120s)
   operation = each(1..=most_operations)
@@ -1460,8 +1422,8 @@ test "of an undo and another clerk's entry at once, the entry is never lost" wit
     (undone, entered) = sim.pause_at_file_operation(
       operation,
       2s,
-      () => answer_at(undoing, "undo\ny"),
-      _ => answer_at(entering, "y"),
+      () => answer_at(undoing, "undo\ny", patience: 2m),
+      _ => answer_at(entering, "y", patience: 2m),
     )
 
     if operation == most_operations { expect entered is none }
