@@ -1,4 +1,4 @@
-import ./fixtures { Spelling, position_named, positions_with_multiplier, sample_files }
+import ./fixtures { HeadingSpelling, position_named, positions_with_multiplier, sample_files }
 
 fn problem(files: DayFiles) -> Text {
   _ = files.parse() catch e { return "{e}" }
@@ -108,7 +108,7 @@ fn with_columns(start: Str, place: u8, headings: Str, cells: Str) -> DayFiles {
 }
 
 test "a multiplier is read under any spelling of its heading, and under no other name" (
-  spelling: Spelling,
+  spelling: HeadingSpelling,
   place: u8,
 ) {
   start = each("", "\u{feff}", "\n\r\n")
@@ -118,13 +118,16 @@ test "a multiplier is read under any spelling of its heading, and under no other
     == if name == "multiplier" { 10 } else { 100 }
 }
 
-test "a bad multiplier's line is given under any spelling" (spelling: Spelling, place: u8) {
+test "a bad multiplier's line is given under any spelling" (spelling: HeadingSpelling, place: u8) {
   files = with_columns(each("", "\u{feff}", "\n"), place, spelling.cell("multiplier"), "0")
   expect problem(files)
     == "positions.csv: multiplier: must be 1 or more, on line {files.positions.count("\n")}"
 }
 
-test "two multiplier columns are refused, even with no rows" (first: Spelling, second: Spelling) {
+test "two multiplier columns are refused, even with no rows" (
+  first: HeadingSpelling,
+  second: HeadingSpelling,
+) {
   files = with_columns("", 6, "{first.cell("multiplier")},{second.cell("multiplier")}", "10,10")
   positions = each(files.positions[..], files.positions.cut_text("A100").0)
   expect problem(DayFiles { ..files, positions })

@@ -39,9 +39,9 @@ pub table Blank | text: Str {
 }
 
 // A heading as a spreadsheet may hold it. Each bit of `capitals` is a letter's case.
-pub data Spelling { before: List<Blank>, capitals: u16, after: List<Blank> }
+pub data HeadingSpelling { before: List<Blank>, capitals: u16, after: List<Blank> }
 
-pub fn Spelling.cell(self, name: Str) -> Text {
+pub fn HeadingSpelling.cell(self, name: Str) -> Text {
   var cell = "\"" + @before.map(blank => blank.text).join("")
   for at in 0..name.size {
     letter = name[at..=at]

@@ -1,4 +1,4 @@
-import ./fixtures { Spelling, position_named }
+import ./fixtures { HeadingSpelling, position_named }
 
 const header = "accepted_at,account,underlying,expiry,strike,right,action,contracts\n"
 
@@ -75,7 +75,7 @@ test "an entry is added to a journal in any layout" (layout: Layout, instruction
 }
 
 // Respells one of the columns' headings, or adds another column with that spelling.
-data HeadingEdit { column: u8, spelling: Spelling, is_added: Bool }
+data HeadingEdit { column: u8, spelling: HeadingSpelling, is_added: Bool }
 
 test "a journal that can be read can still be read after any entry that's added" (
   edits: List<HeadingEdit>,
@@ -87,7 +87,7 @@ test "a journal that can be read can still be read after any entry that's added"
   var headings = copy names
   for change in edits.first_items(3) {
     column = if is_all_contracts { 7 } else { Int(change.column) % 8 }
-    heading = Spelling { ..change.spelling, capitals: 0 }.cell(names[column])
+    heading = HeadingSpelling { ..change.spelling, capitals: 0 }.cell(names[column])
     if change.is_added { headings.push(heading) } else { headings[column] = heading }
   }
 

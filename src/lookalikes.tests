@@ -59,17 +59,20 @@ fn Account.expect_offers(self, typed: Str, is_wanted: fn(Listed) -> Bool) {
 }
 
 // How the clerk types a strike and a right.
-data Spelling { drops_zeros: Bool, has_space: Bool, right_letters: Letters, is_upper: Bool }
+data StrikeSpelling { drops_zeros: Bool, has_space: Bool, right_letters: Letters, is_upper: Bool }
 type Letters = Int where 1 <= it <= 4
 
-fn Spelling.strike_and_right(self, series: Listed) -> Text {
+fn StrikeSpelling.strike_and_right(self, series: Listed) -> Text {
   strike = if @drops_zeros { series.strike.without_trailing_zeros() } else { series.strike }
   right = series.right.first_bytes(@right_letters)
   space = if @has_space { " " } else { "" }
   "{strike}{space}{if @is_upper { right.upper_ascii() } else { right }}"
 }
 
-test "a whole series finds itself if it's held, and no other" (stakes: Stakes, spelling: Spelling) {
+test "a whole series finds itself if it's held, and no other" (
+  stakes: Stakes,
+  spelling: StrikeSpelling,
+) {
   account = Account(stakes)
   for typed in every_series() {
     account.expect_offers(typed.name(), series => series == typed)
@@ -81,7 +84,7 @@ test "a whole series finds itself if it's held, and no other" (stakes: Stakes, s
   }
 }
 
-test "a strike and a right find the series with both" (stakes: Stakes, spelling: Spelling) {
+test "a strike and a right find the series with both" (stakes: Stakes, spelling: StrikeSpelling) {
   account = Account(stakes)
   for typed in every_series().filter(series => series.underlying == "CSCO") {
     both = spelling.strike_and_right(typed)
@@ -134,7 +137,7 @@ fn every_term() -> List<Term> {
   terms
 }
 
-fn Term.typed(self, spelling: Spelling) -> Text {
+fn Term.typed(self, spelling: StrikeSpelling) -> Text {
   match self {
     :right(word) | :loose(word) => word
     :expiry_start => "2030-01"
@@ -162,7 +165,7 @@ fn Term.allows(self, series: Listed, is_first: Bool) -> Bool {
 
 test "any mix of words finds just the series that each of them allows" (
   stakes: Stakes,
-  spelling: Spelling,
+  spelling: StrikeSpelling,
   picks: [u8; 2],
 ) {
   (account, terms) = (Account(stakes), every_term())

@@ -354,14 +354,14 @@ test "a yes saves nothing if the journal went while the question waited" with sc
 }
 
 // Each command that always reads the journal. A yes that isn't asked for is just not understood.
-table Reading | lines: Str {
-  show        | "show A100"
-  summary     | "summary"
-  outcome     | "outcome"
-  clearing    | "clearing"
-  dne         | "dne A100 ACME 2030-01-18 150 call 4\ny"
-  exercise    | "exercise A100 ACME 2030-01-18 150 put 2\ny"
-  withdraw    | "withdraw A100 ACME 2030-01-18 150 call\ny"
+table JournalCommand | lines: Str {
+  show               | "show A100"
+  summary            | "summary"
+  outcome            | "outcome"
+  clearing           | "clearing"
+  dne                | "dne A100 ACME 2030-01-18 150 call 4\ny"
+  exercise           | "exercise A100 ACME 2030-01-18 150 put 2\ny"
+  withdraw           | "withdraw A100 ACME 2030-01-18 150 call\ny"
 }
 
 // `seen` is the rows that the desk has read or called accepted.
@@ -373,9 +373,9 @@ fn WatchedDesk.new(journal: EditedJournal) -> WatchedDesk {
   WatchedDesk { process, seen: journal.rows else [] }
 }
 
-fn WatchedDesk.check(edit self, reading: Reading, edit journal: EditedJournal) {
+fn WatchedDesk.check(edit self, command: JournalCommand, edit journal: EditedJournal) {
   before = read_file("day/instructions.csv")
-  answer = answer_at(@process, reading.lines)
+  answer = answer_at(@process, command.lines)
   if journal.first_lost(@seen) is some(position) {
     expect answer.starts_with("{lost(position)}\n")
     expect read_file("day/instructions.csv") == before
@@ -383,12 +383,12 @@ fn WatchedDesk.check(edit self, reading: Reading, edit journal: EditedJournal) {
   }
 
   expect not answer.contains("Failed")
-  if reading is :dne | :exercise { expect answer.contains("Accepted") }
+  if command is :dne | :exercise { expect answer.contains("Accepted") }
   if answer.contains("Accepted") { journal.add(read_journal().lines().last() else "") }
   @seen = journal.rows else []
 }
 
-data Turn { hand_edit: HandEdit?, at_second_desk: Bool, restarts: Bool, reading: Reading }
+data Turn { hand_edit: HandEdit?, at_second_desk: Bool, restarts: Bool, command: JournalCommand }
 
 test "a desk fails exactly while an entry that it has seen is out of place" (turns: List<Turn>)
     with scenarios {
@@ -408,7 +408,7 @@ test "a desk fails exactly while an entry that it has seen is out of place" (tur
       }
 
       edit desk = desks[if turn.at_second_desk { 1 } else { 0 }]
-      desk.check(turn.reading, edit journal)
+      desk.check(turn.command, edit journal)
       if turn.restarts {
         desk.process.close_input()
         desk = WatchedDesk(journal)
@@ -994,7 +994,7 @@ test "an open desk fails for as long as a file is cut short" with scenarios {
 test "no command gives a figure from a file that's cut short in a line" (
   size: u16,
   is_crlf: Bool,
-  reading: Reading,
+  command: JournalCommand,
 ) with scenarios {
   name = each("day.csv", "prices.csv", "positions.csv", "instructions.csv")
   with_closed_desk(() => {
@@ -1008,9 +1008,9 @@ test "no command gives a figure from a file that's cut short in a line" (
     cut = start.strip_suffix("\n") else start
     write_file("day/{name}", cut)
 
-    expect answer_at(desk, reading.lines).starts_with("Failed: {name}: {cut_short}.\n")
+    expect answer_at(desk, command.lines).starts_with("Failed: {name}: {cut_short}.\n")
     desk.close_input()
-    expect run_command("day", input: reading.lines)
+    expect run_command("day", input: command.lines)
       == CommandResult { exit_code: 2, stderr: "desk: {name}: {cut_short}\n" }
     expect read_file_bytes("day/{name}") == cut and read_clearing() is none
   })
@@ -1159,15 +1159,15 @@ test "an undo that fails can be tried again" with scenarios {
 }
 
 test "nothing is undone after the cutoff" with scenarios {
-  typing = each(Typing.new_one, Typing.replacement, Typing.withdrawal)
+  kind = each(EntryKind.new_one, EntryKind.replacement, EntryKind.withdrawal)
   with_desk(() => {
     desk = start_command("day")
-    _ = answer_at(desk, "dne {call} 7\n{typing.lines}")
+    _ = answer_at(desk, "dne {call} 7\n{kind.lines}")
     journal = read_journal()
-    if typing is not :withdrawal { converse(desk, "undo", "[y/N]") }
+    if kind is not :withdrawal { converse(desk, "undo", "[y/N]") }
 
     move_clock(1h + 1s)
-    if typing is not :withdrawal { expect_answer(desk, "y", "Refused: the cutoff has passed.") }
+    if kind is not :withdrawal { expect_answer(desk, "y", "Refused: the cutoff has passed.") }
     converse(desk, "undo", ").\nRefused: the cutoff has passed.")
     expect read_journal() == journal
     desk.close_input()
@@ -1233,21 +1233,21 @@ test "undo doesn't bring back an instruction over another desk's later withdrawa
   })
 }
 
-// What a clerk may type while the call already has an instruction.
-table Typing  | lines: Str {
-  new_one     | "exercise A100 ACME 2030-01-18 150 put 2"
-  another     | "exercise A100 ACME 2030-01-18 155 call 3"
-  replacement | "dne A100 ACME 2030-01-18 150 call 9\ny"
-  withdrawal  | "withdraw A100 ACME 2030-01-18 150 call\ny"
+// Each kind of entry that is saved, while the call already has an instruction.
+table EntryKind | lines: Str {
+  new_one       | "exercise A100 ACME 2030-01-18 150 put 2"
+  another       | "exercise A100 ACME 2030-01-18 155 call 3"
+  replacement   | "dne A100 ACME 2030-01-18 150 call 9\ny"
+  withdrawal    | "withdraw A100 ACME 2030-01-18 150 call\ny"
 }
 
 // The journal's times differ from run to run, so it's compared through the summary.
 test "whatever fails, an entry is saved whole or not at all" with scenarios {
   set_time_limit(120s)
-  typing = each(Typing.new_one, Typing.replacement, Typing.withdrawal)
+  kind = each(EntryKind.new_one, EntryKind.replacement, EntryKind.withdrawal)
   with_desk(() => {
     _ = answers("dne {call} 7")
-    check_all_or_nothing("day", input: typing.lines, reads: ["day --summary"], ignored_files: [
+    check_all_or_nothing("day", input: kind.lines, reads: ["day --summary"], ignored_files: [
       "day/instructions.csv",
     ])
   })
@@ -1309,15 +1309,15 @@ test "whichever sync fails, a long journal's entries are on disk when they're ac
 }
 
 test "two clerks at once lose none of each other's entries" with scenarios {
-  typing = each(Typing.new_one, Typing.replacement, Typing.withdrawal)
+  kind = each(EntryKind.new_one, EntryKind.replacement, EntryKind.withdrawal)
   with_desk(() => {
     _ = answers("dne {call} 7")
     check_concurrent(
       "day",
       "day",
       reads: ["day --summary"],
-      first_input: typing.lines,
-      second_input: Typing.another.lines,
+      first_input: kind.lines,
+      second_input: EntryKind.another.lines,
     )
   })
 }
@@ -1326,26 +1326,26 @@ test "two clerks at once lose none of each other's entries" with scenarios {
 const most_operations = 40
 
 // Each way to use the desk that saves nothing, while the call has an instruction.
-table Looking | arguments: Str  | lines: Str {
-  show        | "day"           | "show a100"
-  summary     | "day"           | "summary"
-  outcome     | "day"           | "outcome"
-  clearing    | "day"           | "clearing"
-  report      | "day --summary" | ""
-  refused     | "day"           | "dne A100 ACME 2030-01-18 150 call 11"
-  declined    | "day"           | "withdraw A100 ACME 2030-01-18 150 call\nn"
+table ReadOnlyUse | arguments: Str  | lines: Str {
+  show            | "day"           | "show a100"
+  summary         | "day"           | "summary"
+  outcome         | "day"           | "outcome"
+  clearing        | "day"           | "clearing"
+  report          | "day --summary" | ""
+  refused         | "day"           | "dne A100 ACME 2030-01-18 150 call 11"
+  declined        | "day"           | "withdraw A100 ACME 2030-01-18 150 call\nn"
 }
 
 test "a desk that saves nothing never makes another's entry miss the cutoff" with scenarios {
   set_time_limit(120s)
-  (looking, operation) = (each(Looking.all), each(1..=most_operations))
+  (use, operation) = (each(ReadOnlyUse.all), each(1..=most_operations))
   with_desk(() => {
     _ = answers("dne {call} 7")
     move_clock(59m + 30s)
     (_, entered) = sim.pause_at_file_operation(
       operation,
       1m,
-      () => run_command(looking.arguments, input: looking.lines),
+      () => run_command(use.arguments, input: use.lines),
       _ => answers("exercise {put} 2"),
     )
 
@@ -1370,7 +1370,7 @@ fn is_folder_free() -> Bool {
 test "after the cutoff, a suspended reader holds others up at one file operation only"
     with scenarios {
   set_time_limit(120s)
-  looking = each(Looking.all.filter(looking => looking is not :clearing))
+  use = each(ReadOnlyUse.all.filter(use => use is not :clearing))
   with_closed_desk(() => {
     var hold_ups = 0
     for operation in 1..=most_operations {
@@ -1379,7 +1379,7 @@ test "after the cutoff, a suspended reader holds others up at one file operation
       (_, was_free) = sim.pause_at_file_operation(
         operation,
         1m,
-        () => run_command(looking.arguments, input: looking.lines),
+        () => run_command(use.arguments, input: use.lines),
         _ => is_folder_free(),
       )
 
