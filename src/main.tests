@@ -1,4 +1,4 @@
-// These tests run the real main on a simulated machine.
+// These tests run the real main on a simulated machine. Those in scenes/ do too, by subject.
 import sim
 import tasks
 import time
@@ -12,17 +12,17 @@ import ./fixtures { positions_with_multiplier, sample_files }
 import ./hand_edits { EditedJournal, HandEdit }
 import ./model { Desk, Model, Step }
 import ./saver { shortest_with_spare }
+import ./scenes/staging {
+  EntryKind, JournalCommand, call, cleared, close_day, corrected, cutoff, expect_loss, later_entry,
+  lost, nothing_to_undo, other_call, price_coil, put, read_clearing, read_journal, with_closed_desk,
+  with_correction,
+}
 import ./scenes/talking {
   answer_at, answer_up_to, answers, call_instruction, converse, expect_answer, verdict,
 }
 
-const cutoff = "2030-01-18T17:30:00-05:00"
-const call = "A100 ACME 2030-01-18 150.00 call"  // The account is long 10, and it's in the money.
-const put = "A100 ACME 2030-01-18 150.00 put"  // The account is long 5, and it isn't.
-const other_call = "B200 ACME 2030-01-18 150.00 call"  // The account is long 2.
-
 // Runs a scene with the sample day in the folder "day", an hour before its cutoff.
-fn with_desk(scene: fn()) {
+pub fn with_desk(scene: fn()) {
   files = sample_files()
   scenarios.run(main, autostart: false, () => {
     write_file("day/day.csv", files.terms)
@@ -248,20 +248,6 @@ test "no entry is accepted under a heading that no desk would read" with scenari
   })
 }
 
-fn read_journal() -> Text { read_file("day/instructions.csv") else panic("it was saved") }
-
-fn lost(position: Str) -> Text {
-  "Failed: instructions.csv has lost or changed an entry for {position}. "
-    + "Put it back, or restart the desk to go on without it."
-}
-
-// Expects the desk's whole answer to be that the position's entry is lost, with nothing saved.
-fn expect_loss(desk: HostProcess, line: Str, position: Str) {
-  journal = read_file("day/instructions.csv")
-  expect_answer(desk, line, lost(position))
-  expect read_file("day/instructions.csv") == journal
-}
-
 test "an open desk notices an older copy of the journal, and a new one doesn't" with scenarios {
   is_late = each(false, true)
   with_desk(() => {
@@ -351,17 +337,6 @@ test "a yes saves nothing if the journal went while the question waited" with sc
     converse(unaware, "dne {call} 4", "Accepted")
     unaware.close_input()
   })
-}
-
-// Each command that always reads the journal. A yes that isn't asked for is just not understood.
-table JournalCommand | lines: Str {
-  show               | "show A100"
-  summary            | "summary"
-  outcome            | "outcome"
-  clearing           | "clearing"
-  dne                | "dne A100 ACME 2030-01-18 150 call 4\ny"
-  exercise           | "exercise A100 ACME 2030-01-18 150 put 2\ny"
-  withdraw           | "withdraw A100 ACME 2030-01-18 150 call\ny"
 }
 
 // `seen` is the rows that the desk has read or called accepted.
@@ -605,10 +580,6 @@ test "the largest positions add up exactly" with scenarios {
   })
 }
 
-fn close_day() {
-  write_file("day/day.csv", sample_files().terms.replace(",2030", ",2020"))
-}
-
 test "outcome says what becomes of each of an account's positions" with scenarios {
   with_desk(() => {
     _ = answers("dne {call} 4\nexercise {put} 2")
@@ -739,12 +710,6 @@ test "the multiplier's heading may be in any case, or have a line break" with sc
   })
 }
 
-fn price_coil(close: Str) {
-  write_file("day/prices.csv", "{sample_files().prices}COIL,{close}\n")
-}
-
-fn read_clearing() -> Text? { read_file("day/clearing.csv") }
-
 test "clearing is refused until the cutoff has passed, and then without every price"
     with scenarios {
   with_desk(() => {
@@ -754,32 +719,6 @@ test "clearing is refused until the cutoff has passed, and then without every pr
     write_file("day/prices.csv", "underlying,close\nACME,150.01\n")
     expect verdict("clearing") == ("Refused: there is no closing price for BOLT, COIL.", 1)
     expect read_clearing() is none
-  })
-}
-
-const cleared = """
-  underlying,expiry,strike,right,long,automatic,exercised
-  ACME,2030-01-18,150.00,call,12,12,6
-  ACME,2030-01-18,150.00,put,5,0,2
-  ACME,2030-01-18,155.00,call,3,0,0
-  BOLT,2030-01-18,42.00,call,8,0,5
-  BOLT,2030-01-18,42.50,put,20,20,20
-  COIL,2030-01-18,10.00,put,1,1,1
-
-  """
-
-// Runs a scene on a closed day whose clearing file would be `cleared`.
-fn with_closed_desk(scene: fn()) {
-  with_desk(() => {
-    _ = answers("""
-      dne {call} 4
-      exercise {put} 2
-      dne {other_call} 2
-      exercise B200 BOLT 2030-01-18 42 call 5
-      """)
-    price_coil("9.50")
-    close_day()
-    scene()
   })
 }
 
@@ -836,18 +775,6 @@ test "a clearing file that can't be read is left alone" with scenarios {
 
 const question = "Replace clearing.csv? [y/N]"
 const changed = "Refused: the figures or clearing.csv changed while you were asked."
-
-// What the clearing file would be once COIL's close has been corrected.
-fn corrected() -> Text { cleared.replace("put,1,1,1", "put,1,0,0") }
-
-// Runs a scene in which the clearing file was written, and COIL's close was then corrected.
-fn with_correction(scene: fn()) {
-  with_closed_desk(() => {
-    _ = answers("clearing")
-    price_coil("10.00")
-    scene()
-  })
-}
 
 test "replacing the clearing file takes a yes to its changes" with scenarios {
   with_correction(() => {
@@ -1027,7 +954,6 @@ test "a file's lines may end in CR LF" with scenarios {
 }
 
 const call_status = "{call}: long 10, in the money (intrinsic value 0.01)."
-const nothing_to_undo = "Refused: there is nothing to undo."
 
 test "undoing a first instruction asks to withdraw it" with scenarios {
   with_desk(() => {
@@ -1202,9 +1128,6 @@ test "an instruction comes back as it was given, and covers only what is held" w
   })
 }
 
-const later_entry = "Refused: this instruction has been changed at another desk "
-  + "or by a failed save, so check the summary."
-
 test "undo never takes back another desk's later entry, even a like one" with scenarios {
   other =
     each("dne {call} 6\ny", "withdraw {call}\ny", "dne {call} 4\ny", "dne {call} 6\ny\nundo\ny")
@@ -1231,14 +1154,6 @@ test "undo doesn't bring back an instruction over another desk's later withdrawa
     expect_answer(desk, "undo", "{call_status}\n{later_entry}")
     desk.close_input()
   })
-}
-
-// Each kind of entry that is saved, while the call already has an instruction.
-table EntryKind | lines: Str {
-  new_one       | "exercise A100 ACME 2030-01-18 150 put 2"
-  another       | "exercise A100 ACME 2030-01-18 155 call 3"
-  replacement   | "dne A100 ACME 2030-01-18 150 call 9\ny"
-  withdrawal    | "withdraw A100 ACME 2030-01-18 150 call\ny"
 }
 
 // The journal's times differ from run to run, so it's compared through the summary.
