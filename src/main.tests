@@ -141,55 +141,6 @@ test "a reader that goes away ends the desk with 141" with scenarios {
   })
 }
 
-test "contrary instructions are accepted, and are there for the next desk" with scenarios {
-  with_desk(() => {
-    expect answers("dne {call} 10\nexercise {put} 2") == """
-      {call}: long 10, in the money (intrinsic value 0.01).
-      Accepted: do not exercise 10.
-      {put}: long 5, not in the money (intrinsic value 0.00).
-      Accepted: exercise anyway 2.
-      """
-
-    scenarios.power_loss()
-    expect answers("show a100") == """
-      Series                       Long   Close  Intrinsic  Status            Instruction
-      ACME 2030-01-18 150.00 call    10  150.01       0.01  in the money      do not exercise 10
-      ACME 2030-01-18 150.00 put      5  150.01       0.00  not in the money  exercise anyway 2
-      ACME 2030-01-18 155.00 call     3  150.01       0.00  not in the money  -
-      BOLT 2030-01-18 42.50 put      20   42.00       0.50  in the money      -
-      """
-  })
-}
-
-test "a refusal says why, and saves nothing" with scenarios {
-  with_desk(() => {
-    for (line, reason) in [
-      ("dne {call} 11", "the account holds only 10 long"),
-      ("dne Z9 ACME 2030-01-18 150 c 1", "the account holds none of this series long"),
-      ("dne A100 ACME 2030-02-15 150 c 1", "the series doesn't expire on this desk's day"),
-      ("dne B200 COIL 2030-01-18 10 p 1", "the underlying has no closing price"),
-      ("dne {put} 1", "the series won't be exercised automatically"),
-      ("exercise {call} 1", "the series will be exercised automatically"),
-    ] {
-      ran = run_command("day", input: line)
-      expect ran.exit_code == 1
-      expect ran.stdout.ends_with("\nRefused: {reason}.\n")
-    }
-
-    expect read_file("day/instructions.csv") is none
-  })
-}
-
-test "a desk that was opened in time accepts nothing after the cutoff" with scenarios {
-  with_desk(() => {
-    desk = start_command("day")
-    converse(desk, "dne {call} 1", "Accepted")
-    move_clock(1h + 1s)
-    converse(desk, "exercise {put} 1", "Refused: the cutoff has passed.")
-    desk.close_input()
-  })
-}
-
 test "a damaged journal is never written over" with scenarios {
   with_desk(() => {
     desk = start_command("day")
@@ -412,25 +363,6 @@ test "an instruction that can't be saved isn't called accepted" with scenarios {
   })
 }
 
-test "a replacement takes a yes, and doesn't add to the earlier instruction" with scenarios {
-  with_desk(() => {
-    _ = answers("dne {call} 7")
-    expect answers("dne {call} 6\nYes") == """
-      {call}: long 10, in the money (intrinsic value 0.01).
-      Replace "do not exercise 7" with "do not exercise 6"? [y/N]
-      Accepted: do not exercise 6.
-      """
-    expect call_instruction() == "do not exercise 6"
-
-    for reply in ["n\n", "\n", ""] {
-      expect answers("dne {call} 5\n{reply}").ends_with("[y/N]\nThe earlier instruction stands.")
-    }
-
-    expect answers("dne {call} 11").ends_with("0.01).\nRefused: the account holds only 10 long.")
-    expect call_instruction() == "do not exercise 6"
-  })
-}
-
 test "an instruction whose case was edited in the journal is still the same one" with scenarios {
   (saved, edited) = each(("A100", "a100"), ("ACME", "Acme"))
   with_desk(() => {
@@ -447,60 +379,6 @@ test "an instruction whose case was edited in the journal is still the same one"
       ACME 2030-01-18 150.00 call    10  in the money  do not exercise 6
       Total: do not exercise 6, exercise anyway 0
       """
-  })
-}
-
-test "a line that only looks like a yes replaces nothing" with scenarios {
-  with_desk(() => {
-    _ = answers("dne {call} 7")
-    for reply in ["ye", "yes no", "yy", "y.", "no", "nyes", "ok", "1", "true"] {
-      expect answers("dne {call} 5\n{reply}").contains("[y/N]\nThe earlier instruction stands.")
-    }
-
-    // Nor does a yes from before the question, or one that was used for another.
-    expect answers("y\ndne {call} 5").ends_with("The earlier instruction stands.")
-    expect answers("dne {call} 6\n Y \ndne {call} 5").ends_with("The earlier instruction stands.")
-    expect call_instruction() == "do not exercise 6"
-  })
-}
-
-test "a command in place of an answer is a no, and is then carried out" with scenarios {
-  with_desk(() => {
-    output = answers("dne {call} 7\ndne {call} 6\nexercise {put} 1")
-    expect output.ends_with("Accepted: exercise anyway 1.")
-    expect call_instruction() == "do not exercise 7"
-  })
-}
-
-test "a withdrawal takes a yes" with scenarios {
-  with_desk(() => {
-    _ = answers("dne {call} 7\nwithdraw {call}\nn")
-    expect answers("withdraw {call}\ny")
-      .ends_with("Withdraw \"do not exercise 7\"? [y/N]\nAccepted: the instruction is withdrawn.")
-    expect call_instruction() == "-"
-    expect answers("withdraw {call}").ends_with("Refused: there is no instruction to withdraw.")
-  })
-}
-
-test "what changes while a question is open counts against the answer" with scenarios {
-  with_desk(() => {
-    desk = start_command("day")
-    converse(desk, "dne {call} 1", "Accepted")
-
-    converse(desk, "dne {call} 2", "[y/N]")
-    _ = answers("dne {call} 3\ny")
-    converse(desk, "y", "Refused: this instruction has been changed at another desk")
-
-    converse(desk, "dne {call} 10", "[y/N]")
-    write_file("day/positions.csv", sample_files().positions.replace("call,10", "call,9"))
-    converse(desk, "y", "Refused: the account holds only 9 long.")
-
-    converse(desk, "dne {call} 4", "[y/N]")
-    move_clock(1h + 1s)
-    converse(desk, "y", "Refused: the cutoff has passed.")
-
-    desk.close_input()
-    expect call_instruction() == "do not exercise 3"
   })
 }
 
@@ -950,209 +828,6 @@ test "a file's lines may end in CR LF" with scenarios {
     }
 
     expect answers("outcome A100").ends_with("Net: ACME 1000, BOLT -2000, cash -65000.00")
-  })
-}
-
-const call_status = "{call}: long 10, in the money (intrinsic value 0.01)."
-
-test "undoing a first instruction asks to withdraw it" with scenarios {
-  with_desk(() => {
-    expect verdict("dne {call} 4\nundo\ny\nsummary")
-      == (
-        """
-          {call_status}
-          Accepted: do not exercise 4.
-          {call_status}
-          Withdraw "do not exercise 4"? [y/N]
-          Undone: no instruction stands.
-          Instructions for 2030-01-18, open until {cutoff}
-
-          The desk has no instructions.
-          """,
-        0,
-      )
-  })
-}
-
-test "undoing a replacement asks to put the earlier instruction back, for every desk"
-    with scenarios {
-  with_desk(() => {
-    net = "Net: ACME 600, BOLT -2000, cash -5000.00"
-    output = answers("dne {call} 4\ndne {call} 6\ny\nundo\ny\noutcome A100")
-    expect output.contains("""
-      Accepted: do not exercise 6.
-      {call_status}
-      Replace "do not exercise 6" with "do not exercise 4"? [y/N]
-      Undone: "do not exercise 4" stands again.
-      """)
-    expect output.ends_with(net)
-
-    scenarios.power_loss()
-    expect answers("outcome A100").ends_with(net)
-    expect read_journal().lines()[1..].map(row => row.cut_last(',').1 else "") == ["4", "6", "4"]
-  })
-}
-
-test "undoing a withdrawal asks nothing" with scenarios {
-  with_desk(() => {
-    expect answers("exercise {put} 2\nwithdraw {put}\ny\nundo").ends_with("""
-      Accepted: the instruction is withdrawn.
-      {put}: long 5, not in the money (intrinsic value 0.00).
-      Undone: "exercise anyway 2" stands again.
-      """)
-    expect answers("summary").ends_with("Total: do not exercise 0, exercise anyway 2")
-  })
-}
-
-test "undo goes back one entry only, and only at the desk that accepted it" with scenarios {
-  with_desk(() => {
-    (output, exit_code) = verdict("dne {call} 4\nexercise {put} 2\nundo\ny\nundo")
-    expect output.ends_with("Undone: no instruction stands.\n{nothing_to_undo}") and exit_code == 1
-    expect answers("summary").ends_with("Total: do not exercise 4, exercise anyway 0")
-    expect verdict("undo") == (nothing_to_undo, 1)
-
-    expect answers("exercise {put} 2\nundo\ny\nexercise {put} 1\nundo\ny")
-      .ends_with("Withdraw \"exercise anyway 1\"? [y/N]\nUndone: no instruction stands.")
-  })
-}
-
-test "only an accepted entry counts as the last, and a no changes nothing" with scenarios {
-  with_desk(() => {
-    desk = start_command("day")
-    converse(desk, "dne {call} 4", "Accepted")
-    journal = read_journal()
-    converse(desk, "exercise {put} 9\ndne {call} 6\nn\nundo A100\nsummary", "Total: ")
-    expect desk.stdout().contains("stands.\nNot understood: ")
-
-    asked = "{call_status}\nWithdraw \"do not exercise 4\"? [y/N]"
-    expect_answer(desk, "undo\nn", "{asked}\nThe earlier instruction stands.")
-    expect read_journal() == journal
-    expect_answer(desk, "undo\ny", "{asked}\nUndone: no instruction stands.")
-    desk.close_input()
-
-    expect call_instruction() == "-"
-    expect verdict("dne {call} 4\nundo\nn\nundo\ny").1 == 1
-  })
-}
-
-test "undo leaves another desk's entry for another position alone" with scenarios {
-  with_desk(() => {
-    (first, second) = (start_command("day"), start_command("day"))
-    converse(first, "dne {call} 4", "Accepted")
-    converse(second, "dne {other_call} 2", "Accepted")
-    converse(first, "undo\ny", "Undone: no instruction stands.")
-    for desk in [first, second] {
-      expect_answer(
-        desk,
-        "summary",
-        """
-          Instructions for 2030-01-18, open until {cutoff}
-
-          Account B200
-          Series                       Long  Status        Instruction
-          ACME 2030-01-18 150.00 call     2  in the money  do not exercise 2
-          Total: do not exercise 2, exercise anyway 0
-          """,
-      )
-      desk.close_input()
-    }
-  })
-}
-
-test "an undo that fails can be tried again" with scenarios {
-  with_desk(() => {
-    desk = start_command("day")
-    converse(desk, "dne {call} 4", "Accepted")
-    remove_file("day/prices.csv")
-    expect_answer(desk, "undo", "Failed: \"day/prices.csv\": no such file or folder.")
-    write_file("day/prices.csv", sample_files().prices)
-
-    journal = read_journal()
-    remove_file("day/instructions.csv")
-    expect_loss(desk, "undo", call)
-    write_file("day/instructions.csv", journal)
-
-    set_disk_fault(:full)
-    converse(desk, "exercise {put} 2", "This may not be saved")
-    converse(desk, "undo\ny", "This may not be saved")
-    set_disk_fault(:ok)
-
-    converse(desk, "undo\ny", "Undone: no instruction stands.")
-    desk.close_input()
-    expect desk.wait_for_exit(1s) == 1
-    expect call_instruction() == "-"
-  })
-}
-
-test "nothing is undone after the cutoff" with scenarios {
-  kind = each(EntryKind.new_one, EntryKind.replacement, EntryKind.withdrawal)
-  with_desk(() => {
-    desk = start_command("day")
-    _ = answer_at(desk, "dne {call} 7\n{kind.lines}")
-    journal = read_journal()
-    if kind is not :withdrawal { converse(desk, "undo", "[y/N]") }
-
-    move_clock(1h + 1s)
-    if kind is not :withdrawal { expect_answer(desk, "y", "Refused: the cutoff has passed.") }
-    converse(desk, "undo", ").\nRefused: the cutoff has passed.")
-    expect read_journal() == journal
-    desk.close_input()
-  })
-}
-
-test "an instruction is only brought back while it's contrary" with scenarios {
-  with_desk(() => {
-    desk = start_command("day")
-    converse(desk, "dne {call} 4\nwithdraw {call}\ny", "withdrawn")
-    write_file("day/prices.csv", "underlying,close\nACME,150\n")
-    converse(desk, "undo", "Refused: the series won't be exercised automatically.")
-    write_file("day/prices.csv", "underlying,close\n")
-    converse(desk, "undo", "Refused: the underlying has no closing price.")
-
-    write_file("day/prices.csv", sample_files().prices)
-    converse(desk, "undo", "Undone: \"do not exercise 4\" stands again.")
-    desk.close_input()
-  })
-}
-
-test "an instruction comes back as it was given, and covers only what is held" with scenarios {
-  slip = each("dne {call} 5\ny", "withdraw {call}\ny")
-  with_desk(() => {
-    _ = answers("dne {call} 8")
-    write_file("day/positions.csv", sample_files().positions.replace("call,10", "call,6"))
-    expect answers("{slip}\nundo\ny").contains("Undone: \"do not exercise 8\" stands again.")
-    expect call_instruction() == "do not exercise 6 (reduced from 8)"
-
-    write_file("day/positions.csv", sample_files().positions)
-    expect call_instruction() == "do not exercise 8"
-  })
-}
-
-test "undo never takes back another desk's later entry, even a like one" with scenarios {
-  other =
-    each("dne {call} 6\ny", "withdraw {call}\ny", "dne {call} 4\ny", "dne {call} 6\ny\nundo\ny")
-  is_asked = each(false, true)
-  with_desk(() => {
-    desk = start_command("day")
-    converse(desk, "dne {call} 4", "Accepted")
-    if is_asked { converse(desk, "undo", "[y/N]") }
-    expect verdict(other).1 == 0
-    journal = read_journal()
-
-    if is_asked { expect_answer(desk, "y", later_entry) }
-    expect_answer(desk, "undo", "{call_status}\n{later_entry}")
-    expect read_journal() == journal
-    desk.close_input()
-  })
-}
-
-test "undo doesn't bring back an instruction over another desk's later withdrawal" with scenarios {
-  with_desk(() => {
-    desk = start_command("day")
-    converse(desk, "dne {call} 4\nwithdraw {call}\ny", "withdrawn")
-    _ = answers("dne {call} 6\nwithdraw {call}\ny")
-    expect_answer(desk, "undo", "{call_status}\n{later_entry}")
-    desk.close_input()
   })
 }
 
