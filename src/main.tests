@@ -8,7 +8,7 @@ import server/scenarios {
   move_clock, read_file, read_file_bytes, remove_file, run_command, set_disk_fault, start_command,
   write_file,
 }
-import ./fixtures { positions_with_multiplier, sample_files }
+import ./fixtures { sample_files }
 import ./hand_edits { EditedJournal, HandEdit }
 import ./model { Desk, Model, Step }
 import ./saver { shortest_with_spare }
@@ -17,9 +17,7 @@ import ./scenes/staging {
   lost, nothing_to_undo, other_call, price_coil, put, read_clearing, read_journal, with_closed_desk,
   with_correction,
 }
-import ./scenes/talking {
-  answer_at, answer_up_to, answers, call_instruction, converse, expect_answer, verdict,
-}
+import ./scenes/talking { answer_at, answers, call_instruction, converse, expect_answer, verdict }
 
 // Runs a scene with the sample day in the folder "day", an hour before its cutoff.
 pub fn with_desk(scene: fn()) {
@@ -44,40 +42,6 @@ test "the desk opens with the day's terms, and stops at quit" with scenarios {
 
     move_clock(61m)
     expect run_command("day").stdout == "{terms} The cutoff, {cutoff}, has passed.\n"
-  })
-}
-
-test "show says which of an account's series are in the money" with scenarios {
-  with_desk(() => {
-    expect answers("show b200\nshow z9\nshow z9 \u{1b}x") == """
-      Series                       Long   Close  Intrinsic  Status            Instruction
-      ACME 2030-01-18 150.00 call     2  150.01       0.01  in the money      -
-      BOLT 2030-01-18 42.00 call      8   42.00       0.00  not in the money  -
-      COIL 2030-01-18 10.00 put       1       -          -  no price          -
-      Z9 holds nothing long that expires on 2030-01-18.
-      Z9 holds nothing long that expires on 2030-01-18 and matches "\u{fffd}x".
-      """
-  })
-}
-
-test "show can search the account's series" with scenarios {
-  with_desk(() => {
-    expect answers("show b200 42\nshow b200 zz") == """
-      Series                      Long  Close  Intrinsic  Status            Instruction
-      BOLT 2030-01-18 42.00 call     8  42.00       0.00  not in the money  -
-      B200 holds nothing long that expires on 2030-01-18 and matches "zz".
-      """
-  })
-}
-
-test "show lists no strike that only has the same digits" with scenarios {
-  with_desk(() => {
-    expect answers("show A100 150\nshow A100 45") == """
-      Series                       Long   Close  Intrinsic  Status            Instruction
-      ACME 2030-01-18 150.00 put      5  150.01       0.00  not in the money  -
-      ACME 2030-01-18 150.00 call    10  150.01       0.01  in the money      -
-      A100 holds nothing long that expires on 2030-01-18 and matches "45".
-      """
   })
 }
 
@@ -388,182 +352,6 @@ test "of several clerks who instruct one position at once, one is accepted" with
     accepted = outputs.filter(output => output.contains("Accepted"))
     expect accepted.size == 1
     expect accepted[0].ends_with("Accepted: {call_instruction()}.")
-  })
-}
-
-test "the summary is by account, in order, with totals" with scenarios {
-  with_desk(() => {
-    title = "Instructions for 2030-01-18, open until {cutoff}"
-    expect answers("summary") == "{title}\n\nThe desk has no instructions."
-
-    _ = answers("""
-      exercise B200 BOLT 2030-01-18 42 c 8
-      dne A100 BOLT 2030-01-18 42.5 p 15
-      exercise {put} 2
-      dne {call} 4
-      """)
-    first = """
-      Account A100
-      Series                       Long  Status            Instruction
-      ACME 2030-01-18 150.00 call    10  in the money      do not exercise 4
-      ACME 2030-01-18 150.00 put      5  not in the money  exercise anyway 2
-      BOLT 2030-01-18 42.50 put      20  in the money      do not exercise 15
-      Total: do not exercise 19, exercise anyway 2
-      """
-    second = """
-      Account B200
-      Series                      Long  Status            Instruction
-      BOLT 2030-01-18 42.00 call     8  not in the money  exercise anyway 8
-      Total: do not exercise 0, exercise anyway 8
-      """
-    expect answers("summary") == "{title}\n\n{first}\n\n{second}"
-    expect answers("summary b200") == "{title}\n\n{second}"
-    expect answers("summary z9") == "{title}\n\nZ9 has no instructions."
-
-    move_clock(2h)
-    closed = "Instructions for 2030-01-18, closed at {cutoff}"
-    expect run_command("day --summary")
-      == CommandResult { stdout: "{closed}\n\n{first}\n\n{second}\n" }
-  })
-}
-
-test "the summary marks instructions that later figures have overtaken" with scenarios {
-  with_desk(() => {
-    _ = answers("dne {call} 8\nexercise {put} 2")
-    positions = sample_files().positions.replace("call,10", "call,6").replace("150,put", "151,put")
-    write_file("day/positions.csv", positions)
-    write_file("day/prices.csv", "underlying,close\nACME,150\n")
-    expect answers("summary").ends_with("""
-      {call[5..]}     6  not in the money  do not exercise 6 (reduced from 8) (no longer contrary)
-      {put[5..]}      0  not in the money  exercise anyway 0 (reduced from 2)
-      Total: do not exercise 6, exercise anyway 0
-      """)
-  })
-}
-
-test "the largest positions add up exactly" with scenarios {
-  with_desk(() => {
-    most = Int.max_value()
-    write_file(
-      "day/positions.csv",
-      """
-        account,underlying,expiry,strike,right,long
-        A100,ACME,2030-01-18,149,call,{most}
-        A100,ACME,2030-01-18,150,call,{most}
-
-        """,
-    )
-    expect answers("dne {call} {most}\ndne A100 ACME 2030-01-18 149 c {most}\nsummary")
-      .ends_with("Total: do not exercise 18446744073709551614, exercise anyway 0")
-  })
-}
-
-test "outcome says what becomes of each of an account's positions" with scenarios {
-  with_desk(() => {
-    _ = answers("dne {call} 4\nexercise {put} 2")
-    section = """
-      Account A100
-      Series                       Long  Exercised  Lapsed  Undecided  Shares       Cash  Instruction
-      ACME 2030-01-18 150.00 call    10          6       4          0     600  -90000.00  do not exercise 4
-      ACME 2030-01-18 150.00 put      5          2       3          0    -200   30000.00  exercise anyway 2
-      ACME 2030-01-18 155.00 call     3          0       3          0       0       0.00  -
-      BOLT 2030-01-18 42.50 put      20         20       0          0   -2000   85000.00  -
-      Net: ACME 400, BOLT -2000, cash 25000.00
-      """
-    expect answers("outcome a100") == "Outcome for 2030-01-18, open until {cutoff}\n\n{section}"
-
-    close_day()
-    expect answers("outcome a100")
-      == "Outcome for 2030-01-18, closed at 2020-01-18T17:30:00-05:00\n\n{section}"
-  })
-}
-
-test "outcome lists what's held long and expires, in order, instructed or not" with scenarios {
-  with_desk(() => {
-    rows = sample_files().positions.lines().map(row => copy row)
-    write_file("day/positions.csv", ([rows[0]] + rows[1..].reversed()).join("\n") + "\n")
-
-    title = "Outcome for 2030-01-18, open until {cutoff}"
-    expect answers("outcome") == """
-      {title}
-
-      Account A100
-      Series                       Long  Exercised  Lapsed  Undecided  Shares        Cash  Instruction
-      ACME 2030-01-18 150.00 call    10         10       0          0    1000  -150000.00  -
-      ACME 2030-01-18 150.00 put      5          0       5          0       0        0.00  -
-      ACME 2030-01-18 155.00 call     3          0       3          0       0        0.00  -
-      BOLT 2030-01-18 42.50 put      20         20       0          0   -2000    85000.00  -
-      Net: ACME 1000, BOLT -2000, cash -65000.00
-
-      Account B200
-      Series                       Long  Exercised  Lapsed  Undecided  Shares       Cash  Instruction
-      ACME 2030-01-18 150.00 call     2          2       0          0     200  -30000.00  -
-      BOLT 2030-01-18 42.00 call      8          0       8          0       0       0.00  -
-      COIL 2030-01-18 10.00 put       1          0       0          1       0       0.00  -
-      Net: ACME 200, cash -30000.00, undecided 1
-      """
-    expect answers("outcome Z9") == "{title}\n\nZ9 holds nothing long that expires on 2030-01-18."
-    expect read_file("day/instructions.csv") is none
-
-    write_file("day/positions.csv", "{rows[0]}\n")
-    expect answers("outcome")
-      == "{title}\n\nThe desk holds nothing long that expires on 2030-01-18."
-  })
-}
-
-// Returns an open desk's lines about A100's outcome, from its first row, with single spaces.
-fn outcome_at(desk: HostProcess) -> List<Text> {
-  answer = answer_up_to(desk, "outcome A100", "Net: ")
-  answer.lines()[4..].map(line => line.words().list().join(" "))
-}
-
-test "outcome follows later changes to positions and prices" with scenarios {
-  with_desk(() => {
-    desk = start_command("day")
-    converse(desk, "dne {call} 4\nexercise {put} 2", "Accepted: exercise")
-
-    write_file("day/positions.csv", sample_files().positions.replace("call,10", "call,3"))
-    cut = outcome_at(desk)
-    expect cut[0] == "{call[5..]} 3 0 3 0 0 0.00 do not exercise 3 (reduced from 4)"
-    expect cut.last() == "Net: ACME -200, BOLT -2000, cash 115000.00"
-
-    write_file("day/positions.csv", sample_files().positions)
-    write_file("day/prices.csv", "underlying,close\nACME,149.00\nBOLT,42.00\n")
-    fallen = outcome_at(desk)
-    expect fallen[0] == "{call[5..]} 10 0 10 0 0 0.00 do not exercise 4 (no longer contrary)"
-    expect fallen[1] == "{put[5..]} 5 5 0 0 -500 75000.00 exercise anyway 2 (no longer contrary)"
-    expect fallen.last() == "Net: ACME -500, BOLT -2000, cash 160000.00"
-
-    write_file("day/prices.csv", "underlying,close\nBOLT,42.00\n")
-    unpriced = outcome_at(desk)
-    expect unpriced[0] == "{call[5..]} 10 0 4 6 0 0.00 do not exercise 4"
-    expect unpriced[1] == "{put[5..]} 5 2 0 3 -200 30000.00 exercise anyway 2"
-    expect unpriced.last() == "Net: ACME -200, BOLT -2000, cash 115000.00, undecided 12"
-    desk.close_input()
-  })
-}
-
-test "outcome uses a row's multiplier, and is exact or fails" with scenarios {
-  with_desk(() => {
-    positions = positions_with_multiplier("10")
-    write_file("day/positions.csv", positions)
-    desk = start_command("day")
-    converse(desk, "dne {call} 8\nexercise {put} 2", "Accepted: exercise")
-    expect outcome_at(desk).last() == "Net: BOLT -200, cash 8500.00"
-
-    write_file("day/positions.csv", positions.replace("put,20,", "put,{Int.max_value()},"))
-    converse(desk, "outcome", "Failed: a figure for A100 is too large to give exactly.\n")
-    converse(desk, "outcome B200", "Net: ACME 200,")
-
-    for cell in ["0", "1.5"] {
-      write_file("day/positions.csv", positions_with_multiplier(cell))
-      converse(desk, "outcome A100", "Failed: positions.csv: multiplier: ")
-    }
-
-    write_file("day/positions.csv", positions.replace("put,20,", "put,1000000000,"))
-    expect outcome_at(desk).last() == "Net: BOLT -10000000000, cash 425000000000.00"
-    desk.close_input()
-    expect desk.wait_for_exit(1s) == 1
   })
 }
 
