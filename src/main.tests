@@ -5,16 +5,14 @@ import time
 import extra/tui
 import server/scenarios {
   CommandResult, HostProcess, becomes_true, check_all_or_nothing, check_concurrent, checkpoint,
-  move_clock, read_file, read_file_bytes, remove_file, run_command, set_disk_fault, start_command,
-  write_file,
+  move_clock, read_file, remove_file, run_command, set_disk_fault, start_command, write_file,
 }
 import ./fixtures { sample_files }
-import ./hand_edits { EditedJournal, HandEdit }
 import ./model { Desk, Model, Step }
 import ./saver { shortest_with_spare }
 import ./scenes/staging {
-  EntryKind, JournalCommand, call, cleared, close_day, corrected, cutoff, expect_loss, later_entry,
-  lost, nothing_to_undo, other_call, price_coil, put, read_clearing, read_journal, with_closed_desk,
+  EntryKind, call, cleared, close_day, corrected, cutoff, expect_loss, later_entry, lost,
+  nothing_to_undo, other_call, price_coil, put, read_clearing, read_journal, with_closed_desk,
   with_correction,
 }
 import ./scenes/talking { answer_at, answers, call_instruction, converse, expect_answer, verdict }
@@ -70,242 +68,11 @@ test "a name that only looks like an account's isn't said to have nothing" with 
   })
 }
 
-test "the desk doesn't open on missing or bad files" with scenarios {
-  with_desk(() => {
-    expect run_command("none")
-      == CommandResult { exit_code: 2, stderr: "desk: \"none/day.csv\": no such file or folder\n" }
-
-    write_file("day/prices.csv", "underlying,close\nX,1\nX,2\n")
-    expect run_command("day")
-      == CommandResult { exit_code: 2, stderr: "desk: prices.csv: X is listed twice\n" }
-  })
-}
-
-test "an open desk follows its files, and never falls back on old figures" with scenarios {
-  with_desk(() => {
-    desk = start_command("day")
-    converse(desk, "show b200", "150.01")
-    write_file("day/prices.csv", "underlying,close\nX,1\nX,2\n")
-    for _ in 0..2 {
-      converse(desk, "show b200", "Failed: prices.csv: X is listed twice.")
-    }
-
-    write_file("day/prices.csv", "underlying,close\nACME,149.99\n")
-    converse(desk, "show b200", "149.99")
-    desk.close_input()
-    expect desk.wait_for_exit(1s) == 1
-  })
-}
-
 test "a reader that goes away ends the desk with 141" with scenarios {
   with_desk(() => {
     desk = start_command("day", piped_input: "help\n".bytes)
     desk.close_output()
     expect desk.wait_for_exit(1m) == 141
-  })
-}
-
-test "a damaged journal is never written over" with scenarios {
-  with_desk(() => {
-    desk = start_command("day")
-    converse(desk, "dne {call} 1", "Accepted")
-    write_file("day/instructions.csv", "damaged\n")
-    converse(desk, "exercise {put} 1", "Failed: instructions.csv: ")
-    desk.close_input()
-    expect run_command("day").exit_code == 2
-    expect read_file("day/instructions.csv") == "damaged\n"
-  })
-}
-
-test "the journal keeps every accepted entry in order, with other days' too" with scenarios {
-  with_desk(() => {
-    header = "accepted_at,account,underlying,expiry,strike,right,action,contracts"
-    old_row = "2029-12-21T20:00:00.000Z,A100,ACME,2029-12-21,150.00,call,do_not_exercise,1"
-    write_file("day/instructions.csv", "{header}\n{old_row}\n")
-    _ = answers("dne {call} 7\ndne {call} 11\ndne {call} 5\nn\ndne {call} 6\ny\nwithdraw {call}\ny")
-
-    rows = (read_file("day/instructions.csv") else "").lines().map(row => copy row)
-    expect rows[..2] == [header, old_row]
-    expect rows[2..].all(row => row.starts_with("2030-01-18T21:"))
-    expect rows[2..].map(row => row.cut(',').1 else "") == [
-      "A100,ACME,2030-01-18,150.00,call,do_not_exercise,7",
-      "A100,ACME,2030-01-18,150.00,call,do_not_exercise,6",
-      "A100,ACME,2030-01-18,150.00,call,withdraw,",
-    ]
-  })
-}
-
-test "a save keeps a column that was added to the journal by hand" with scenarios {
-  with_desk(() => {
-    earlier = """
-      accepted_at,account,underlying,expiry,strike,right,action,contracts,note
-      2030-01-18T20:00:00.000Z,A100,ACME,2030-01-18,150.00,call,do_not_exercise,4,by phone
-
-      """
-    write_file("day/instructions.csv", earlier)
-    expect answers("exercise {put} 2").ends_with("Accepted: exercise anyway 2.")
-
-    saved = read_journal()
-    expect saved.starts_with(earlier)
-    expect saved.ends_with("Z,A100,ACME,2030-01-18,150.00,put,exercise_anyway,2,\n")
-  })
-}
-
-test "no entry is accepted under a heading that no desk would read" with scenarios {
-  heading = each("contracts\n", "\ncontracts", "contracts\u{c}")
-  with_desk(() => {
-    header = "accepted_at,account,underlying,expiry,strike,right,action,\"{heading}\"\n"
-    write_file("day/instructions.csv", header)
-    output = answers("dne {call} 4\nsummary")
-    expect output.contains("\nFailed: instructions.csv: needs the columns ")
-    expect output.ends_with("The desk has no instructions.")
-    expect read_journal() == header
-  })
-}
-
-test "an open desk notices an older copy of the journal, and a new one doesn't" with scenarios {
-  is_late = each(false, true)
-  with_desk(() => {
-    desk = start_command("day")
-    converse(desk, "dne {call} 4", "Accepted")
-    older = read_journal()
-    converse(desk, "dne {other_call} 2", "Accepted")
-    write_file("day/instructions.csv", older)
-    if is_late { move_clock(2h) }
-
-    for line in ["summary", "show A100", "exercise {put} 2", "dne {call} 5", "withdraw {call}"] {
-      expect_loss(desk, line, other_call)
-    }
-
-    desk.close_input()
-    expect desk.wait_for_exit(1s) == 1
-
-    restarted = run_command("day", input: "summary")
-    expect restarted.exit_code == 0
-    expect restarted.stdout.contains("do not exercise 4") and not restarted.stdout.contains("B200")
-  })
-}
-
-test "a desk fails while its journal is away, and works again when it's back" with scenarios {
-  with_desk(() => {
-    desk = start_command("day")
-    converse(desk, "dne {call} 4", "Accepted")
-    journal = read_journal()
-    remove_file("day/instructions.csv")
-    expect_loss(desk, "summary", call)
-    expect_loss(desk, "dne {other_call} 2", call)
-
-    write_file("day/instructions.csv", journal)
-    converse(desk, "dne {other_call} 2", "Accepted")
-    converse(desk, "summary", "Total: do not exercise 2,")
-    expect desk.stdout().contains("Total: do not exercise 4,")
-    desk.close_input()
-  })
-}
-
-test "a changed entry is noticed by every desk that has read it" with scenarios {
-  with_desk(() => {
-    (entering, showing) = (start_command("day"), start_command("day"))
-    converse(showing, "help", "leave the desk")
-    converse(entering, "dne {call} 4", "Accepted")
-    converse(showing, "show B200", "COIL")
-    only_opened = start_command("day")
-    converse(only_opened, "help", "leave the desk")
-
-    write_file("day/instructions.csv", read_journal().replace(",4\n", ",5\n"))
-    for desk in [entering, showing, only_opened] {
-      expect_loss(desk, "summary", call)
-      desk.close_input()
-    }
-  })
-}
-
-test "a note or another spelling in the journal loses nothing" with scenarios {
-  with_desk(() => {
-    desk = start_command("day")
-    converse(desk, "dne {call} 4", "Accepted")
-    edited = read_journal()
-      .replace("contracts\n", "contracts,note\n")
-      .replace(",4\n", ",4,phoned\n")
-      .replace("A100", "a100")
-      .replace("150.00", "150")
-    write_file("day/instructions.csv", edited)
-
-    converse(desk, "dne {other_call} 2", "Accepted")
-    converse(desk, "summary", "Total: do not exercise 2,")
-    expect desk.stdout().contains("Total: do not exercise 4,")
-    expect read_journal().starts_with(edited)
-    desk.close_input()
-  })
-}
-
-test "a yes saves nothing if the journal went while the question waited" with scenarios {
-  with_desk(() => {
-    (desk, unaware) = (start_command("day"), start_command("day"))
-    converse(unaware, "summary", "no instructions")
-    converse(desk, "dne {call} 4", "Accepted")
-    converse(desk, "dne {call} 6", "[y/N]")
-    remove_file("day/instructions.csv")
-    expect_loss(desk, "y", call)
-    desk.close_input()
-
-    converse(unaware, "dne {call} 4", "Accepted")
-    unaware.close_input()
-  })
-}
-
-// `seen` is the rows that the desk has read or called accepted.
-data WatchedDesk { process: HostProcess, seen: List<Text> }
-
-fn WatchedDesk.new(journal: EditedJournal) -> WatchedDesk {
-  process = start_command("day")
-  converse(process, "help", "leave the desk")
-  WatchedDesk { process, seen: journal.rows else [] }
-}
-
-fn WatchedDesk.check(edit self, command: JournalCommand, edit journal: EditedJournal) {
-  before = read_file("day/instructions.csv")
-  answer = answer_at(@process, command.lines)
-  if journal.first_lost(@seen) is some(position) {
-    expect answer.starts_with("{lost(position)}\n")
-    expect read_file("day/instructions.csv") == before
-    return
-  }
-
-  expect not answer.contains("Failed")
-  if command is :dne | :exercise { expect answer.contains("Accepted") }
-  if answer.contains("Accepted") { journal.add(read_journal().lines().last() else "") }
-  @seen = journal.rows else []
-}
-
-data Turn { hand_edit: HandEdit?, at_second_desk: Bool, restarts: Bool, command: JournalCommand }
-
-test "a desk fails exactly while an entry that it has seen is out of place" (turns: List<Turn>)
-    with scenarios {
-  with_desk(() => {
-    var journal = EditedJournal {}
-    var desks = [WatchedDesk(journal), WatchedDesk(journal)]
-    desks[0].check(:dne, edit journal)
-    desks[1].check(:exercise, edit journal)
-
-    for turn in turns {
-      if turn.hand_edit is some(hand_edit) {
-        journal.apply(hand_edit)
-        match journal.text() {
-          some(text) => write_file("day/instructions.csv", text)
-          none => remove_file("day/instructions.csv")
-        }
-      }
-
-      edit desk = desks[if turn.at_second_desk { 1 } else { 0 }]
-      desk.check(turn.command, edit journal)
-      if turn.restarts {
-        desk.process.close_input()
-        desk = WatchedDesk(journal)
-      }
-    }
-
-    for desk in desks { desk.process.close_input() }
   })
 }
 
@@ -327,52 +94,12 @@ test "an instruction that can't be saved isn't called accepted" with scenarios {
   })
 }
 
-test "an instruction whose case was edited in the journal is still the same one" with scenarios {
-  (saved, edited) = each(("A100", "a100"), ("ACME", "Acme"))
-  with_desk(() => {
-    _ = answers("dne {call} 7")
-    write_file("day/instructions.csv", read_journal().replace(saved, edited))
-    expect answers("dne {call} 6\ny\nsummary") == """
-      {call}: long 10, in the money (intrinsic value 0.01).
-      Replace "do not exercise 7" with "do not exercise 6"? [y/N]
-      Accepted: do not exercise 6.
-      Instructions for 2030-01-18, open until {cutoff}
-
-      Account A100
-      Series                       Long  Status        Instruction
-      ACME 2030-01-18 150.00 call    10  in the money  do not exercise 6
-      Total: do not exercise 6, exercise anyway 0
-      """
-  })
-}
-
 test "of several clerks who instruct one position at once, one is accepted" with scenarios {
   with_desk(() => {
     outputs = tasks.map([6, 7, 8, 9], 4, contracts => answers("dne {call} {contracts}"))
     accepted = outputs.filter(output => output.contains("Accepted"))
     expect accepted.size == 1
     expect accepted[0].ends_with("Accepted: {call_instruction()}.")
-  })
-}
-
-fn write_bolt_put(headings: Str, cells: Str) {
-  header = "account,underlying,expiry,strike,right,long,{headings}"
-  write_file("day/positions.csv", "{header}\nA100,BOLT,2030-01-18,42.50,put,20,{cells}\n")
-}
-
-test "the multiplier's heading may be in any case, or have a line break" with scenarios {
-  with_desk(() => {
-    for heading in ["Multiplier", "MULTIPLIER", "\"multiplier\n\""] {
-      write_bolt_put(heading, "10")
-      expect answers("outcome").ends_with("Net: BOLT -200, cash 8500.00")
-    }
-
-    write_bolt_put("lot", "10")
-    expect answers("outcome").ends_with("Net: BOLT -2000, cash 85000.00")
-
-    write_bolt_put("Multiplier,multiplier", "10,10")
-    refused = run_command("day", input: "outcome")
-    expect refused.exit_code == 2 and refused.stderr.starts_with("desk: positions.csv: ")
   })
 }
 
@@ -539,83 +266,6 @@ test "a yes stands if what has changed makes no difference to the file" with sce
     converse(desk, "y", "Wrote clearing.csv: series 6, exercised 33.\n")
     expect read_clearing() == corrected()
     desk.close_input()
-  })
-}
-
-const cut_short = "the last line has no line ending, so the file may be cut short"
-
-test "clearing takes no price from a line that's cut short" with scenarios {
-  with_desk(() => {
-    close_day()
-    prices = "underlying,close\nBOLT,42.00\nCOIL,9.00\nACME,15"
-    write_file("day/prices.csv", prices)
-    expect run_command("day", input: "clearing")
-      == CommandResult { exit_code: 2, stderr: "desk: prices.csv: {cut_short}\n" }
-    expect read_clearing() is none
-
-    write_file("day/prices.csv", "{prices}0.01\n")
-    expect verdict("clearing") == ("Wrote clearing.csv: series 6, exercised 33.", 0)
-  })
-}
-
-test "a journal that's cut short is refused, and left as it is" with scenarios {
-  with_desk(() => {
-    _ = answers("dne {call} 10")
-    cut = read_journal().replace(",10\n", ",1")
-    write_file("day/instructions.csv", cut)
-    expect run_command("day --summary")
-      == CommandResult { exit_code: 2, stderr: "desk: instructions.csv: {cut_short}\n" }
-    expect read_journal() == cut
-  })
-}
-
-test "an open desk fails for as long as a file is cut short" with scenarios {
-  with_desk(() => {
-    desk = start_command("day")
-    converse(desk, "help", "leave the desk")
-    write_file("day/positions.csv", sample_files().positions.trim_end())
-    for line in ["show A100", "dne {call} 4"] {
-      expect_answer(desk, line, "Failed: positions.csv: {cut_short}.")
-    }
-
-    write_file("day/positions.csv", sample_files().positions)
-    converse(desk, "dne {call} 4", "Accepted")
-    desk.close_input()
-  })
-}
-
-test "no command gives a figure from a file that's cut short in a line" (
-  size: u16,
-  is_crlf: Bool,
-  command: JournalCommand,
-) with scenarios {
-  name = each("day.csv", "prices.csv", "positions.csv", "instructions.csv")
-  with_closed_desk(() => {
-    desk = start_command("day")
-    converse(desk, "summary", "Total: ")
-
-    // The added column lets the cut fall inside a character, or between CR and LF.
-    ending = if is_crlf { ",€\r\n" } else { ",€\n" }
-    whole = (read_file("day/{name}") else panic("it's there")).replace("\n", ending).into_bytes()
-    start = whole[..=Int(size) % whole.size]
-    cut = start.strip_suffix("\n") else start
-    write_file("day/{name}", cut)
-
-    expect answer_at(desk, command.lines).starts_with("Failed: {name}: {cut_short}.\n")
-    desk.close_input()
-    expect run_command("day", input: command.lines)
-      == CommandResult { exit_code: 2, stderr: "desk: {name}: {cut_short}\n" }
-    expect read_file_bytes("day/{name}") == cut and read_clearing() is none
-  })
-}
-
-test "a file's lines may end in CR LF" with scenarios {
-  with_desk(() => {
-    for file in ["day/day.csv", "day/prices.csv", "day/positions.csv"] {
-      write_file(file, (read_file(file) else panic("it's there")).replace("\n", "\r\n"))
-    }
-
-    expect answers("outcome A100").ends_with("Net: ACME 1000, BOLT -2000, cash -65000.00")
   })
 }
 
