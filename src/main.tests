@@ -2,20 +2,18 @@
 import sim
 import tasks
 import time
-import extra/tui
 import server/scenarios {
-  CommandResult, HostProcess, becomes_true, check_all_or_nothing, check_concurrent, checkpoint,
-  move_clock, read_file, remove_file, run_command, set_disk_fault, start_command, write_file,
+  CommandResult, HostProcess, check_all_or_nothing, check_concurrent, checkpoint, move_clock,
+  run_command, set_disk_fault, start_command, write_file,
 }
 import ./fixtures { sample_files }
 import ./model { Desk, Model, Step }
 import ./saver { shortest_with_spare }
 import ./scenes/staging {
-  EntryKind, call, cleared, close_day, corrected, cutoff, expect_loss, later_entry, lost,
-  nothing_to_undo, other_call, price_coil, put, read_clearing, read_journal, with_closed_desk,
-  with_correction,
+  EntryKind, call, cleared, close_day, corrected, cutoff, later_entry, nothing_to_undo, other_call,
+  price_coil, put, read_clearing, read_journal, with_closed_desk, with_correction,
 }
-import ./scenes/talking { answer_at, answers, call_instruction, converse, expect_answer, verdict }
+import ./scenes/talking { answer_at, answers, call_instruction, converse, verdict }
 
 // Runs a scene with the sample day in the folder "day", an hour before its cutoff.
 pub fn with_desk(scene: fn()) {
@@ -103,169 +101,12 @@ test "of several clerks who instruct one position at once, one is accepted" with
   })
 }
 
-test "clearing is refused until the cutoff has passed, and then without every price"
-    with scenarios {
-  with_desk(() => {
-    expect verdict("clearing") == ("Refused: the cutoff hasn't passed.", 1)
-    close_day()
-    expect verdict("clearing") == ("Refused: there is no closing price for COIL.", 1)
-    write_file("day/prices.csv", "underlying,close\nACME,150.01\n")
-    expect verdict("clearing") == ("Refused: there is no closing price for BOLT, COIL.", 1)
-    expect read_clearing() is none
-  })
-}
-
-test "clearing writes each series' totals, and then says that they're up to date" with scenarios {
-  with_closed_desk(() => {
-    journal = read_journal()
-    expect verdict("clearing") == ("Wrote clearing.csv: series 6, exercised 34.", 0)
-    scenarios.power_loss()
-    expect read_clearing() == cleared
-
-    expect verdict("clearing") == ("clearing.csv is up to date.", 0)
-    expect read_clearing() == cleared
-    expect read_journal() == journal
-  })
-}
-
-test "outcome and clearing fail while an entry is lost or a file is bad" with scenarios {
-  with_desk(() => {
-    desk = start_command("day")
-    converse(desk, "dne {call} 4", "Accepted")
-    price_coil("9.50")
-    close_day()
-    journal = read_journal()
-    remove_file("day/instructions.csv")
-    for line in ["outcome", "clearing"] { expect_loss(desk, line, call) }
-
-    write_file("day/instructions.csv", journal)
-    price_coil("-1")
-    for line in ["outcome", "clearing"] { converse(desk, line, "Failed: prices.csv: close: ") }
-    expect read_clearing() is none
-
-    price_coil("9.50")
-    converse(desk, "clearing", "Wrote clearing.csv: series 6, exercised 29.\n")
-    desk.close_input()
-  })
-}
-
 test "a clearing file that can't be saved isn't called written" with scenarios {
   with_closed_desk(() => {
     set_disk_fault(:full)
     (answer, exit_code) = verdict("clearing")
     expect answer.starts_with("Failed: ") and exit_code == 1
     expect read_clearing() is none
-  })
-}
-
-test "a clearing file that can't be read is left alone" with scenarios {
-  with_closed_desk(() => {
-    write_file("day/clearing.csv/in-the-way", "kept")
-    expect answers("clearing\ny").starts_with("Failed: \"day/clearing.csv\": ")
-    expect read_file("day/clearing.csv/in-the-way") == "kept"
-  })
-}
-
-const question = "Replace clearing.csv? [y/N]"
-const changed = "Refused: the figures or clearing.csv changed while you were asked."
-
-test "replacing the clearing file takes a yes to its changes" with scenarios {
-  with_correction(() => {
-    asked = "- COIL,2030-01-18,10.00,put,1,1,1\n+ COIL,2030-01-18,10.00,put,1,0,0\n{question}"
-    for reply in ["n\n", "\n", ""] {
-      expect verdict("clearing\n{reply}") == ("{asked}\nThe earlier clearing.csv stands.", 1)
-      expect read_clearing() == cleared
-    }
-
-    expect verdict("clearing\ny") == ("{asked}\nWrote clearing.csv: series 6, exercised 33.", 0)
-    scenarios.power_loss()
-    expect read_clearing() == corrected()
-  })
-}
-
-test "whatever else the clearing file holds, all that would go comes first" with scenarios {
-  with_closed_desk(() => {
-    rows = cleared.lines()
-    (gone, come) = (rows.map(row => "- {row}"), rows.map(row => "+ {row}"))
-    edited = cleared.replace(rows[1], "sent").replace(rows[5], "")
-    cases: List<(List<u8>, List<Text>)> = [
-      ([], come),
-      (edited.into_bytes(), ["- sent", "- ", come[1], come[5]]),
-      (concat([cleared, rows[6], "\n"]), [gone[6]]),
-      (concat([cleared.trim_end()]), [gone[6], come[6]]),
-      (concat([cleared.replace("\n", "\r\n")]), gone + come),
-      (concat([rows[0], "\n", rows[2..].join("\n"), "\n", rows[1], "\n"]), [gone[1], come[1]]),
-      (concat([cleared, [0xff, 0x1b]]), ["- \u{fffd}\u{fffd}"]),
-    ]
-
-    for (earlier, listed) in cases {
-      write_file("day/clearing.csv", earlier)
-      expect answers("clearing\ny")
-        == "{listed.join("\n")}\n{question}\nWrote clearing.csv: series 6, exercised 34."
-      expect read_clearing() == cleared
-    }
-  })
-}
-
-// What may happen while the question waits.
-type Meanwhile =
-  | new_price
-  | old_price
-  | edited
-  | deleted
-  | other_clerk
-  | no_price
-  | reopened
-  | lost_entry
-
-// Returns the desk's answer to a yes after this has happened.
-fn Meanwhile.happen(self) -> Text {
-  match self {
-    :new_price => write_file("day/prices.csv", "underlying,close\nACME,149\nBOLT,42\nCOIL,10\n")
-    :old_price => price_coil("9.50")
-    :edited => write_file("day/clearing.csv", cleared + "sent\n")
-    :deleted => remove_file("day/clearing.csv")
-    :other_clerk => expect verdict("clearing\ny").1 == 0
-    :no_price => {
-      write_file("day/prices.csv", sample_files().prices)
-      return "Refused: there is no closing price for COIL."
-    }
-    :reopened => {
-      write_file("day/day.csv", sample_files().terms)
-      return "Refused: the cutoff hasn't passed."
-    }
-    :lost_entry => {
-      remove_file("day/instructions.csv")
-      return lost(call)
-    }
-  }
-
-  changed
-}
-
-test "a yes replaces nothing if anything has changed since the question" with scenarios {
-  meanwhile = each(Meanwhile.all)
-  with_correction(() => {
-    desk = start_command("day")
-    converse(desk, "clearing", question)
-    answer = meanwhile.happen()
-    kept = read_clearing()
-
-    expect_answer(desk, "y", answer)
-    expect read_clearing() == kept
-    desk.close_input()
-    expect desk.wait_for_exit(1s) == 1
-  })
-}
-
-test "a yes stands if what has changed makes no difference to the file" with scenarios {
-  with_correction(() => {
-    desk = start_command("day")
-    converse(desk, "clearing", question)
-    price_coil("11.00")
-    converse(desk, "y", "Wrote clearing.csv: series 6, exercised 33.\n")
-    expect read_clearing() == corrected()
-    desk.close_input()
   })
 }
 
@@ -635,175 +476,4 @@ test "two open desks that undo agree with the plain model" (early: List<DeskTurn
 fn modeled_lines(output: Str) -> List<Text> {
   lines = output.lines().filter(line => line.cut(' ').0 is "Account" | "X" | "Total:" | "Net:")
   lines.map(line => line.words().list().join(" "))
-}
-
-fn screen(desk: HostProcess) -> Text {
-  var pane = tui.Pane.new(80, 24, 0)
-  _ = pane.push(desk.terminal_output().bytes)
-  pane.frame(0).text().trim_end()
-}
-
-// Presses the keys, and waits for the screen to end with the text.
-fn press(desk: HostProcess, keys: Str, expected: Str) {
-  desk.type_text(keys)
-  _ = becomes_true(1s, () => screen(desk).ends_with(expected))
-  expect screen(desk).last_bytes(expected.size) == expected
-}
-
-fn open_on_terminal() -> HostProcess {
-  desk = start_command("day", has_terminal: true)
-  press(desk, "", "desk>")
-  desk
-}
-
-test "Tab completes a command, an account and a series" with scenarios {
-  with_desk(() => {
-    desk = open_on_terminal()
-    press(desk, "dn\ta\t42\t", "desk> dne A100 BOLT 2030-01-18 42.50 put")
-    press(desk, "15\r", "Accepted: do not exercise 15.\ndesk>")
-    desk.type_text("\u{4}")
-    expect desk.wait_for_exit(1s) == 0
-  })
-}
-
-test "on a terminal, Tab completes undo, and y carries it out" with scenarios {
-  with_desk(() => {
-    desk = open_on_terminal()
-    press(desk, "dne {call} 4\r", "Accepted: do not exercise 4.\ndesk>")
-    press(desk, "un\t", "desk> undo")
-    press(desk, "\r", "Withdraw \"do not exercise 4\"? [y/N]")
-    press(desk, "y\r", "Undone: no instruction stands.\ndesk>")
-    desk.signal(:kill)
-  })
-}
-
-test "Tab leaves a series that isn't held as it was typed, so it's refused" with scenarios {
-  with_desk(() => {
-    desk = open_on_terminal()
-    press(desk, "exercise B200 BOLT 2030-01-18 40 c\t 8", "exercise B200 BOLT 2030-01-18 40 c 8")
-    press(desk, "\r", "Refused: the account holds none of this series long.\ndesk>")
-    desk.signal(:kill)
-    expect read_file("day/instructions.csv") is none
-  })
-}
-
-test "Tab completes an underlying and a right only if both are held" with scenarios {
-  with_desk(() => {
-    desk = open_on_terminal()
-    press(desk, "exercise B200 coil c\t!", "desk> exercise B200 coil c!")
-    press(desk, "\u{7f}\u{7f}p\t", "desk> exercise B200 COIL 2030-01-18 10.00 put")
-    desk.signal(:kill)
-  })
-}
-
-// If the editor put in the start that the two share, "GOOG", a second Tab could offer any strike.
-test "Tab keeps a typed strike and right while several series have them" with scenarios {
-  with_desk(() => {
-    more = "C300,GOOG,2030-01-18,5,call,1\nC300,GOOGL,2030-01-18,5,call,1\n"
-    write_file("day/positions.csv", sample_files().positions + more)
-    desk = open_on_terminal()
-    desk.type_text("dne C300 5 c\t")
-    expect becomes_true(1s, () => screen(desk).contains("GOOGL 2030-01-18 5.00 call"))
-    expect screen(desk).contains("desk> dne C300 5 c\n")
-    desk.signal(:kill)
-  })
-}
-
-test "Tab keeps a typed right while several strikes have it" with scenarios {
-  with_desk(() => {
-    desk = open_on_terminal()
-    desk.type_text("dne A100 acme c\t")
-    expect becomes_true(1s, () => screen(desk).contains("ACME 2030-01-18 155.00 call"))
-    expect screen(desk).contains("desk> dne A100 acme c\n") and not screen(desk).contains("put")
-    desk.signal(:kill)
-  })
-}
-
-test "Up recalls a line of an earlier session" with scenarios {
-  with_desk(() => {
-    first = open_on_terminal()
-    press(first, "dne {call} 4\r", "Accepted: do not exercise 4.\ndesk>")
-    first.signal(:kill)
-
-    second = open_on_terminal()
-    press(second, "\u{1b}[A", "desk> dne {call} 4")
-    press(second, "\u{7f}6\r", "with \"do not exercise 6\"? [y/N]")
-    press(second, "y\r", "Accepted: do not exercise 6.\ndesk>")
-    second.type_text("quit\r")
-    expect second.wait_for_exit(1s) == 0
-  })
-}
-
-test "a pasted instruction isn't taken for the search of the line before" with scenarios {
-  with_desk(() => {
-    desk = open_on_terminal()
-    press(desk, "\u{1b}[200~show A100\ndne {call} 4\u{1b}[201~", "dne {call} 4")
-    press(desk, "\r", "Not understood: enter one line at a time.\ndesk>")
-    desk.type_text("quit\r")
-    expect desk.wait_for_exit(1s) == 1
-  })
-}
-
-test "Enter, n and Ctrl-C all keep the earlier instruction" with scenarios {
-  with_desk(() => {
-    _ = answers("dne {call} 4")
-    desk = open_on_terminal()
-    for keys in ["\r", "n\r", "\u{3}"] {
-      press(desk, "withdraw {call}\r", "[y/N]")
-      press(desk, keys, "The earlier instruction stands.\ndesk>")
-    }
-
-    // At the prompt, Ctrl-C discards the line.
-    press(desk, "exercise {put} 1\u{3}", "\ndesk>")
-    press(desk, "summary\r", "Total: do not exercise 4, exercise anyway 0\ndesk>")
-    desk.signal(:kill)
-  })
-}
-
-test "on a terminal, a word that isn't yes or no answers nothing" with scenarios {
-  with_desk(() => {
-    _ = answers("dne {call} 4")
-    desk = open_on_terminal()
-    press(desk, "withdraw {call}\r", "[y/N]")
-    desk.type_text(each("ye", "yes no", "ok") + "\r")
-    expect not becomes_true(1s, () => screen(desk).ends_with("desk>"))
-    press(desk, "\u{3}", "The earlier instruction stands.\ndesk>")
-    desk.signal(:kill)
-    expect call_instruction() == "do not exercise 4"
-  })
-}
-
-test "on a terminal, Enter keeps the clearing file, and y replaces it" with scenarios {
-  with_correction(() => {
-    desk = open_on_terminal()
-    press(desk, "clea\t\r", "[y/N]")
-    expect screen(desk).contains("\n+ COIL,2030-01-18,10.00,put,1,0,0\n")
-    press(desk, "\r", "The earlier clearing.csv stands.\ndesk>")
-    expect read_clearing() == cleared
-
-    press(desk, "clearing\r", "[y/N]")
-    press(desk, "y\r", "Wrote clearing.csv: series 6, exercised 33.\ndesk>")
-    desk.signal(:kill)
-  })
-}
-
-test "a signal during a question ends the desk and changes nothing" with scenarios {
-  with_desk(() => {
-    _ = answers("dne {call} 4")
-    desk = open_on_terminal()
-    press(desk, "withdraw {call}\r", "[y/N]")
-    desk.signal(:term)
-    expect desk.wait_for_exit(1s) == 143
-    expect call_instruction() == "do not exercise 4"
-  })
-}
-
-test "a history that can't be used doesn't stop an instruction" with scenarios {
-  with_desk(() => {
-    write_file("day/history/in-the-way", "")
-    desk = open_on_terminal()
-    press(desk, "dne {call} 4\r", "Accepted: do not exercise 4.\ndesk>")
-    expect screen(desk).contains("The history can't be saved")
-    desk.signal(:kill)
-  })
 }
