@@ -38,3 +38,10 @@ printf 'underlying,close\nACME,150\n' > day/prices.csv
 check 'clearing\nn' 1 'The earlier clearing.csv stands.'
 check 'clearing\ny' 0 'Wrote clearing.csv: series 1, exercised 0.'
 test "$(tail -n 1 day/clearing.csv)" = 'ACME,2999-01-18,150.00,call,10,0,0'
+
+# A summary that can't be written mustn't pass for one that was.
+if [ -c /dev/full ]; then
+  code=0
+  "$PROGRAM" day --summary > /dev/full 2> out || code=$?
+  test "$code" = 101
+fi

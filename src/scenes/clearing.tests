@@ -164,3 +164,19 @@ test "a yes stands if what has changed makes no difference to the file" with sce
     desk.close_input()
   })
 }
+
+test "a figure that's too large for outcome doesn't stop clearing" with scenarios {
+  with_desk(() => {
+    close_day()
+    header = "account,underlying,expiry,strike,right,long"
+    write_file(
+      "day/positions.csv",
+      "{header}\nA100,BOLT,2030-01-18,42.50,put,9000000000000000000\n",
+    )
+    expected = """
+      Failed: a figure for A100 is too large to give exactly.
+      Wrote clearing.csv: series 1, exercised 9000000000000000000.
+      """
+    expect verdict("outcome\nclearing") == (expected, 1)
+  })
+}

@@ -1,10 +1,14 @@
 // The files that the desk is given, and any file that is cut short.
+import file_details
+import io
 import server/scenarios {
-  CommandResult, read_file, read_file_bytes, run_command, start_command, write_file,
+  CommandResult, main_host, read_file, read_file_bytes, run_command, start_command, write_file,
 }
 import ../fixtures { sample_files }
 import ../main { with_desk }
-import ./staging { JournalCommand, call, close_day, read_clearing, read_journal, with_closed_desk }
+import ./staging {
+  JournalCommand, call, close_day, put, read_clearing, read_journal, with_closed_desk,
+}
 import ./talking { answer_at, answers, converse, expect_answer, verdict }
 
 const cut_short = "the last line has no line ending, so the file may be cut short"
@@ -129,5 +133,49 @@ test "no command gives a figure from a file that's cut short in a line" (
     expect run_command("day", input: command.lines)
       == CommandResult { exit_code: 2, stderr: "desk: {name}: {cut_short}\n" }
     expect read_file_bytes("day/{name}") == cut and read_clearing() is none
+  })
+}
+
+test "a count may end in .0, but a required column has to be there in lower case" with scenarios {
+  with_desk(() => {
+    positions = "account,underlying,expiry,strike,right,long,multiplier\n"
+      + "A100,BOLT,2030-01-18,42.50,put,20.0,10.0\n"
+    write_file("day/positions.csv", positions)
+    expect answers("outcome").ends_with("Net: BOLT -200, cash 8500.00")
+
+    write_file("day/positions.csv", positions.replace("long", "Long"))
+    refused = run_command("day")
+    expect refused.exit_code == 2
+    expect refused.stderr.starts_with("desk: positions.csv: long: there's no column with this name")
+
+    write_file("day/positions.csv", "")
+    expect run_command("day") == CommandResult {
+      exit_code: 2,
+      stderr: "desk: positions.csv: account: there's no column with this name, on line 1\n",
+    }
+  })
+}
+
+// Renames one of the folder's files, and leaves a symbolic link to it in its place.
+fn move_behind_link(name: Str, new_name: Str) {
+  main_host().run_function(() => {
+    io.rename("day/{name}", "day/{new_name}")
+    file_details.make_symlink_below(io.Folder.open_to_edit("day"), at: name, to: new_name)
+  })
+}
+
+test "a file may be read through a link, but the journal isn't saved through one" with scenarios {
+  with_desk(() => {
+    move_behind_link("prices.csv", "final.csv")
+    expect answers("dne {call} 4").ends_with("Accepted: do not exercise 4.")
+    expect answers("outcome A100").ends_with("Net: ACME 600, BOLT -2000, cash -5000.00")
+
+    journal = read_journal()
+    move_behind_link("instructions.csv", "kept.csv")
+    expect answers("exercise {put} 2").ends_with("This may not be saved, so enter it again.")
+    expect main_host().run_function(() => file_details.link_target("day/instructions.csv"))
+      == "kept.csv"
+    expect read_file("day/kept.csv") == journal
+    expect answers("summary").ends_with("Total: do not exercise 4, exercise anyway 0")
   })
 }

@@ -126,3 +126,18 @@ test "what changes while a question is open counts against the answer" with scen
     expect call_instruction() == "do not exercise 3"
   })
 }
+
+test "after a change of threshold, the opposite advice can replace an instruction" with scenarios {
+  with_desk(() => {
+    _ = answers("dne {call} 4")
+    write_file("day/day.csv", sample_files().terms.replace("0.01", "0.02"))
+    expect answers("summary")
+      .contains("\n{call[5..]}    10  not in the money  do not exercise 4 (no longer contrary)\n")
+
+    expect answers("exercise {call} 3\ny").ends_with("""
+      Replace "do not exercise 4" with "exercise anyway 3"? [y/N]
+      Accepted: exercise anyway 3.
+      """)
+    expect answers("outcome A100").ends_with("Net: ACME 300, BOLT -2000, cash 40000.00")
+  })
+}

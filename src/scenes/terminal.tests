@@ -176,3 +176,17 @@ test "a history that can't be used doesn't stop an instruction" with scenarios {
     desk.signal(:kill)
   })
 }
+
+test "Enter completes nothing, and only typed lines go into the history" with scenarios {
+  with_desk(() => {
+    _ = answers("dne {call} 4")
+    expect read_file("day/history") is none
+
+    desk = open_on_terminal()
+    hint = "type dne ACCOUNT UNDERLYING EXPIRY STRIKE call|put CONTRACTS"
+    press(desk, "dne A100 42\r", "Not understood: {hint}.\ndesk>")
+    history = read_file("day/history") else panic("a line was typed")
+    expect history.contains("dne A100 42") and not history.contains("ACME")
+    desk.signal(:kill)
+  })
+}

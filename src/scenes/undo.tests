@@ -3,7 +3,8 @@ import server/scenarios { move_clock, remove_file, set_disk_fault, start_command
 import ../fixtures { sample_files }
 import ../main { with_desk }
 import ./staging {
-  EntryKind, call, cutoff, expect_loss, later_entry, nothing_to_undo, other_call, put, read_journal,
+  EntryKind, call, close_day, cutoff, expect_loss, later_entry, nothing_to_undo, other_call, put,
+  read_journal,
 }
 import ./talking { answer_at, answers, call_instruction, converse, expect_answer, verdict }
 
@@ -206,6 +207,35 @@ test "undo doesn't bring back an instruction over another desk's later withdrawa
     converse(desk, "dne {call} 4\nwithdraw {call}\ny", "withdrawn")
     _ = answers("dne {call} 6\nwithdraw {call}\ny")
     expect_answer(desk, "undo", "{call_status}\n{later_entry}")
+    desk.close_input()
+  })
+}
+
+test "an undo is refused while the day has another expiry" with scenarios {
+  with_desk(() => {
+    desk = start_command("day")
+    converse(desk, "dne {call} 4\ndne {call} 6\ny", "Accepted: do not exercise 6.")
+    write_file("day/day.csv", sample_files().terms.replace("\n2030-01-18,", "\n2030-02-15,"))
+    expect_answer(
+      desk,
+      "undo",
+      "{call_status}\nRefused: the series doesn't expire on this desk's day.",
+    )
+    converse(desk, "summary", "\nThe desk has no instructions.\n")
+
+    write_file("day/day.csv", sample_files().terms)
+    converse(desk, "undo\ny", "\nUndone: \"do not exercise 4\" stands again.\n")
+    desk.close_input()
+  })
+}
+
+test "with nothing to undo, neither the files nor the cutoff matter" with scenarios {
+  with_desk(() => {
+    desk = start_command("day")
+    converse(desk, "help", "leave the desk")
+    close_day()
+    remove_file("day/prices.csv")
+    expect_answer(desk, "undo", nothing_to_undo)
     desk.close_input()
   })
 }
