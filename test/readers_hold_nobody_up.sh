@@ -2,10 +2,7 @@
 # Runs clearing and an entry in the built desk, $PROGRAM, while other desks read a closed day that
 # has 20,000 instructions.
 set -eu
-
-set_cutoff() {
-  printf 'expiry,cutoff,threshold\n2999-01-18,%s-01-18T17:30:00-05:00,0.01\n' "$1" > day/day.csv
-}
+. "$(dirname "$0")/day.sh"
 
 check_clearing() {
   rm -f day/clearing.csv
@@ -13,14 +10,10 @@ check_clearing() {
   grep -qx 'Wrote clearing.csv: series 1, exercised 140000.' out
 }
 
-mkdir day
-set_cutoff 2020
-printf 'underlying,close\nACME,150.01\n' > day/prices.csv
-{ echo account,underlying,expiry,strike,right,long
-  seq 20000 | sed 's/.*/A&,ACME,2999-01-18,150,call,10/'; } > day/positions.csv
-{ echo accepted_at,account,underlying,expiry,strike,right,action,contracts
-  seq 20000 | sed 's/.*/2020-01-01T00:00:00Z,A&,ACME,2999-01-18,150,call,do_not_exercise,3/'
-} > day/instructions.csv
+new_day
+close_day
+accounts 20000 | write_positions
+accounts 20000 | write_instructions
 
 # Six desks print summaries for as long as it takes.
 readers=
@@ -51,6 +44,6 @@ until kill -STOP $readers; sleep 0.05; ls -l /proc/$readers/fd/ | grep -q instru
 done
 
 check_clearing
-set_cutoff 2999
-printf 'dne A1 ACME 2999-01-18 150 call 5\ny\n' | timeout 10 "$PROGRAM" day > out
+open_day
+printf "dne A1 ACME $expiry 150 call 5\ny\n" | timeout 10 "$PROGRAM" day > out
 grep -qx 'Accepted: do not exercise 5.' out
