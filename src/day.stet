@@ -94,6 +94,9 @@ pub fn Day.expiring_series(self, account: Capitals) -> List<Series> {
   found
 }
 
+// Text that doesn't stop in the middle of a line.
+pub type WholeLines = Text where it.is_empty() or it.ends_with("\n")
+
 // A file that the desk can't rely on, and why.
 pub data BadFile { name: Text, reason: Text }
 

@@ -3,7 +3,7 @@ import file_changes
 import io
 import ./book { Book, Entry, Instruction, Origin, Refusal, follows, last_instruction }
 import ./clearing { Clearing, ClearingRefusal, Replacement, clearing_file }
-import ./day { BadFile, DayFiles, Position, positions_file, prices_file, terms_file }
+import ./day { BadFile, DayFiles, Position, WholeLines, positions_file, prices_file, terms_file }
 import ./journal { Journal, journal_file }
 import ./saver { Saver }
 
@@ -62,7 +62,7 @@ spec fn is_past_cutoff(folder: Path, now: Moment) -> Bool {
 }
 
 // Reads one of the folder's files. The desk can't know what an unfinished last line has lost.
-fn read_finished(folder: Path, name: Str) -> Text {
+fn read_finished(folder: Path, name: Str) -> WholeLines {
   claim if succeeds { was_read(folder, name, result) and is_finished(result) }
 
   file = file_in(folder, name)
@@ -75,8 +75,7 @@ fn read_finished(folder: Path, name: Str) -> Text {
 
     // During a slow read, the journal may become the spare, and get a row that isn't saved yet.
     if text.size != size { continue }
-    if not text.is_empty() and not text.ends_with("\n") { fail cut_short(name) }
-    return text
+    return WholeLines.of(text) else fail cut_short(name)
   }
 }
 
@@ -109,7 +108,7 @@ fn read_day_files(path: Path) -> DayFiles {
   }
 }
 
-fn read_journal(path: Path) -> Text {
+fn read_journal(path: Path) -> WholeLines {
   claim before io.read_text(file, _) { file == file_in(path, journal_file) }
   claim if succeeds { is_finished(result) }
 
@@ -153,7 +152,7 @@ fn Folder.refresh(edit self) {
 }
 
 // Moves on to the journal's latest text, unless it has lost an entry that the desk has seen.
-fn Folder.catch_up(edit self, take text: Text) {
+fn Folder.catch_up(edit self, take text: WholeLines) {
   known = @seen.entries.size
   @seen.catch_up(text)
   @book.catch_up(@seen.entries, known)

@@ -2,7 +2,7 @@
 import csv
 import time
 import ./book { Contracts, Entry, Instruction }
-import ./day { BadFile, Position, decode_rows }
+import ./day { BadFile, Position, WholeLines, decode_rows }
 import ./series { Price, Right, Series, is_in_capitals, parse_name }
 
 pub const journal_file = "instructions.csv"
@@ -79,7 +79,7 @@ fn entry_of(row: Row) -> Entry {
 }
 
 // The text of a journal with no entries.
-pub fn empty() -> Text { csv.column_names<Row>().join(",") + "\n" }
+pub fn empty() -> WholeLines { csv.column_names<Row>().join(",") + "\n" }
 
 // Returns the names in the journal's header. Someone may have reordered them, or added others.
 fn columns_of(text: Str) -> List<Text> {
@@ -91,7 +91,7 @@ fn columns_of(text: Str) -> List<Text> {
 }
 
 // Reads rows that are to come after the journal's text, without parsing those that it has.
-fn decode_below(text: Str, rows: Str) -> List<Entry> {
+fn decode_below(text: WholeLines, rows: Str) -> List<Entry> {
   var header = ""
   csv.add_exact_row(edit header, columns_of(text), ',')
   decode(header + rows)
@@ -101,23 +101,24 @@ fn unusable_header() -> BadFile {
   BadFile { name: journal_file, reason: "needs the columns {empty().trim_end()}" }
 }
 
+// `longer` is the text and then a row, which is read as just that entry under the text's header.
+pub spec fn adds_entry(text: WholeLines, entry: Entry, longer: Str) -> Bool {
+  longer.strip_prefix(text) is some(row)
+    and decode_below(text, row) returns added
+    and added == [entry]
+}
+
 // Returns the journal's text with one more row, which leaves any columns of other people's empty.
-pub fn with_entry(text: Str, entry: Entry) -> Text {
+pub fn with_entry(text: WholeLines, entry: Entry) -> WholeLines {
   claim before csv.Writer.write_record<Row>(_, row) { records(row, entry) }
   claim if succeeds {
     csv.Writer.write_record<Row>.calls.size == 1
       and csv.Writer.write_record<Row> never failed
       and last csv.Writer.take_text returned row
-      and (result == text + row or result == text + "\n" + row)
-      and result[..result.size - row.size].ends_with("\n")
+      and result == text + row
   }
 
-  claim if succeeds { result.starts_with(text) }
-
-  // Under the journal's header, the row is read as just that entry.
-  claim if succeeds {
-    last csv.Writer.take_text returned row and decode_below(text, row) == [entry]
-  }
+  claim if succeeds { adds_entry(text, entry, result) }
 
   var writer = csv.Writer.for_programs(',', line_ending: :lf)
   writer.use_header(columns_of(text).map(name => copy name.trim_chars(ascii_set(" \t"))))
@@ -128,7 +129,7 @@ pub fn with_entry(text: Str, entry: Entry) -> Text {
   read_back = decode_below(text, row) catch _ { fail unusable_header() }
   if read_back != [entry] { fail unusable_header() }
 
-  if text.ends_with("\n") { text + row } else { text + "\n" + row }
+  WholeLines.of(text + row) else panic("the writer ends its row with a line ending")
 }
 
 pub fn decode(text: Str) -> List<Entry> {
@@ -142,9 +143,9 @@ pub fn decode(text: Str) -> List<Entry> {
 }
 
 // The journal as a desk has seen it: the text that it last read or saved, and that text's entries.
-pub type Journal { pub readonly text: Text, pub readonly entries: List<Entry> }
+pub type Journal { pub readonly text: WholeLines, pub readonly entries: List<Entry> }
 
-pub fn Journal.new(take text: Text) -> Journal {
+pub fn Journal.new(take text: WholeLines) -> Journal {
   claim if succeeds {
     result.text == old text and result.entries == decode(old text)
   }
@@ -152,8 +153,11 @@ pub fn Journal.new(take text: Text) -> Journal {
   Journal { entries: decode(text), text }
 }
 
-// Takes in an entry that this desk has saved. `text` is what `with_entry` returned for it.
-pub fn Journal.push(edit self, entry: Entry, take text: Text) {
+// Takes in an entry that this desk has saved.
+pub fn Journal.push(edit self, entry: Entry, take text: WholeLines) {
+  proved require adds_entry(@text, entry, text)
+  claim @text == old text and @entries == old @entries + [entry]
+
   @entries.push(entry)
   @text = text
 }
@@ -169,11 +173,13 @@ pub LostEntry is Shown {
 }
 
 // Moves on to the journal's latest text, unless that's damaged or has lost an entry.
-pub fn Journal.catch_up(edit self, take text: Text) {
+pub fn Journal.catch_up(edit self, take text: WholeLines) {
   claim if succeeds { @text == old text and @entries.starts_with(old @entries) }
   claim if fails { identical(self, old self) }
 
   // The entries are the whole text's, or the earlier text's and then those of the rows after it.
+  // That the two come to the same is only tested, since csv's claims don't say what a row decodes
+  // to.
   claim if succeeds {
     if old text == old @text {
       @entries == old @entries
@@ -185,7 +191,7 @@ pub fn Journal.catch_up(edit self, take text: Text) {
   }
 
   if text == @text { return }
-  if @text.ends_with("\n") and text.strip_prefix(@text) is some(rows) {
+  if text.strip_prefix(@text) is some(rows) {
     // A fault is reported from the whole text, which gives its true line.
     added = decode_below(@text, rows) catch _ { return @read_whole(text) }
     @entries.append(added)
@@ -195,7 +201,7 @@ pub fn Journal.catch_up(edit self, take text: Text) {
   }
 }
 
-fn Journal.read_whole(edit self, take text: Text) {
+fn Journal.read_whole(edit self, take text: WholeLines) {
   claim if succeeds { @text == old text and @entries == decode(@text) }
   claim if last decode returned entries { succeeds == entries.starts_with(old @entries) }
 

@@ -49,7 +49,7 @@ data Layout {
   last_line_endings: Endings,
 }
 
-type Endings = Int where 0 <= it <= 2
+type Endings = Int where 1 <= it <= 2
 
 fn Layout.line(self, cells: Str, last_cell: Str) -> Text {
   var all = cells.split(',').map(cell => if @has_spaces { " {cell}\t" } else { copy cell })
