@@ -3,8 +3,9 @@ import file_changes
 import io
 import ./book { Book, Entry, Instruction, Origin, Refusal, follows, last_instruction }
 import ./clearing { Clearing, ClearingRefusal, Replacement, clearing_file }
-import ./day { BadFile, DayFiles, Position, WholeLines, positions_file, prices_file, terms_file }
+import ./day { DayFiles, Position, WholeLines }
 import ./journal { Journal, journal_file }
+import ./reading { file_in, read_day_files, read_journal }
 import ./saver { Saver }
 
 // The last typed entry that this desk accepted. `index` is its place among the journal's entries.
@@ -32,17 +33,8 @@ pub type Folder {
       and undoable.replaced == last_instruction(@seen.entries[..undoable.index], undoable.position)
   }
 
-fn file_in(folder: Path, name: Str) -> Path { "{folder}/{name}" }
-
 // With the slash, it's the folder itself that's locked.
 fn lock_path(folder: Path) -> Path { "{folder}/" }
-
-// The text doesn't stop in the middle of a line.
-spec fn is_finished(text: Str) -> Bool { text.is_empty() or text.ends_with("\n") }
-
-spec fn was_read(folder: Path, name: Str, contents: Str) -> Bool {
-  any io.read_text(file, _) returned text { file == file_in(folder, name) and text == contents }
-}
 
 // The book is what the day's files and the journal held when this call last read them.
 spec fn is_up_to_date(book: Book, folder: Path) -> Bool {
@@ -59,67 +51,6 @@ spec fn is_past_cutoff(folder: Path, now: Moment) -> Bool {
   last read_day_files(folder) returned files
     and files.parse() returns day
     and now > day.terms.cutoff
-}
-
-// Reads one of the folder's files. The desk can't know what an unfinished last line has lost.
-fn read_finished(folder: Path, name: Str) -> WholeLines {
-  claim if succeeds { was_read(folder, name, result) and is_finished(result) }
-
-  file = file_in(folder, name)
-  loop {
-    size = io.stat(file)?.size
-    text = io.read_text(file) catch e {
-      if e.reason is :not_utf8 and ends_in_mid_character(file) { fail cut_short(name) }
-      fail e
-    }
-
-    // During a slow read, the journal may become the spare, and get a row that isn't saved yet.
-    if text.size != size { continue }
-    return WholeLines.of(text) else fail cut_short(name)
-  }
-}
-
-// This only chooses the reason for refusing a file, so it never fails with one of its own.
-fn ends_in_mid_character(file: Path) -> Bool {
-  contents = io.read(file) catch _ { return false }
-  whole = contents.trim_partial_char()
-  whole.size < contents.size and whole.utf8() is not none
-}
-
-fn cut_short(name: Str) -> BadFile {
-  BadFile { name, reason: "the last line has no line ending, so the file may be cut short" }
-}
-
-fn read_day_files(path: Path) -> DayFiles {
-  claim if succeeds {
-    was_read(path, terms_file, result.terms)
-      and was_read(path, prices_file, result.prices)
-      and was_read(path, positions_file, result.positions)
-  }
-
-  claim if succeeds {
-    is_finished(result.terms) and is_finished(result.prices) and is_finished(result.positions)
-  }
-
-  DayFiles {
-    terms: read_finished(path, terms_file),
-    prices: read_finished(path, prices_file),
-    positions: read_finished(path, positions_file),
-  }
-}
-
-fn read_journal(path: Path) -> WholeLines {
-  claim before io.read_text(file, _) { file == file_in(path, journal_file) }
-  claim if succeeds { is_finished(result) }
-
-  // Only a missing journal counts as empty, so one that can't be read is never written over.
-  claim if succeeds {
-    (last io.read_text(file_in(path, journal_file)) returned text and result == text)
-      or (io.read_text(file_in(path, journal_file)) failed io.Error { reason: :missing, .. }
-        and result == journal.empty())
-  }
-
-  read_finished(path, journal_file) catch io.Error { reason: :missing, .. } { journal.empty() }
 }
 
 pub fn Folder.open(path: Path) -> Folder {
@@ -194,8 +125,6 @@ pub fn Folder.read_book(edit self, now: Moment) {
 
   @refresh()
   if now > @book.day.terms.cutoff { wait_for_saves(@path) }
-
-  // A save replaces the journal in one step, so it's safe to read during one.
   @catch_up(read_journal(@path))
 }
 

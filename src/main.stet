@@ -11,6 +11,7 @@ import system
 import ./book { Book }
 import ./clerk
 import ./folder { Folder }
+import ./reading
 import ./saver
 import ./session
 
@@ -39,8 +40,8 @@ claim never uses Book.new except [
   Folder.lock_for_clearing,
 ]
 
-// Every figure comes through the function that refuses a file whose last line is unfinished.
-claim never uses io.read_text except [folder.read_finished]
+// Every figure comes through a function that refuses a file whose last line is unfinished.
+claim never uses io.read_text except [reading.read_day_files, reading.read_journal]
 
 // Nothing is read or printed under the folder's lock, other than for an entry or for `clearing`.
 claim never uses io.lock except [Folder.enter, Folder.lock_for_clearing]
