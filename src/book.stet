@@ -86,12 +86,12 @@ pub fn Book.new(take day: Frozen<Day>, accepted: [Entry]) -> Book {
   claim identical(result.day, old day) and follows(result, accepted)
 
   var book = Book { day, standing: Map() }
-  book.catch_up(accepted, 0)
+  book.replay(accepted, 0)
   book
 }
 
 // Takes in the accepted entries that come after the `known` ones, which it already has.
-pub fn Book.catch_up(edit self, accepted: [Entry], known: Size) {
+pub fn Book.replay(edit self, accepted: [Entry], known: Size) {
   proved require known <= accepted.size and follows(self, accepted[..known])
   claim identical(@day, old @day) and follows(self, accepted)
 
@@ -103,7 +103,18 @@ pub fn Book.catch_up(edit self, accepted: [Entry], known: Size) {
   }
 }
 
-fn Book.record(edit self, entry: Entry) {
+// Takes in one entry that was accepted.
+pub fn Book.record(edit self, entry: Entry) {
+  claim identical(@day, old @day)
+
+  // The new instruction stands alone, whatever was there before.
+  claim @standing.get(entry.position)?.asked == entry.instruction
+
+  // Nobody else's instruction changes, and nor does the account's in another series.
+  claim every other: Position {
+    other == entry.position or @standing.get(other) == (old @standing).get(other)
+  }
+
   if entry.instruction is some(asked) {
     contracts = min(asked.contracts, @day.long(entry.position))
     @standing[entry.position] = Standing { asked, contracts }
@@ -121,7 +132,7 @@ pub fn contrary_advice(is_in_the_money: Bool) -> Advice {
 }
 
 // Returns why the entry can't be accepted, or none if it can.
-pub fn Book.refusal(self, entry: Entry, origin: Origin = :typed) -> Refusal? {
+fn Book.refusal(self, entry: Entry, origin: Origin = :typed) -> Refusal? {
   claim (result is none) == is_allowed(self, entry, origin)
 
   if entry.at > @day.terms.cutoff { return :after_cutoff }
@@ -143,32 +154,17 @@ pub fn Book.refusal(self, entry: Entry, origin: Origin = :typed) -> Refusal? {
   none
 }
 
-// Accepts the entry, or fails with a Refusal. `replacing` is the instruction that the clerk has
-// agreed to replace, and none if the clerk knows of none.
-pub fn Book.enter(edit self, entry: Entry, replacing: Instruction?, origin: Origin = :typed) {
-  claim succeeds
-    == (is_allowed(old self, entry, origin)
-      and (old @standing).get(entry.position)?.asked == replacing)
-  claim if entry.at > old @day.terms.cutoff { fails }
-  claim if fails { identical(self, old self) }
-  claim identical(@day, old @day)
+// The entry meets the terms, and takes the place of just the instruction that the clerk agreed to.
+pub spec fn may_enter(book: Book, entry: Entry, replacing: Instruction?, origin: Origin) -> Bool {
+  is_allowed(book, entry, origin) and book.standing.get(entry.position)?.asked == replacing
+}
 
-  // The new instruction stands alone, whatever was there before, and in full if it was typed.
-  claim if succeeds {
-    match entry.instruction {
-      some(asked) => @standing.get(entry.position) is some(now)
-        and now.asked == asked
-        and (now.contracts == asked.contracts or origin is :undo)
-      none => not @standing.has(entry.position)
-    }
-  }
-
-  // Nobody else's instruction changes, and nor does the account's in another series.
-  claim every other: Position {
-    other == entry.position or @standing.get(other) == (old @standing).get(other)
-  }
+// Fails with a Refusal unless the entry can be accepted. `replacing` is the instruction that the
+// clerk has agreed to replace, and none if the clerk knows of none.
+pub fn Book.check(self, entry: Entry, replacing: Instruction?, origin: Origin) {
+  claim succeeds == may_enter(self, entry, replacing, origin)
+  claim if entry.at > @day.terms.cutoff { fails }
 
   if @refusal(entry, origin) is some(reason) { fail reason }
   if @instruction(entry.position) != replacing { fail Refusal.earlier_changed }
-  @record(entry)
 }

@@ -11,6 +11,12 @@ fn entry(name: Str, advice: Advice, contracts: Contracts) -> Entry {
   Entry { at: Moment.epoch(), position: position_named(name), instruction }
 }
 
+// What the folder does with an entry, apart from saving it between the two steps.
+fn Book.enter(edit self, entered: Entry, replacing: Instruction?, origin: Origin = :typed) {
+  @check(entered, replacing, origin)
+  @record(entered)
+}
+
 fn Book.instructed(self, name: Str) -> Int? { @standing.get(position_named(name))?.contracts }
 
 test "an account may instruct all that it holds long, and no more" {

@@ -1,50 +1,33 @@
 // The folder that holds a day's files.
 import file_changes
 import io
-import ./book { Book, Entry, Instruction, Origin, Refusal, follows, last_instruction }
+import ./book { Entry, Instruction, Origin }
 import ./clearing { Clearing, ClearingRefusal, Replacement, clearing_file }
-import ./day { DayFiles, Position, WholeLines }
+import ./day { Position }
 import ./journal { Journal, journal_file }
+import ./memory { Memory, accepts }
 import ./reading { file_in, read_day_files, read_journal }
 import ./saver { Saver }
+import ./undo { undoes }
 
-// The last typed entry that this desk accepted. `index` is its place among the journal's entries.
-pub data Undoable { index: Size, position: Position, replaced: Instruction? }
-
-// `seen` is what this desk has read in the journal or saved there. `book` is what that and `files`
-// came to at the last look, so that only what has changed is parsed again.
-pub type Folder {
-  pub readonly path: Path,
-  files: DayFiles,
-  seen: Journal,
-  saver: Saver,
-  pub readonly book: Book,
-  pub readonly undoable: Undoable? = none,
-}
-  claim identical(@book.day.value, @files.parse())
-  claim follows(@book, @seen.entries)
+pub type Folder { pub readonly path: Path, pub readonly memory: Memory, saver: Saver }
   claim @saver.file == file_in(@path, journal_file)
+  claim every method { @path == old @path }
   // The desk never forgets an entry, even when a command fails.
-  claim every method { @seen.entries.starts_with(old @seen.entries) }
-  // What an undo would put back is what the position had before that entry.
-  claim if @undoable is some(undoable) {
-    undoable.index < @seen.entries.size
-      and @seen.entries[undoable.index].position == undoable.position
-      and undoable.replaced == last_instruction(@seen.entries[..undoable.index], undoable.position)
+  claim every method {
+    @memory.journal.entries.starts_with(old @memory.journal.entries)
   }
+  claim every method except [enter, save] { @memory.undoable == old @memory.undoable }
 
 // With the slash, it's the folder itself that's locked.
 fn lock_path(folder: Path) -> Path { "{folder}/" }
 
-// The book is what the day's files and the journal held when this call last read them.
-spec fn is_up_to_date(book: Book, folder: Path) -> Bool {
-  last read_day_files(folder) returned files
-    and last read_journal(folder) returned text
-    and last Journal.catch_up(saved, _) returned _
-    and saved.text == text
-    and files.parse() returns day
-    and identical(book.day.value, day)
-    and follows(book, saved.entries)
+// The desk has the day's files and the journal as this call last read them.
+pub spec fn is_up_to_date(folder: Folder) -> Bool {
+  last read_day_files(folder.path) returned files
+    and last read_journal(folder.path) returned text
+    and folder.memory.files == files
+    and folder.memory.journal.text == text
 }
 
 spec fn is_past_cutoff(folder: Path, now: Moment) -> Bool {
@@ -57,36 +40,38 @@ pub fn Folder.open(path: Path) -> Folder {
   claim if succeeds {
     result.path == path
       and last read_journal(path) returned text
-      and result.seen.entries == journal.decode(text)
+      and result.memory.journal.entries == journal.decode(text)
   }
 
-  claim if succeeds { result.undoable is none }
+  claim if succeeds { result.memory.undoable is none }
 
   files = read_day_files(path)
-  day = Frozen.of(files.parse())
-  seen = Journal(read_journal(path))
-  Folder { path, files, book: Book(day, seen.entries), seen, saver: Saver(path, journal_file) }
+  day = files.parse()
+  memory = Memory(files, day, Journal(read_journal(path)))
+  Folder { path, memory, saver: Saver(path, journal_file) }
 }
 
-// Any of the files may have changed since the last command.
-fn Folder.refresh(edit self) {
-  claim @path == old @path
-  claim if succeeds {
-    last read_day_files(@path) returned files and identical(@book.day.value, files.parse())
+// Reads all the files again, since any may have changed. `now` is a time from before the call. If
+// that's after the cutoff, the book is final. It's none for the holder of the lock, who has no save
+// to wait for.
+pub fn Folder.refresh(edit self, now: Moment?) {
+  claim if succeeds { is_up_to_date(self) }
+
+  // While an entry could be accepted, a reader takes no lock that would keep it waiting.
+  claim never uses files except [files.read, wait_for_saves]
+  claim before wait_for_saves(_) { now is some(at) and is_past_cutoff(old @path, at) }
+
+  // After that it waits for any entry that beat the cutoff, and is still on its way to the disk.
+  claim before read_journal(_) { read_day_files returned _ }
+  claim before read_journal(_) {
+    if now is some(at) {
+      not is_past_cutoff(old @path, at) or wait_for_saves(old @path) returned _
+    }
   }
 
-  files = read_day_files(@path)
-  if files != @files {
-    @book = Book(Frozen.of(files.parse()), @seen.entries)
-    @files = files
-  }
-}
-
-// Moves on to the journal's latest text, unless it has lost an entry that the desk has seen.
-fn Folder.catch_up(edit self, take text: WholeLines) {
-  known = @seen.entries.size
-  @seen.catch_up(text)
-  @book.catch_up(@seen.entries, known)
+  @memory.update_day(read_day_files(@path))
+  if now is some(at) and at > @memory.book.day.terms.cutoff { wait_for_saves(@path) }
+  @memory.update_journal(read_journal(@path))
 }
 
 // Returns once any save that's under way has ended. The lock is let go at once, since an entry that
@@ -100,41 +85,17 @@ fn wait_for_saves(path: Path) {
   io.open(lock_path(path)).lock(shared: true)
 }
 
-// Brings `book` up to date. `now` is a time from before the call. If that's after the cutoff, the
-// book is final.
-pub fn Folder.read_book(edit self, now: Moment) {
-  claim @undoable == old @undoable
-  claim if succeeds { is_up_to_date(@book, old @path) }
+// Waits for this desk's turn, and then reads the files. Other clerks wait for as long as the caller
+// keeps the lock.
+pub fn Folder.lock(edit self) -> io.Lock {
+  claim never uses files except [io.lock, Folder.refresh]
+  claim wait_for_saves never called
+  claim before io.read_text(_, _) { io.lock(lock_path(old @path), shared: false) returned _ }
+  claim if succeeds { is_up_to_date(self) }
 
-  // The journal had every entry that the desk had seen, and any later ones now count as seen too.
-  claim if succeeds {
-    last Journal.catch_up(saved, _) returned _
-      and saved.entries.starts_with(old @seen.entries)
-      and @seen.entries == saved.entries
-  }
-
-  // While an entry could be accepted, a reader takes no lock that would keep it waiting.
-  claim never uses files except [files.read, wait_for_saves]
-  claim before wait_for_saves(_) { is_past_cutoff(old @path, now) }
-
-  // After that it waits for any entry that beat the cutoff, and is still on its way to the disk.
-  claim before read_journal(_) { read_day_files returned _ }
-  claim before read_journal(_) {
-    not is_past_cutoff(old @path, now) or wait_for_saves(old @path) returned _
-  }
-
-  @refresh()
-  if now > @book.day.terms.cutoff { wait_for_saves(@path) }
-  @catch_up(read_journal(@path))
-}
-
-// Fails unless the entry to undo is the last that the desk has seen for its position. Undoing it
-// after a later one would take back what another clerk has been told is accepted.
-pub fn Folder.check_undo(self) {
-  undoable = @undoable else fail Refusal.nothing_to_undo
-  if @seen.entries[undoable.index + 1..].any(entry => entry.position == undoable.position) {
-    fail Refusal.later_entry
-  }
+  lock = io.lock(lock_path(@path))
+  @refresh(none)
+  lock
 }
 
 // A save that fails late may still have replaced the file.
@@ -148,31 +109,16 @@ pub fn Folder.enter(
   replacing: Instruction?,
   origin: Origin,
 ) {
-  proved require if origin is :undo {
-    @undoable is some(undoable)
-      and (position, instruction) == (undoable.position, undoable.replaced)
-  }
+  proved require if origin is :undo { undoes(@memory.undoable, position, instruction) }
+  claim never uses files except [Folder.lock, Folder.save]
 
-  claim never uses files except [files.read, io.lock, Saver.save]
-  claim if succeeds { Saver.save returned _ }
-  claim before io.read_text(_, _) { io.lock(lock_path(old @path), shared: false) returned _ }
-  claim before read_journal(_) { io.lock returned _ }
-  claim before Clock.now() { read_journal returned _ }
-  claim before Book.enter(deciding, _, _) { is_up_to_date(deciding, old @path) }
-  claim before Saver.save(_, _) {
-    last Book.enter(_, entered, replaced, decided_as) returned _
+  // It's decided by the files and the clock as they are after any wait.
+  claim before Clock.now() { Folder.lock returned _ }
+  claim before Folder.save(deciding, entry, saved_as) {
+    is_up_to_date(deciding)
       and last Clock.now returned now
-      and entered == Entry { at: now, position, instruction }
-      and (replaced, decided_as) == (replacing, origin)
-  }
-
-  // The journal gets the entries that it had and then the accepted one, and nothing else.
-  claim before Saver.save(saver, contents) {
-    saver.file == file_in(old @path, journal_file)
-      and last Journal.catch_up(earlier, _) returned _
-      and last Book.enter(_, entered, _) returned _
-      and last journal.with_entry(earlier.text, entered) returned text
-      and contents == text
+      and (entry, saved_as) == (Entry { at: now, position, instruction }, origin)
+      and accepts(deciding.memory, entry, replacing, origin)
   }
 
   // No byte that the journal held is lost, whatever the desk made of it.
@@ -181,112 +127,70 @@ pub fn Folder.enter(
       or io.read_text(saver.file) failed io.Error { reason: :missing, .. }
   }
 
-  // Nothing is added to a journal that has lost an entry, and an accepted entry counts as seen.
-  claim before Saver.save(_, _) {
-    last Journal.catch_up(earlier, _) returned _ and earlier.entries.starts_with(old @seen.entries)
-  }
-
+  // The desk keeps what it has saved, or else what it has read.
   claim if succeeds {
-    last Journal.catch_up(earlier, _) returned _
-      and last Book.enter(_, entered, _) returned _
-      and @seen.entries == earlier.entries + [entered]
+    last Folder.save(saved, _, _) returned _ and identical(@memory, saved.memory)
   }
 
-  claim if succeeds {
-    last Saver.save(_, contents) returned _ and @seen.text == contents
-  }
+  claim if fails and last Folder.refresh(read, _) returned _ { identical(@memory, read.memory) }
+  claim if fails { @memory.undoable == old @memory.undoable }
 
-  // So do the entries that were read, even if this one is refused or can't be saved.
-  claim after read_journal(_) returned _ { Journal.catch_up called }
-  claim if last Journal.catch_up(earlier, _) returned _ {
-    @seen.entries.starts_with(earlier.entries)
-  }
-
-  // Only a typed entry that was saved can be undone, and only once.
-  claim if fails { @undoable == old @undoable }
-  claim if succeeds {
-    match origin {
-      :typed => @undoable?.index == @seen.entries.size - 1
-      :undo => @undoable is none
-    }
-  }
-
-  // After an undo, the position has what it had before that entry, and no other has changed.
-  claim if succeeds and origin is :undo and old @undoable is some(undone) {
-    every other: Position {
-      since = if other == position { undone.index } else { @seen.entries.size - 1 }
-      last_instruction(@seen.entries, other) == last_instruction(@seen.entries[..since], other)
-    }
-  }
-
-  // No other clerk's entry is taken back with it.
-  claim before Saver.save(_, _) {
-    if origin is :undo and old @undoable is some(undone) {
-      last Journal.catch_up(earlier, _) returned _
-        and every at, entry in earlier.entries { at <= undone.index or entry.position != position }
-    }
-  }
-
-  _lock = io.lock(lock_path(@path))
-  @refresh()
-  @catch_up(read_journal(@path))
-  if origin is :undo { @check_undo() }
-
-  // The clock is read last, since the cutoff may pass during any of the waits above.
+  _lock = @lock()
   entry = Entry { at: Clock.now(), position, instruction }
-  @book.enter(entry, replacing, origin)
-  {
-    text = journal.with_entry(@seen.text, entry)
-    @saver.save(text) catch cause { fail Unsaved { cause } }
-    @seen.push(entry, text)
-  } catch e {
-    @book = Book(copy @book.day, @seen.entries)  // The entry doesn't count unless it's read.
-    fail e
+  @memory.check(entry, replacing, origin)
+  @save(entry, origin)
+}
+
+// Adds the entry to the journal. The desk takes it in only once it's on disk.
+fn Folder.save(edit self, entry: Entry, origin: Origin) {
+  proved require accepts(@memory, entry, @memory.book.instruction(entry.position), origin)
+  proved require if origin is :undo { undoes(@memory.undoable, entry.position, entry.instruction) }
+  claim never uses files except [Saver.save]
+
+  // The journal gets the text that it had and then the entry's row, and nothing else.
+  claim before Saver.save(saver, contents) {
+    saver.file == file_in(old @path, journal_file)
+      and last journal.with_entry(old @memory.journal.text, entry) returned text
+      and contents == text
   }
 
-  @undoable = match origin {
-    :typed => Undoable { index: @seen.entries.size - 1, position, replaced: replacing }
-    :undo => none
+  claim if fails { identical(@memory, old @memory) }
+  claim if succeeds {
+    last Saver.save(_, contents) returned _
+      and last Memory.add(added, entry, origin, contents) returned _
+      and identical(@memory, added)
   }
+
+  text = journal.with_entry(@memory.journal.text, entry)
+  @saver.save(text) catch cause { fail Unsaved { cause } }
+  @memory.add(entry, origin, text)
 }
 
 // Works out the clearing file. Other clerks wait for as long as the caller keeps the lock.
 fn Folder.lock_for_clearing(edit self) -> (io.Lock, Clearing) {
-  claim @path == old @path
   claim before io.lock(_, _, _) {
-    last Folder.read_book(fresh, at) returned _ and at > fresh.book.day.terms.cutoff
+    last Folder.refresh(fresh, now) returned _
+      and now is some(at)
+      and at > fresh.memory.book.day.terms.cutoff
   }
 
+  // The figures are from files that were read after the lock was taken.
   claim if succeeds {
-    last io.lock(file, _, shared) returned _ and file == lock_path(@path) and not shared
-  }
-
-  // The figures are from files that were read after the lock was taken, and lost no entry.
-  claim after io.lock(_, _, _) returned _ {
-    fails or (read_day_files returned _ and read_journal returned _)
-  }
-
-  claim if succeeds {
-    last Clearing.new(counted, at) returned clearing
-      and result.1 == clearing
+    last Folder.lock(locked) returned _
+      and is_up_to_date(locked)
       and last Clock.now returned now
-      and at == now
-      and is_up_to_date(counted, old @path)
-      and last Journal.catch_up(saved, _) returned _
-      and saved.entries.starts_with(old @seen.entries)
-      and @seen.entries == saved.entries
+      and last Clearing.new(counted, now) returned clearing
+      and identical(counted, locked.memory.book)
+      and result.1 == clearing
   }
 
   // Before the cutoff, taking the lock could keep an entry waiting.
   asked_at = Clock.now()
-  @read_book(asked_at)
-  if asked_at <= @book.day.terms.cutoff { fail ClearingRefusal.before_cutoff }
+  @refresh(asked_at)
+  if asked_at <= @memory.book.day.terms.cutoff { fail ClearingRefusal.before_cutoff }
 
-  // Any of the files may change during the wait, so they're read again.
-  lock = io.lock(lock_path(@path))
-  @refresh()
-  @catch_up(read_journal(@path))
-  (lock, Clearing(@book, Clock.now()))
+  lock = @lock()
+  (lock, Clearing(@memory.book, Clock.now()))
 }
 
 pub type ClearingSave = written(Clearing) | up_to_date | differs(Replacement)

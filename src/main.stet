@@ -11,6 +11,7 @@ import system
 import ./book { Book }
 import ./clerk
 import ./folder { Folder }
+import ./memory { Memory }
 import ./reading
 import ./saver
 import ./session
@@ -32,13 +33,10 @@ claim never uses session.Session.enter except [session.Session.carry_out]
 // The clearing file is only replaced through the clerk's confirmation too.
 claim never uses Folder.replace_clearing except [session.Session.replace_clearing]
 
-// Every book comes from a journal that was compared with what the desk has seen.
-claim never uses Book.new except [
-  Folder.open,
-  Folder.read_book,
-  Folder.enter,
-  Folder.lock_for_clearing,
-]
+// The only book is the one that the desk keeps in its memory, which starts when the folder is
+// opened.
+claim never uses Book.new except [Memory.new, Memory.update_day]
+claim never uses Memory.new except [Folder.open]
 
 // Every figure comes through a function that refuses a file whose last line is unfinished.
 claim never uses io.read_text except [reading.read_day_files, reading.read_journal]

@@ -11,6 +11,7 @@ import ./outcomes { TooLarge }
 import ./reports
 import ./search { matching_series }
 import ./series { Capitals }
+import ./undo { undoes }
 
 type Session { folder: Folder, clerk: Clerk }
 
@@ -27,11 +28,11 @@ pub fn run(take folder: Folder) -> Bool {
       and parsed == command
   }
 
-  tell(reports.heading(folder.book.day.terms, Clock.now()))
+  tell(reports.heading(folder.memory.book.day.terms, Clock.now()))
   var session = Session { clerk: Clerk(folder.path), folder }
 
   var all_done = true
-  while session.clerk.next_line(session.folder.book.day.value) is some(line) {
+  while session.clerk.next_line(session.folder.memory.book.day.value) is some(line) {
     {
       command = parse_command(line)
       if command is :quit { break }
@@ -67,7 +68,7 @@ fn Session.carry_out(edit self, command: Command) {
   }
 
   // Only an entry or an undo that's carried out changes what can be undone.
-  claim @folder.undoable == old @folder.undoable
+  claim @folder.memory.undoable == old @folder.memory.undoable
     or (succeeds and command is :instruct(_, _) | :withdraw(_) | :undo)
 
   // A command that doesn't fail has been carried out.
@@ -96,12 +97,12 @@ fn Session.carry_out(edit self, command: Command) {
 }
 
 pub fn print_summary(edit folder: Folder, account: Str?) {
-  claim before Clock.now() { Folder.read_book never called }
+  claim before Clock.now() { Folder.refresh never called }
   claim before reports.summary(summarized, only_account, at) {
     last Clock.now returned now
       and at == now
-      and last Folder.read_book(fresh, at) returned _
-      and identical(summarized, fresh.book)
+      and last Folder.refresh(fresh, at) returned _
+      and identical(summarized, fresh.memory.book)
       and only_account == account
   }
 
@@ -109,17 +110,17 @@ pub fn print_summary(edit folder: Folder, account: Str?) {
 
   // A summary that says "closed" has to have been read after the cutoff, so the clock comes first.
   now = Clock.now()
-  folder.read_book(now)
-  tell(reports.summary(folder.book, account, now))
+  folder.refresh(now)
+  tell(reports.summary(folder.memory.book, account, now))
 }
 
 fn Session.print_outcome(edit self, account: Str?) {
-  claim before Clock.now() { Folder.read_book never called }
+  claim before Clock.now() { Folder.refresh never called }
   claim before reports.outcome(listed, only_account, at) {
     last Clock.now returned now
       and at == now
-      and last Folder.read_book(fresh, at) returned _
-      and identical(listed, fresh.book)
+      and last Folder.refresh(fresh, at) returned _
+      and identical(listed, fresh.memory.book)
       and only_account == account
   }
 
@@ -127,24 +128,24 @@ fn Session.print_outcome(edit self, account: Str?) {
 
   // As for a summary, the clock comes first.
   now = Clock.now()
-  @folder.read_book(now)
-  tell(reports.outcome(@folder.book, account, now))
+  @folder.refresh(now)
+  tell(reports.outcome(@folder.memory.book, account, now))
 }
 
 fn Session.show(edit self, account: Capitals, search: Str) {
   // It prints just what the search finds, by the latest figures, unless that's nothing.
   claim if succeeds {
-    last Folder.read_book(fresh, _) returned _
+    last Folder.refresh(fresh, _) returned _
       and last matching_series(searched, account, search) returned found
-      and identical(searched, fresh.book.day.value)
+      and identical(searched, fresh.memory.book.day.value)
       and (found.is_empty()
         or last reports.positions_table(shown, account, found) returned text
-          and identical(shown, fresh.book)
+          and identical(shown, fresh.memory.book)
           and tell(text) called)
   }
 
-  @folder.read_book(Clock.now())
-  book = @folder.book
+  @folder.refresh(Clock.now())
+  book = @folder.memory.book
   listed = matching_series(book.day.value, account, search)
   if listed.is_empty() {
     and_matches = if search.is_empty() { "" } else { " and matches \"{search}\"" }
@@ -155,16 +156,13 @@ fn Session.show(edit self, account: Capitals, search: Str) {
 }
 
 fn Session.undo(edit self) {
-  undoable = @folder.undoable else fail Refusal.nothing_to_undo
+  undoable = @folder.memory.undoable else fail Refusal.nothing_to_undo
   @enter(undoable.position, undoable.replaced, :undo)
 }
 
 // Gives the position this instruction, or withdraws the one that it has.
 fn Session.enter(edit self, position: Position, instruction: Instruction?, origin: Origin) {
-  proved require if origin is :undo {
-    @folder.undoable is some(undoable)
-      and (position, instruction) == (undoable.position, undoable.replaced)
-  }
+  proved require if origin is :undo { undoes(@folder.memory.undoable, position, instruction) }
 
   claim before Folder.enter(_, _, _, _, entered_as) { entered_as == origin }
   claim before Folder.enter(_, _, _, replaced) {
@@ -182,8 +180,8 @@ fn Session.enter(edit self, position: Position, instruction: Instruction?, origi
 
   // The clerk reads the position's status, by the latest figures, before anything is entered.
   claim before Folder.enter(_, _, _, _) {
-    last Folder.read_book(fresh, _) returned _
-      and tell(reports.position_status(fresh.book.day.value, position)) called
+    last Folder.refresh(fresh, _) returned _
+      and tell(reports.position_status(fresh.memory.book.day.value, position)) called
   }
 
   claim before reports.acceptance(accepted) { Folder.enter(_, position, accepted, _) returned _ }
@@ -193,16 +191,14 @@ fn Session.enter(edit self, position: Position, instruction: Instruction?, origi
 
   claim if succeeds { Folder.enter returned _ }
 
-  @folder.read_book(Clock.now())
-  book = @folder.book
+  @folder.refresh(Clock.now())
+  book = @folder.memory.book
   tell(reports.position_status(book.day.value, position))
 
-  // These only spare the clerk a pointless question. The folder decides, after the answer.
-  if origin is :undo { @folder.check_undo() }
-  entry = Entry { at: Clock.now(), position, instruction }
-  if book.refusal(entry, origin) is some(reason) { fail reason }
-
+  // This only spares the clerk a pointless question. The folder decides, after the answer.
   replacing = book.instruction(position)
+  @folder.memory.check(Entry { at: Clock.now(), position, instruction }, replacing, origin)
+
   if replacing is some(earlier) {
     if not @clerk.confirm(reports.replacement_question(earlier, instruction)) {
       fail Declined { kept: "instruction" }
