@@ -9,6 +9,7 @@ import cli
 import io
 import system
 import ./book { Book }
+import ./clearing_saves
 import ./clerk
 import ./folder { Folder }
 import ./memory { Memory }
@@ -31,7 +32,7 @@ claim never uses Folder.enter except [session.Session.enter]
 claim never uses session.Session.enter except [session.Session.carry_out]
 
 // The clearing file is only replaced through the clerk's confirmation too.
-claim never uses Folder.replace_clearing except [session.Session.replace_clearing]
+claim never uses clearing_saves.replace_as_agreed except [session.Session.replace_clearing]
 
 // The only book is the one that the desk keeps in its memory, which starts when the folder is
 // opened.
@@ -42,7 +43,7 @@ claim never uses Memory.new except [Folder.open]
 claim never uses io.read_text except [reading.read_day_files, reading.read_journal]
 
 // Nothing is read or printed under the folder's lock, other than for an entry or for `clearing`.
-claim never uses io.lock except [Folder.enter, Folder.lock_for_clearing]
+claim never uses io.lock except [Folder.enter, clearing_saves.lock_and_work_out]
 
 // Nothing else changes a file, apart from writing the clearing file and adding to the history.
 claim never uses files except [
@@ -50,8 +51,8 @@ claim never uses files except [
   io.lock,
   folder.wait_for_saves,
   Folder.enter,
-  Folder.write_clearing,
-  Folder.replace_clearing,
+  clearing_saves.write_if_missing,
+  clearing_saves.replace_as_agreed,
   clerk.Clerk.remember,
 ]
 

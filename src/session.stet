@@ -2,6 +2,7 @@
 import io
 import ./book { Entry, Instruction, Origin, Refusal }
 import ./clearing { Clearing, ClearingRefusal, Replacement, clearing_file }
+import ./clearing_saves { replace_as_agreed, write_if_missing }
 import ./clerk { Clerk, tell }
 import ./commands { Command, Mistyped, parse_command }
 import ./day { BadFile, Position }
@@ -214,16 +215,15 @@ fn Session.enter(edit self, position: Position, instruction: Instruction?, origi
 
 fn Session.save_clearing(edit self) {
   claim before reports.written(clearing) {
-    last Folder.write_clearing returned :written(clearing)
-      or last Folder.replace_clearing returned replaced and replaced == clearing
+    last write_if_missing returned :written(clearing)
+      or last replace_as_agreed returned replaced and replaced == clearing
   }
 
   claim if succeeds {
-    last Folder.write_clearing returned :written(_) | :up_to_date
-      or Folder.replace_clearing returned _
+    last write_if_missing returned :written(_) | :up_to_date or replace_as_agreed returned _
   }
 
-  match @folder.write_clearing() {
+  match write_if_missing(edit @folder) {
     :written(clearing) => tell(reports.written(clearing))
     :up_to_date => tell("{clearing_file} is up to date.")
     :differs(replacement) => tell(reports.written(@replace_clearing(replacement)))
@@ -237,11 +237,11 @@ fn Session.replace_clearing(edit self, replacement: Replacement) -> Clearing {
     last reports.changes(replacement) returned text and tell(text) called
   }
 
-  claim before Folder.replace_clearing(_, agreed) {
+  claim before replace_as_agreed(_, agreed) {
     agreed == replacement and last Clerk.confirm returned true
   }
 
   tell(reports.changes(replacement))
   if not @clerk.confirm("Replace {clearing_file}?") { fail Declined { kept: clearing_file } }
-  @folder.replace_clearing(replacement)
+  replace_as_agreed(edit @folder, replacement)
 }
