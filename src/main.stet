@@ -61,7 +61,7 @@ fn run(options: Options) -> Bool {
   var folder = Folder.open(options.folder.path())
   if not options.summary { return session.run(folder) }
 
-  session.print_summary(edit folder, none)
+  session.print_report(edit folder, :summary, none)
   true
 }
 

@@ -194,13 +194,11 @@ fn summary_row(book: Book, position: Position) -> List<Text> {
   claim is_summary_row(result, book, position)
 
   day = book.day.value
-  series = position.series
-  standing = book.standing.get(position) else panic("only instructed positions are summarized")
   [
-    series.name(),
+    position.series.name(),
     "{day.long(position)}",
-    money_status(day, series),
-    standing_text(day, series, standing),
+    money_status(day, position.series),
+    instruction_cell(book, position),
   ]
 }
 
@@ -244,88 +242,6 @@ fn account_summary(book: Book, account: Str, positions: [Position]) -> Text {
   totals = totals_of(book, positions)
   total = "do not exercise {totals.do_not_exercise}, exercise anyway {totals.exercise_anyway}"
   "Account {account}\n{unicode.format_table(rows, [:left, :right])}Total: {total}"
-}
-
-spec fn is_summarized(book: Book, only_account: Str?, position: Position) -> Bool {
-  book.standing.has(position) and (only_account is none or only_account == position.account)
-}
-
-fn account_order(position: Position) -> (Str, (Str, Int, Int)) {
-  (position.account[..], listing_order(position.series))
-}
-
-// Returns the instructed positions of one account or of all, in order.
-fn instructed_positions(book: Book, only_account: Str?) -> List<Position> {
-  claim every position: Position {
-    result.count_of(position) == if is_summarized(book, only_account, position) { 1 } else { 0 }
-  }
-
-  var positions = book.standing.keys()
-  prove every position: Position {
-    positions.count_of(position) == if book.standing.has(position) { 1 } else { 0 }
-  }
-
-  if only_account is some(account) { positions.retain(position => position.account == account) }
-
-  positions.sort_by(position => account_order(position))
-  positions
-}
-
-fn by_account(book: Book, only_account: Str?) -> Map<Capitals, List<Position>> {
-  // Each instruction is listed once, under its own account, and nothing else is listed.
-  claim every account, positions in result {
-    every position: Position {
-      belongs = position.account == account and is_summarized(book, only_account, position)
-      positions.count_of(position) == if belongs { 1 } else { 0 }
-    }
-  }
-
-  claim every position: Position {
-    if is_summarized(book, only_account, position) { result.has(position.account) }
-  }
-
-  claim every _, positions in result { not positions.is_empty() }
-
-  instructed_positions(book, only_account).group_by(position => position.account)
-}
-
-// The desk is open for just as long as it would accept an entry.
-spec fn true_title(subject: Str, terms: Terms, now: Moment) -> Text {
-  if now <= terms.cutoff {
-    "{subject} for {terms.expiry}, open until {terms.cutoff_text}"
-  } else {
-    "{subject} for {terms.expiry}, closed at {terms.cutoff_text}"
-  }
-}
-
-fn title_for(subject: Str, terms: Terms, now: Moment) -> Text {
-  state = if now > terms.cutoff { "closed at" } else { "open until" }
-  "{subject} for {terms.expiry}, {state} {terms.cutoff_text}"
-}
-
-// Lists the instructions of one account, or of every account that has any.
-pub fn summary(book: Book, only_account: Str?, now: Moment) -> Text {
-  // It has a title, and then every account's section, whole and once, and nothing else.
-  claim last by_account(book, only_account) returned accounts
-    and result
-      == true_title("Instructions", book.day.terms, now)
-        + "\n\n"
-        + if accounts.is_empty() {
-          "{only_account else "The desk"} has no instructions."
-        } else {
-          accounts.entry_list()
-            .map(each => account_summary(book, each.key, each.value))
-            .join("\n\n")
-        }
-
-  title = title_for("Instructions", book.day.terms, now)
-  accounts = by_account(book, only_account)
-  if accounts.is_empty() {
-    return "{title}\n\n{only_account else "The desk"} has no instructions."
-  }
-
-  sections = accounts.map((account, positions) => account_summary(book, account, positions))
-  "{title}\n\n{sections.join("\n\n")}"
 }
 
 spec fn is_outcome_row(row: [Text], book: Book, outcome: Outcome) -> Bool {
@@ -389,60 +305,134 @@ fn account_outcome(book: Book, account: Str, positions: [Position]) -> Text {
   "Account {account}\n{laid_out}{net_line(net_of(account, listed))}"
 }
 
-spec fn has_outcome(day: Day, only_account: Str?, position: Position) -> Bool {
-  holds_expiring(day, position.account, position.series)
-    and (only_account is none or only_account == position.account)
+// The reports that have a section for each account.
+pub table Report | subject: Str {
+  summary        | "Instructions"
+  outcome        | "Outcome"
 }
 
-fn expiring_by_account(day: Day, only_account: Str?) -> Map<Capitals, List<Position>> {
-  // Each expiring position is listed once, under its own account, and nothing else is listed.
+// The summary covers the instructed positions, and the outcome those that are held and expire.
+spec fn covers(report: Report, book: Book, position: Position) -> Bool {
+  match report {
+    :summary => book.standing.has(position)
+    :outcome => holds_expiring(book.day.value, position.account, position.series)
+  }
+}
+
+fn Report.positions(self, book: Book) -> List<Position> {
+  claim every position: Position {
+    result.count_of(position) == if covers(self, book, position) { 1 } else { 0 }
+  }
+
+  match self {
+    :summary => book.standing.keys()
+    :outcome => book.day.expiring_positions()
+  }
+}
+
+spec fn lists(report: Report, book: Book, only_account: Str?, position: Position) -> Bool {
+  covers(report, book, position) and (only_account is none or only_account == position.account)
+}
+
+fn account_order(position: Position) -> (Str, (Str, Int, Int)) {
+  (position.account[..], listing_order(position.series))
+}
+
+fn Report.by_account(self, book: Book, only_account: Str?) -> Map<Capitals, List<Position>> {
+  // Each position is listed once, under its own account, and nothing else is listed.
   claim every account, positions in result {
     every position: Position {
-      belongs = position.account == account and has_outcome(day, only_account, position)
+      belongs = position.account == account and lists(self, book, only_account, position)
       positions.count_of(position) == if belongs { 1 } else { 0 }
     }
   }
 
   claim every position: Position {
-    if has_outcome(day, only_account, position) { result.has(position.account) }
+    if lists(self, book, only_account, position) { result.has(position.account) }
   }
 
   claim every _, positions in result { not positions.is_empty() }
 
-  var positions = day.expiring_positions()
+  var positions = @positions(book)
   if only_account is some(account) { positions.retain(position => position.account == account) }
 
   positions.sort_by(position => account_order(position))
   positions.group_by(position => position.account)
 }
 
-// Lists what becomes of the expiring positions of one account, or of every account that has any.
-pub fn outcome(book: Book, only_account: Str?, now: Moment) -> Text {
+// The desk is open for just as long as it would accept an entry.
+spec fn true_title(report: Report, terms: Terms, now: Moment) -> Text {
+  subject = if report is :summary { "Instructions" } else { "Outcome" }
+  if now <= terms.cutoff {
+    "{subject} for {terms.expiry}, open until {terms.cutoff_text}"
+  } else {
+    "{subject} for {terms.expiry}, closed at {terms.cutoff_text}"
+  }
+}
+
+fn Report.title(self, terms: Terms, now: Moment) -> Text {
+  claim result == true_title(self, terms, now)
+
+  state = if now > terms.cutoff { "closed at" } else { "open until" }
+  "{@subject} for {terms.expiry}, {state} {terms.cutoff_text}"
+}
+
+fn Report.section(self, book: Book, account: Str, positions: [Position]) -> Text {
+  claim match self {
+    :summary => succeeds and result == account_summary(book, account, positions)
+    :outcome => if succeeds { result == account_outcome(book, account, positions) }
+  }
+
+  match self {
+    :summary => account_summary(book, account, positions)
+    :outcome => account_outcome(book, account, positions)
+  }
+}
+
+// Says that the holder has no expiring series, or none that the search finds if there is one.
+pub fn nothing_held(holder: Str, terms: Terms, search: Str = "") -> Text {
+  and_matches = if search.is_empty() { "" } else { " and matches \"{search}\"" }
+  "{holder} holds nothing long that expires on {terms.expiry}{and_matches}."
+}
+
+fn Report.nothing_listed(self, holder: Str, terms: Terms) -> Text {
+  claim result == match self {
+    :summary => "{holder} has no instructions."
+    :outcome => "{holder} holds nothing long that expires on {terms.expiry}."
+  }
+
+  match self {
+    :summary => "{holder} has no instructions."
+    :outcome => nothing_held(holder, terms)
+  }
+}
+
+// Returns the report for one account, or for every account that has anything in it.
+pub fn Report.text_for(self, book: Book, only_account: Str?, now: Moment) -> Text {
+  claim if self is :summary { succeeds }
+
   // It has a title, and then every account's section, whole and once, and nothing else.
   claim if succeeds {
-    last expiring_by_account(book.day.value, only_account) returned accounts
+    last Report.by_account(self, book, only_account) returned accounts
       and result
-        == true_title("Outcome", book.day.terms, now)
+        == true_title(self, book.day.terms, now)
           + "\n\n"
           + if accounts.is_empty() {
-            "{only_account else "The desk"} holds nothing long that expires on {book.day.terms.expiry}."
+            @nothing_listed(only_account else "The desk", book.day.terms)
           } else {
-            accounts.entry_list()
-              .map(each => account_outcome(book, each.key, each.value))
-              .join("\n\n")
+            accounts.entry_list().map(each => @section(book, each.key, each.value)).join("\n\n")
           }
   }
 
   terms = book.day.terms
-  title = title_for("Outcome", terms, now)
-  accounts = expiring_by_account(book.day.value, only_account)
-  if accounts.is_empty() {
-    holder = only_account else "The desk"
-    return "{title}\n\n{holder} holds nothing long that expires on {terms.expiry}."
+  accounts = @by_account(book, only_account)
+  body = if accounts.is_empty() {
+    @nothing_listed(only_account else "The desk", terms)
+  } else {
+    accounts.map((account, positions) => @section(book, account, positions)).join("\n\n")
   }
 
-  sections = accounts.map((account, positions) => account_outcome(book, account, positions))
-  "{title}\n\n{sections.join("\n\n")}"
+  "{@title(terms, now)}\n\n{body}"
 }
 
 pub fn clearing_refusal_text(refusal: ClearingRefusal) -> Text {

@@ -9,7 +9,7 @@ import ./day { BadFile, Position }
 import ./folder { Folder, Unsaved }
 import ./journal { LostEntry }
 import ./outcomes { TooLarge }
-import ./reports
+import ./reports { Report }
 import ./search { matching_series }
 import ./series { Capitals }
 import ./undo { undoes }
@@ -77,8 +77,8 @@ fn Session.carry_out(edit self, command: Command) {
     match command {
       :show(account, search) => Session.show(_, account, search) returned _
       :instruct(_, _) | :withdraw(_) | :undo => Session.enter returned _
-      :summary(account) => last print_summary(_, summarized) returned _ and summarized == account
-      :outcome(account) => last Session.print_outcome(_, listed) returned _ and listed == account
+      :summary(account) => last print_report(_, :summary, printed) returned _ and printed == account
+      :outcome(account) => last print_report(_, :outcome, printed) returned _ and printed == account
       :clearing => Session.save_clearing returned _
       :help | :blank | :quit => true
     }
@@ -89,48 +89,30 @@ fn Session.carry_out(edit self, command: Command) {
     :instruct(position, instruction) => @enter(position, instruction, :typed)
     :withdraw(position) => @enter(position, none, :typed)
     :undo => @undo()
-    :summary(account) => print_summary(edit @folder, account)
-    :outcome(account) => @print_outcome(account)
+    :summary(account) => print_report(edit @folder, :summary, account)
+    :outcome(account) => print_report(edit @folder, :outcome, account)
     :clearing => @save_clearing()
     :help => tell(commands.help)
     :blank | :quit => {}
   }
 }
 
-pub fn print_summary(edit folder: Folder, account: Str?) {
+pub fn print_report(edit folder: Folder, report: Report, account: Str?) {
   claim before Clock.now() { Folder.refresh never called }
-  claim before reports.summary(summarized, only_account, at) {
+  claim before Report.text_for(printed, book, only_account, at) {
     last Clock.now returned now
       and at == now
       and last Folder.refresh(fresh, at) returned _
-      and identical(summarized, fresh.memory.book)
-      and only_account == account
+      and identical(book, fresh.memory.book)
+      and (printed, only_account) == (report, account)
   }
 
-  claim if succeeds { last reports.summary returned text and tell(text) called }
+  claim if succeeds { last Report.text_for returned text and tell(text) called }
 
-  // A summary that says "closed" has to have been read after the cutoff, so the clock comes first.
+  // A report that says "closed" has to have been read after the cutoff, so the clock comes first.
   now = Clock.now()
   folder.refresh(now)
-  tell(reports.summary(folder.memory.book, account, now))
-}
-
-fn Session.print_outcome(edit self, account: Str?) {
-  claim before Clock.now() { Folder.refresh never called }
-  claim before reports.outcome(listed, only_account, at) {
-    last Clock.now returned now
-      and at == now
-      and last Folder.refresh(fresh, at) returned _
-      and identical(listed, fresh.memory.book)
-      and only_account == account
-  }
-
-  claim if succeeds { last reports.outcome returned text and tell(text) called }
-
-  // As for a summary, the clock comes first.
-  now = Clock.now()
-  @folder.refresh(now)
-  tell(reports.outcome(@folder.memory.book, account, now))
+  tell(report.text_for(folder.memory.book, account, now))
 }
 
 fn Session.show(edit self, account: Capitals, search: Str) {
@@ -149,8 +131,7 @@ fn Session.show(edit self, account: Capitals, search: Str) {
   book = @folder.memory.book
   listed = matching_series(book.day.value, account, search)
   if listed.is_empty() {
-    and_matches = if search.is_empty() { "" } else { " and matches \"{search}\"" }
-    tell("{account} holds nothing long that expires on {book.day.terms.expiry}{and_matches}.")
+    tell(reports.nothing_held(account, book.day.terms, search))
   } else {
     tell(reports.positions_table(book, account, listed))
   }
