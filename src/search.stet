@@ -1,101 +1,37 @@
-// Finds an account's series from a few typed letters or digits.
+// Finds an account's series from a few typed letters or digits. The spec functions that its claims
+// name are in search_spec.stet.
+part search_spec
+
 import time
 import extra/fuzzy
 import ./day { Day, holds_expiring }
 import ./series { Capitals, Right, Series, Usd, is_in_capitals, parse_right, parse_series }
 
-// The right that the word is, or is the beginning of.
-spec fn right_begun(word: Str) -> Right? {
-  match word.lower_ascii() {
-    "c" | "ca" | "cal" | "call" => :call
-    "p" | "pu" | "put" => :put
-    else => none
-  }
-}
-
-// Wherever the words read as a strike and a right, or as a whole series, this series is what they
-// say. That includes all that a command would read so.
-spec fn agrees_with(series: Series, words: [Str]) -> Bool {
-  (every at in 0..words.size - 1 {
-    if Usd.read(words[at]) is some(strike) and right_begun(words[at + 1]) is some(right) {
-      series.strike == strike and series.right == right
-    }
-  })
-    and (every at in 0..words.size - 3 {
-      if time.Date.parse(words[at + 1]) is some(expiry)
-          and Usd.read(words[at + 2]) is not none
-          and right_begun(words[at + 3]) is not none {
-        is_in_capitals(words[at], series.underlying) and series.expiry == expiry
-      }
-    })
-    and (every at in 0..words.size - 3 {
-      if parse_series(words[at..at + 4]) is some(named) { series == named }
-    })
-    and every at in 0..words.size { agrees_with_word(series, words, at) }
-}
-
-// A word such as "40c" is the series' strike and right, unless it begins the underlying. It can't
-// do that at the end of a whole series, and after the first word it still gives the right.
-spec fn agrees_with_word(series: Series, words: [Str], at: Size) -> Bool {
-  require at < words.size
-
-  word = words[at]
-  ends_whole_series = at >= 2 and time.Date.parse(words[at - 1]) is not none
-  if Usd.read(word) is not none { return true }  // It's a strike alone.
-  every ending in ["c", "ca", "cal", "call", "p", "pu", "put"] {
-    if word.lower_ascii().strip_suffix(ending) is some(number)
-        and Usd.read(number) is some(strike) {
-      has_right = series.right == right_begun(ending)
-      (series.strike == strike and has_right)
-        or (series.underlying.starts_with(word.upper_ascii())
-          and (at == 0 or begins_whole_series(words, at) or (has_right and not ends_whole_series)))
+// Returns the account's expiring series that match what was typed, with the best first.
+pub fn matching_series(day: Day, account: Capitals, typed: Str) -> List<Series> {
+  claim every series in result { agrees_with(series, typed.words().list()) }
+  claim every series in result { keeps_rights(series, typed.words().list()) }
+  claim every series in result { holds_expiring(day, account, series) }
+  claim every series: Series {
+    if holds_expiring(day, account, series) and asks_for(series, typed.words().list()) {
+      result.has(series)
     }
   }
+
+  words = typed.words().list()
+  held = meeting_conditions(day.expiring_series(account), words)
+  ranked(held, fuzzy_matches(held, words, day.terms.expiry))
 }
 
-// The word is a number and then this right, or its beginning, as "40c" is.
-spec fn joins_right(word: Str, right: Right) -> Bool {
-  any ending in ["c", "ca", "cal", "call", "p", "pu", "put"] {
-    word.lower_ascii().strip_suffix(ending) is some(number)
-      and is_number(number)
-      and right_begun(ending) == right
+fn meeting_conditions(held: [Series], words: [Str]) -> List<Series> {
+  claim every series in result { held.has(series) and agrees_with(series, words) }
+  claim every series in result { keeps_rights(series, words) }
+  claim every series in held {
+    if asks_for(series, words) { result.has(series) }
   }
-}
 
-// An expiry, a strike and a right follow words[at], which makes it a whole series' underlying.
-spec fn begins_whole_series(words: [Str], at: Size) -> Bool {
-  if at >= words.size - 2 or time.Date.parse(words[at + 1]) is none { return false }
-
-  strike = words[at + 2]
-  joins_right(strike, :call)
-    or joins_right(strike, :put)
-    or (is_number(strike) and words.get(at + 3) is some(right) and right_begun(right) is not none)
-}
-
-// Every right that was typed is the series' own, unless the word could be its underlying: as the
-// first word, or in a whole series.
-spec fn keeps_rights(series: Series, words: [Str]) -> Bool {
-  every at, word in words {
-    if right_begun(word) is some(right) {
-      series.right == right
-        or (at == 0 and series.underlying.starts_with(word.upper_ascii()))
-        or (begins_whole_series(words, at) and series.underlying == word.upper_ascii())
-    }
-  }
-}
-
-// The words ask for the series in full, by its strike with or without its right, or by being empty.
-spec fn asks_for(series: Series, words: [Str]) -> Bool {
-  match words {
-    [] => true
-    [number] => Usd.read(number) is not none and "{series.strike}".starts_with(number)
-    [strike, right] => Usd.read(strike) == series.strike and right_begun(right) == series.right
-    [underlying, expiry, strike, right] => is_in_capitals(underlying, series.underlying)
-      and time.Date.parse(expiry) == series.expiry
-      and Usd.read(strike) == series.strike
-      and right_begun(right) == series.right
-    else => false
-  }
+  conditions = List.filled_by(words.size, at => condition_at(words, at))
+  held.filter(series => conditions.all(condition => condition.is_met_by(series)))
 }
 
 // What one word of a search asks of a series.
@@ -145,9 +81,9 @@ fn Condition.is_met_by(self, series: Series) -> Bool {
 // A number needn't be a possible strike: 1.005 is one too.
 fn is_number(word: Str) -> Bool { Usd.read(word) is not none or word.to_float() is not none }
 
-fn right_starting(word: Str) -> Right? {
+fn parse_partial_right(word: Str) -> Right? {
   claim if parse_right(word) is some(right) { result == right }
-  claim result == right_begun(word)
+  claim result == spec_partial_right(word)
 
   if word.is_empty() { return none }
   Right.all.first_where(right => right.name.starts_with(word.lower_ascii()))
@@ -158,23 +94,23 @@ fn right_after_number(words: [Str], at: Size) -> Right? {
   claim if result is not none { at <= words.size }
 
   next = try words.get(at + 1)
-  if is_number(words[at]) { right_starting(next) } else { none }
+  if is_number(words[at]) { parse_partial_right(next) } else { none }
 }
 
 // Reads a number and the start of a right that have no space between them, as in "40c".
 fn joined_strike_and_right(word: Str) -> (Usd?, Right)? {
-  claim Usd.read(word) is not none or every ending in ["c", "ca", "cal", "call", "p", "pu", "put"] {
+  claim Usd.read(word) is not none or every ending in spec_right_beginnings() {
     if word.lower_ascii().strip_suffix(ending) is some(number) and Usd.read(number) is not none {
       result is some((strike, right))
         and strike == Usd.read(number)
-        and right == right_begun(ending)
+        and right == spec_partial_right(ending)
     }
   }
 
   claim if result is some((_, right)) { joins_right(word, right) }
   claim if Usd.read(word) is not none { result is none }
   claim if time.Date.parse(word) is not none { result is none }
-  claim if right_begun(word) is not none { result is none }
+  claim if spec_partial_right(word) is not none { result is none }
 
   if Usd.read(word) is not none { return none }
 
@@ -182,7 +118,7 @@ fn joined_strike_and_right(word: Str) -> (Usd?, Right)? {
   for ending in ["c", "ca", "cal", "call", "p", "pu", "put"] {
     number = lower.strip_suffix(ending) else continue
     if number.is_empty() or not is_number(number) { return none }
-    return (Usd.read(number), try right_starting(ending))
+    return (Usd.read(number), try parse_partial_right(ending))
   }
 
   none
@@ -201,10 +137,6 @@ fn expiry_after_underlying(words: [Str], at: Size) -> time.Date? {
   if is_whole_strike(words, at + 2) { time.Date.parse(words[at + 1]) } else { none }
 }
 
-proof fn right_is_no_strike(word: Str) {
-  claim if right_begun(word) is not none { Usd.read(word) is none }
-}
-
 fn condition_at(words: [Str], at: Size) -> Condition {
   require at < words.size
   claim every series: Series {
@@ -217,7 +149,7 @@ fn condition_at(words: [Str], at: Size) -> Condition {
 
   claim if Usd.read(words[at]) is some(strike)
       and words.get(at + 1) is some(next)
-      and right_begun(next) is some(right) {
+      and spec_partial_right(next) is some(right) {
     result == :strike_and_right(strike, right)
   }
 
@@ -228,7 +160,7 @@ fn condition_at(words: [Str], at: Size) -> Condition {
     return :underlying_and_expiry(word.upper_ascii(), expiry)
   }
 
-  if right_starting(word) is some(right) {
+  if parse_partial_right(word) is some(right) {
     return if at == 0 { :right_or_underlying(right, word.upper_ascii()) } else { :right(right) }
   }
 
@@ -279,65 +211,4 @@ fn ranked(held: [Series], matches: [Size]) -> List<Series> {
 
   places.sort_by_int(((place, _)) => place)
   places.map(((_, series)) => series)
-}
-
-fn meeting_conditions(held: [Series], words: [Str]) -> List<Series> {
-  claim every series in result { held.has(series) and agrees_with(series, words) }
-  claim every series in result { keeps_rights(series, words) }
-  claim every series in held {
-    if asks_for(series, words) { result.has(series) }
-  }
-
-  conditions = List.filled_by(words.size, at => condition_at(words, at))
-  held.filter(series => conditions.all(condition => condition.is_met_by(series)))
-}
-
-// Returns the account's expiring series that match what was typed, with the best first.
-pub fn matching_series(day: Day, account: Capitals, typed: Str) -> List<Series> {
-  claim every series in result { agrees_with(series, typed.words().list()) }
-  claim every series in result { keeps_rights(series, typed.words().list()) }
-  claim every series in result { holds_expiring(day, account, series) }
-  claim every series: Series {
-    if holds_expiring(day, account, series) and asks_for(series, typed.words().list()) {
-      result.has(series)
-    }
-  }
-
-  words = typed.words().list()
-  held = meeting_conditions(day.expiring_series(account), words)
-  ranked(held, fuzzy_matches(held, words, day.terms.expiry))
-}
-
-spec fn is_word(text: [u8]) -> Bool {
-  text.size > 0 and every byte in text { byte > ' ' }
-}
-
-proof fn first_word(word: [u8], rest: [u8]) {
-  require is_word(word)
-  claim word.word_list() == [word]
-  claim (word + " " + rest).word_list() == [word] + rest.word_list()
-}
-
-// A held series' own name finds that series, and no other.
-pub proof fn found_by_own_name(day: Day, account: Capitals, series: Series, name: Str) {
-  require holds_expiring(day, account, series)
-  require series.name() returns _, name == series.name()
-  claim if matching_series(day, account, name) returns found {
-    found.has(series) and every other in found { other == series }
-  }
-
-  expiry = "{series.expiry}"
-  strike = "{series.strike}"
-  right = series.right.name
-  prove is_word(expiry)
-  prove is_word(strike)
-  prove is_word(right)
-  first_word(right, [])
-  first_word(strike, right)
-  first_word(expiry, strike + " " + right)
-  first_word(series.underlying, expiry + " " + strike + " " + right)
-  prove name.word_list() == [series.underlying, expiry, strike, right]
-  prove time.Date.parse(expiry) == series.expiry
-  prove Usd.read(strike) == series.strike
-  prove asks_for(series, name.words().list())
 }
