@@ -34,48 +34,99 @@ fn meeting_conditions(held: [Series], words: [Str]) -> List<Series> {
   held.filter(series => conditions.all(condition => condition.is_met_by(series)))
 }
 
-// What one word of a search asks of a series.
+// What one word of a search asks of a series. A strike is none if no series could have it, and
+// `start` is a word that may be the start of the underlying instead.
 type Condition =
-  | underlying_and_expiry(Text, time.Date)  // These begin a whole series.
-  | strike_and_right(Usd?, Right)  // The strike is none if no series could have it.
-  | joined(Text, Usd?, Right)  // Both in a first word, which may begin an underlying instead.
-  | joined_later(Text, Usd?, Right)  // The same in a later word, whose right holds either way.
+  | underlying(Text)
+  | expiry(time.Date)
+  | strike_and_right(Usd?, Right)
+  | strike_and_right_or_underlying(Usd?, Right, start: Text)
   | right(Right)
-  | right_or_underlying(Right, Text)  // A first word may be the start of either.
-  | begins_with(Text)
-  | already_said  // The word before's condition covers this one.
-  | loose(Text)   // The start of the expiry, or some of the underlying's characters.
-
-fn begins_expiry(word: Str, expiry: time.Date) -> Bool {
-  word.has('-') and "{expiry}".starts_with(word)
-}
-
-fn has_in_order(underlying: Str, characters: Str) -> Bool {
-  var matched = 0
-  for byte in underlying.bytes {
-    if characters.get(matched) == byte { matched += 1 }
-  }
-
-  matched == characters.size
-}
+  | right_or_underlying(Right, start: Text)
+  | right_and_either(Right, Usd?, start: Text)  // The right, with the strike or the underlying.
+  | number(Text)  // The start of the strike or the underlying.
+  | loose(Text)  // The start of the expiry, or some of the underlying's characters.
 
 fn Condition.is_met_by(self, series: Series) -> Bool {
   match self {
-    :underlying_and_expiry(underlying, expiry) =>
-      series.underlying == underlying and series.expiry == expiry
+    :underlying(underlying) => underlying == series.underlying
+    :expiry(expiry) => expiry == series.expiry
     :strike_and_right(strike, right) => strike == series.strike and right == series.right
-    :joined(word, strike, right) =>
-      (strike == series.strike and right == series.right) or series.underlying.starts_with(word)
-    :joined_later(word, strike, right) =>
-      right == series.right and (strike == series.strike or series.underlying.starts_with(word))
+    :strike_and_right_or_underlying(strike, right, start) =>
+      (strike == series.strike and right == series.right) or series.underlying.starts_with(start)
     :right(right) => right == series.right
-    :right_or_underlying(right, word) =>
-      right == series.right or series.underlying.starts_with(word)
-    :begins_with(number) =>
+    :right_or_underlying(right, start) =>
+      right == series.right or series.underlying.starts_with(start)
+    :right_and_either(right, strike, start) =>
+      right == series.right and (strike == series.strike or series.underlying.starts_with(start))
+    :number(number) =>
       "{series.strike}".starts_with(number) or series.underlying.starts_with(number)
-    :already_said => true
     :loose(word) => begins_expiry(word, series.expiry) or has_in_order(series.underlying, word)
   }
+}
+
+// A word can often be read in several ways, and the most exact one wins. A whole series comes
+// first, since its underlying may look like anything else, as C, 3P and 7203 do.
+fn condition_at(words: [Str], at: Size) -> Condition {
+  require at < words.size
+  claim every series: Series {
+    if asks_for(series, words) { result.is_met_by(series) }
+  }
+
+  claim every series: Series {
+    if result.is_met_by(series) { agrees_with_word(series, words, at) }
+  }
+
+  claim if Usd.read(words[at]) is some(strike)
+      and words.get(at + 1) is some(next)
+      and spec_partial_right(next) is some(right) {
+    result == :strike_and_right(strike, right)
+  }
+
+  proof if words is [_, _, strike, _] { right_is_no_strike(strike) }
+
+  if as_part_of_whole_series(words, at) is some(condition) { return condition }
+  if as_giving_right(words, at) is some(condition) { return condition }
+
+  word = words[at]
+  if is_number(word) { :number(word.upper_ascii()) } else { :loose(word.upper_ascii()) }
+}
+
+// Reads a whole series' underlying, its expiry, or a strike and a right in one word that end it.
+// A strike and a right in two words mean the same here as anywhere.
+fn as_part_of_whole_series(words: [Str], at: Size) -> Condition? {
+  require at < words.size
+
+  word = words[at]
+  if starts_whole_series(words, at) { return :underlying(word.upper_ascii()) }
+  if at >= 1 and starts_whole_series(words, at - 1) { return :expiry(try time.Date.parse(word)) }
+  if at >= 2 and starts_whole_series(words, at - 2) {
+    (strike, right) = try joined_strike_and_right(word)
+    return :strike_and_right(strike, right)
+  }
+
+  none
+}
+
+// Reads "c", "40c", or the "40" of "40 c". No word is two of these, so their order doesn't matter.
+// Only a first word may be the start of an underlying in place of its right.
+fn as_giving_right(words: [Str], at: Size) -> Condition? {
+  require at < words.size
+
+  word = words[at]
+  if parse_partial_right(word) is some(right) {
+    return if at == 0 { :right_or_underlying(right, word.upper_ascii()) } else { :right(right) }
+  }
+
+  if joined_strike_and_right(word) is some((strike, right)) {
+    if at == 0 {
+      return :strike_and_right_or_underlying(strike, right, word.upper_ascii())
+    }
+
+    return :right_and_either(right, strike, word.upper_ascii())
+  }
+
+  :strike_and_right(Usd.read(word), try right_after_number(words, at))
 }
 
 // A number needn't be a possible strike: 1.005 is one too.
@@ -130,56 +181,24 @@ fn is_whole_strike(words: [Str], at: Size) -> Bool {
   right_after_number(words, at) is not none or joined_strike_and_right(word) is not none
 }
 
-// If a whole series begins at words[at], returns its expiry.
-fn expiry_after_underlying(words: [Str], at: Size) -> time.Date? {
+// Whether an expiry, a whole strike and a right follow words[at].
+fn starts_whole_series(words: [Str], at: Size) -> Bool {
   require at < words.size
 
-  if is_whole_strike(words, at + 2) { time.Date.parse(words[at + 1]) } else { none }
+  is_whole_strike(words, at + 2) and time.Date.parse(words[at + 1]) is not none
 }
 
-fn condition_at(words: [Str], at: Size) -> Condition {
-  require at < words.size
-  claim every series: Series {
-    if asks_for(series, words) { result.is_met_by(series) }
+fn begins_expiry(word: Str, expiry: time.Date) -> Bool {
+  word.has('-') and "{expiry}".starts_with(word)
+}
+
+fn has_in_order(underlying: Str, characters: Str) -> Bool {
+  var matched = 0
+  for byte in underlying.bytes {
+    if characters.get(matched) == byte { matched += 1 }
   }
 
-  claim every series: Series {
-    if result.is_met_by(series) { agrees_with_word(series, words, at) }
-  }
-
-  claim if Usd.read(words[at]) is some(strike)
-      and words.get(at + 1) is some(next)
-      and spec_partial_right(next) is some(right) {
-    result == :strike_and_right(strike, right)
-  }
-
-  proof if words is [_, _, strike, _] { right_is_no_strike(strike) }
-
-  word = words[at]
-  if expiry_after_underlying(words, at) is some(expiry) {
-    return :underlying_and_expiry(word.upper_ascii(), expiry)
-  }
-
-  if parse_partial_right(word) is some(right) {
-    return if at == 0 { :right_or_underlying(right, word.upper_ascii()) } else { :right(right) }
-  }
-
-  if joined_strike_and_right(word) is some((strike, right)) {
-    if at == 0 { return :joined(word.upper_ascii(), strike, right) }
-    if at >= 2 and expiry_after_underlying(words, at - 2) is not none {
-      return :strike_and_right(strike, right)
-    }
-
-    return :joined_later(word.upper_ascii(), strike, right)
-  }
-
-  if right_after_number(words, at) is some(right) {
-    return :strike_and_right(Usd.read(word), right)
-  }
-
-  if at > 0 and expiry_after_underlying(words, at - 1) is not none { return :already_said }
-
-  if is_number(word) { :begins_with(word.upper_ascii()) } else { :loose(word.upper_ascii()) }
+  matched == characters.size
 }
 
 // Returns the indexes of the series that match the words fuzzily, with the best first.

@@ -45,7 +45,9 @@ spec fn agrees_with_word(series: Series, words: [Str], at: Size) -> Bool {
       has_right = series.right == spec_partial_right(ending)
       (series.strike == strike and has_right)
         or (series.underlying.starts_with(word.upper_ascii())
-          and (at == 0 or begins_whole_series(words, at) or (has_right and not ends_whole_series)))
+          and (at == 0
+            or spec_starts_whole_series(words, at)
+            or (has_right and not ends_whole_series)))
     }
   }
 }
@@ -60,7 +62,7 @@ spec fn joins_right(word: Str, right: Right) -> Bool {
 }
 
 // An expiry, a strike and a right follow words[at], which makes it a whole series' underlying.
-spec fn begins_whole_series(words: [Str], at: Size) -> Bool {
+spec fn spec_starts_whole_series(words: [Str], at: Size) -> Bool {
   if at >= words.size - 2 or time.Date.parse(words[at + 1]) is none { return false }
 
   strike = words[at + 2]
@@ -78,7 +80,7 @@ spec fn keeps_rights(series: Series, words: [Str]) -> Bool {
     if spec_partial_right(word) is some(right) {
       series.right == right
         or (at == 0 and series.underlying.starts_with(word.upper_ascii()))
-        or (begins_whole_series(words, at) and series.underlying == word.upper_ascii())
+        or (spec_starts_whole_series(words, at) and series.underlying == word.upper_ascii())
     }
   }
 }
