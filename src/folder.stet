@@ -54,6 +54,8 @@ pub fn Folder.open(path: Path) -> Folder {
 // to wait for.
 pub fn Folder.refresh(edit self, now: Moment?) {
   claim if succeeds { is_up_to_date(self) }
+  claim if last Memory.update_journal(updated, _) returned _ { identical(@memory, updated) }
+  claim after read_journal(_) returned _ { Memory.update_journal called }
 
   // While an entry could be accepted, a reader takes no lock that would keep it waiting.
   claim never uses files except [files.read, wait_for_saves]
@@ -88,7 +90,8 @@ fn wait_for_saves(path: Path) {
 pub fn Folder.lock(edit self) -> io.Lock {
   claim never uses files except [io.lock, Folder.refresh]
   claim wait_for_saves never called
-  claim before io.read_text(_, _) { io.lock(lock_path(old @path), shared: false) returned _ }
+  claim before io.lock(file, _, shared) { file == lock_path(old @path) and not shared }
+  claim before io.read_text(_, _) { io.lock returned _ }
   claim if succeeds { is_up_to_date(self) }
 
   lock = io.lock(lock_path(@path))

@@ -34,8 +34,7 @@ claim never uses session.Session.enter except [session.Session.carry_out]
 // The clearing file is only replaced through the clerk's confirmation too.
 claim never uses clearing_saves.replace_as_agreed except [session.Session.replace_clearing]
 
-// The only book is the one that the desk keeps in its memory, which starts when the folder is
-// opened.
+// Every book is the desk's memory's, and only opening the folder starts a memory afresh.
 claim never uses Book.new except [Memory.new, Memory.update_day]
 claim never uses Memory.new except [Folder.open]
 
