@@ -96,6 +96,7 @@ pub fn Book.replay(edit self, accepted: [Entry], known: Size) {
   claim identical(@day, old @day) and follows(self, accepted)
 
   for done in known..accepted.size {
+    // After each entry, the book follows those that it has taken in so far.
     invariant identical(@day, old @day) and follows(self, accepted[..done])
 
     entry = accepted[done]
