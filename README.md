@@ -202,4 +202,4 @@ The whole desk is also compared with plain models, on generated days and on hand
 
 `stet prove --thorough` checks the proofs, and `stet test --thorough --scripts` runs the tests. NOTES.md lists the rules that a change has to keep.
 
-src/session.stet carries out each command. It works through src/folder.stet, which reads the files by src/reading.stet, saves entries, and keeps what the desk knows in src/memory.stet. The rules for accepting an entry are in src/book.stet. The tests in src/scenes/ run the whole desk on a simulated machine, and the scripts in test/ run the built one.
+src/session.stet carries out each command. It works through src/folder.stet, which reads the files by src/reading.stet, saves entries, and keeps what the desk knows in src/memory.stet. The rules for accepting an entry are in src/book.stet. The tests in src/scenes/ run the whole desk on a simulated machine, and the scripts in test/ run the built one. Those in slow/ pipe in the lists of 20,000, and can take over a minute each. Run them by hand in an empty folder, with the built desk's path in `PROGRAM`.

@@ -1,5 +1,5 @@
-# Writes the folder "day" for the scripts beside this file, which read it in. Every series is a call
-# on ACME that expires on $expiry.
+# Writes the folder "day" for the scripts here and in slow/, which read this in. Every series is a
+# call on ACME that expires on $expiry.
 
 expiry=2999-01-18
 
@@ -39,11 +39,11 @@ write_instructions() {
 # Prints a command for each, not to exercise this many contracts.
 dne_commands() { sed "s/ / ACME $expiry /; s/.*/dne & call $1/"; }
 
-# Starts a day with 20,000 positions. The file "list" has a first instruction for each.
+# Starts a day with this many positions. The file "list" has a first instruction for each.
 new_day_with_list() {
   new_day
-  accounts 20000 | write_positions
-  accounts 20000 | dne_commands 3 > list
+  accounts "$1" | write_positions
+  accounts "$1" | dne_commands 3 > list
   rm -f out
 }
 

@@ -4,7 +4,7 @@
 set -eu
 . "$(dirname "$0")/day.sh"
 
-new_day_with_list
+new_day_with_list 20000
 "$PROGRAM" day < list > out &
 desk=$!
 trap 'kill $desk 2> /dev/null || true' EXIT
