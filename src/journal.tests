@@ -1,3 +1,4 @@
+import sim
 import ./fixtures { HeadingSpelling, position_named }
 
 const header = "accepted_at,account,underlying,expiry,strike,right,action,contracts\n"
@@ -37,6 +38,16 @@ test "entries read back as they were written" (
   })
 
   expect decode(encode(entries)) == entries
+}
+
+test "adding a row to a long journal copies it only once" {
+  row = "2020-01-01T00:00:00Z,B1,ACME,2999-01-18,150,call,do_not_exercise,3\n"
+  text: WholeLines = header + row.repeat(100_000)
+  position = position_named("A1 ACME 2999-01-18 150 call")
+  entry = Entry { at: Moment.epoch(), position, instruction: none }
+
+  allocated = sim.bytes_allocated(() => { _ = with_entry(text, entry) })
+  expect allocated < text.size + text.size / 10
 }
 
 // How a person or a spreadsheet may have left the journal.
