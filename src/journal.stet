@@ -129,7 +129,12 @@ pub fn with_entry(text: WholeLines, entry: Entry) -> WholeLines {
   read_back = decode_below(text, row) catch _ { fail unusable_header() }
   if read_back != [entry] { fail unusable_header() }
 
-  WholeLines.of(text + row) else panic("the writer ends its row with a line ending")
+  // The text may be long, and `text + row` would copy it and then move it to make room for the row.
+  var longer = ""
+  longer.reserve(text.size + row.size)
+  longer.add(text)
+  longer.add(row)
+  WholeLines.of(longer) else panic("the writer ends its row with a line ending")
 }
 
 pub fn decode(text: Str) -> List<Entry> {
