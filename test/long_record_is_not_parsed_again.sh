@@ -14,12 +14,26 @@ enter_for() {
     position = "A" $1 " ACME " expiry " 150 call"
     print "dne " position " 4\ny\ndne " position " 11\ndne " position " 5\nn"
     print "withdraw " position "\ny\nundo"
-  }' | timeout 60 "$PROGRAM" day > "out-$1" || test $? = 1
+  }' | "$PROGRAM" day > "out-$1" || test $? = 1
 }
 
+# Meanwhile this counts how often the machine can read and save the record, as an entry does.
+cp day/instructions.csv record
+while dd if=record of=copy bs=1M conv=fsync 2> /dev/null; do
+  cmp record copy
+  echo >> laps
+done &
+pacer=$!
+trap 'kill $pacer 2> /dev/null || true' EXIT
+
+start=$(date +%s)
 enter_for 1 200 &
 enter_for 201 400
 wait $!
+kill $pacer
+
+# The desks have a minute, or on a slower machine as long as 3,000 laps take. They need some 1,300.
+test $(($(date +%s) - start)) -le 60 || test "$(wc -l < laps)" -le 3000
 
 test "$(cat out-* | grep -cx 'Undone: "do not exercise 4" stands again.')" = 400
 "$PROGRAM" day --summary > summary
