@@ -195,6 +195,7 @@ The desk would stop with a panic if the fuzzy library gave a match that wasn't i
 - They cover the terminal: what the line editor does with Tab's offers, completing commands and accounts, history, and which keys make a yes.
 - They show that the folder stays locked until a save ends, and that no accepted instruction is lost in a crash, a power cut or a failing disk, or when clerks work at once. clearing.csv is whole in those cases too, and counts an entry whose save was still under way at the cutoff.
 - They show that a desk which reads lets the lock go first, holds up no others, and never sees a row that has only reached the spare.
+- They cover speed. An entry in a list makes no needless copy of instructions.csv or positions.csv, and a long list of first instructions takes at most three times as long as just reading and syncing its files does on the same machine.
 
 The whole desk is also compared with plain models, on generated days and on hand edits of instructions.csv, and run on 200,000 positions and on piped lists of 20,000. `outcome` and `clearing` are run on 500,000, where each takes a few seconds.
 
@@ -202,4 +203,4 @@ The whole desk is also compared with plain models, on generated days and on hand
 
 `stet prove --thorough` checks the proofs, and `stet test --thorough --scripts` runs the tests. NOTES.md lists the rules that a change has to keep.
 
-src/session.stet carries out each command. It works through src/folder.stet, which reads the files by src/reading.stet, saves entries, and keeps what the desk knows in src/memory.stet. The rules for accepting an entry are in src/book.stet. The tests in src/scenes/ run the whole desk on a simulated machine, and the scripts in test/ run the built one. Those in slow/ pipe in the lists of 20,000, and can take over a minute each. Run them by hand in an empty folder, with the built desk's path in `PROGRAM`.
+src/session.stet carries out each command. It works through src/folder.stet, which reads the files by src/reading.stet, saves entries, and keeps what the desk knows in src/memory.stet. The rules for accepting an entry are in src/book.stet. The tests in src/scenes/ run the whole desk on a simulated machine, and the scripts in test/ run the built one. Those in slow/ pipe in the lists of 20,000, and can take over a minute each. Run them by hand in an empty folder, with the built desk's path in `PROGRAM`. To compare two builds' speed, run them in turn on a long record, and go by the clock. Most of an entry's time is spent waiting for memory and the disk, which a count of instructions doesn't show.
